@@ -1,0 +1,34 @@
+// Helpers for the tests that run the real main on a simulated network, disk and clock.
+import server/scenarios { write_bytes }
+import ./main
+
+// The limits of science's two projects add up to more than its own.
+pub const limits_file = `
+  {"departments": {
+    "science": {"limit": 100, "projects": {"genomes": 60, "climate": 60}},
+    "arts": {"limit": 5000000, "projects": {"film": 5000000}}
+  }}
+  `
+
+const projects = ["science/genomes", "science/climate", "arts/film"]
+
+pub fn token_for(project: Str) -> Text { "the-test-token-of-{project.replace("/", "-")}" }
+
+pub fn with_server(flags: [Str] = [], scene: fn()) {
+  tokens = "TOKENS=" + projects.map(project => "{project}:{token_for(project)}").join(",")
+  var all: List<Str> = [tokens, "--listen", "127.0.0.1:8090", "--limits", "limits.json"]
+  all.extend(flags)
+  scenarios.run(main.main, settings: all, files: [("limits.json", limits_file)], scene)
+}
+
+// Sends text on the named connection. Returns the reply, which is empty if there wasn't one.
+pub fn send(connection: Str, text: Str) -> Text {
+  write_bytes(connection, text, 5s).bytes().utf8_lossy().trim_suffix("\n")
+}
+
+pub fn ask(connection: Str, request: Str) -> Text { send(connection, "{request}\n") }
+
+// Opens a new connection under this name.
+pub fn log_in(connection: Str, project: Str = "science/genomes") {
+  expect ask(connection, "LOGIN {token_for(project)}") == "OK {project}"
+}

@@ -1,0 +1,48 @@
+// The quotas of projects and their departments.
+part of state
+
+// New limits would leave a project or a department with less space than it's using.
+pub data LimitTooLow { owner: Text, charged: Int }
+
+pub LimitTooLow is Shown {
+  fn text(self) -> LogLine {
+    "{@owner} needs a limit of at least the {@charged} bytes that it uses"
+  }
+}
+
+// Makes the saved quotas match the limits file. What the file no longer lists gets a limit of 0.
+pub fn State.set_limits(edit self, wanted: Limits) {
+  for name in @departments.all().keys() {
+    if not wanted.departments.has(name) { @set_department_limit(name, 0) }
+  }
+
+  for project in @projects.all().keys() {
+    if not wanted.has_project(project) { @set_project_limit(project, 0) }
+  }
+
+  for department, entry in wanted.departments {
+    @set_department_limit(department, entry.limit)
+    for name, limit in entry.projects { @set_project_limit(ProjectId { department, name }, limit) }
+  }
+}
+
+fn State.set_department_limit(edit self, name: Name, limit: ByteCount) {
+  @departments.put(name, with_limit(name, @departments.get(name), limit))
+}
+
+fn State.set_project_limit(edit self, project: ProjectId, limit: ByteCount) {
+  @projects.put(project, with_limit("{project}", @projects.get(project), limit))
+}
+
+fn with_limit(owner: Str, saved: Quota?, limit: ByteCount) -> Quota {
+  current = saved else return Quota(limit)
+  current.with_limit(limit) else fail LimitTooLow { owner, charged: current.charged() }
+}
+
+pub fn State.project_quota(self, project: ProjectId) -> Quota {
+  @projects.get(project) else panic("a token's project has a quota")
+}
+
+pub fn State.department_quota(self, project: ProjectId) -> Quota {
+  @departments.get(project.department) else panic("a project's department has a quota")
+}

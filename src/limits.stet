@@ -6,8 +6,17 @@ import ./quota { ByteCount }
 // The projects' limits may add up to more than their department's.
 pub data DepartmentLimits { limit: ByteCount, projects: Map<Name, ByteCount> }
 
+pub type Lifetime = Int where 1 <= it <= 1_000_000_000  // In seconds, up to about 30 years.
+
+// An empty upload or part is charged no space, so each project also has a limit on their number.
+pub data Policy { expire_after_seconds: Lifetime = 86_400, max_open_uploads: Size = 10_000 }
+
+pub Policy is Json
+
+pub fn Policy.expire_after(self) -> Duration { Duration.from_seconds(@expire_after_seconds) }
+
 // The contents of the limits file.
-pub data Limits { departments: Map<Name, DepartmentLimits> }
+pub data Limits { departments: Map<Name, DepartmentLimits>, policy: Policy = Policy {} }
 
 pub Limits is Json
 

@@ -48,6 +48,7 @@ fn serve(address: net.Address, tokens: config.Tokens) {
     port => Console.line("listening on {address.line_with_port(port)}"),
     connection => talk.handle_connection(edit connection, tokens),
     talk.send_goodbye,
+    background: state.expire_uploads,
   )
   if not has_listened { tasks.quit(1) }
 }

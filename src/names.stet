@@ -22,3 +22,13 @@ pub fn ProjectId.parse(text: Str) -> ProjectId? {
   (department, name) = text.cut('/')
   ProjectId { department: try Name.of(department), name: try Name.of(try name) }
 }
+
+// The name of a completed upload. It's never used as a path.
+pub type ObjectName = Text where is_object_name(it)
+
+fn is_object_name(text: Str) -> Bool {
+  1 <= text.size <= 1024 and text.bytes.all(c => c > ' ' and c != 0x7f)
+}
+
+// The server makes these, and never makes the same one twice.
+pub type UploadId = Text where it.size == 32

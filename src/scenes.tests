@@ -7,18 +7,17 @@ pub const limits_file = `
   {"departments": {
     "science": {"limit": 100, "projects": {"genomes": 60, "climate": 60}},
     "arts": {"limit": 5000000, "projects": {"film": 5000000}}
-  }}
+  }, "policy": {"expire_after_seconds": 3600, "max_open_uploads": 3}}
   `
 
 const projects = ["science/genomes", "science/climate", "arts/film"]
 
 pub fn token_for(project: Str) -> Text { "the-test-token-of-{project.replace("/", "-")}" }
 
-pub fn with_server(flags: [Str] = [], scene: fn()) {
+pub fn with_server(scene: fn()) {
   tokens = "TOKENS=" + projects.map(project => "{project}:{token_for(project)}").join(",")
-  var all: List<Str> = [tokens, "--listen", "127.0.0.1:8090", "--limits", "limits.json"]
-  all.extend(flags)
-  scenarios.run(main.main, settings: all, files: [("limits.json", limits_file)], scene)
+  settings: List<Str> = [tokens, "--listen", "127.0.0.1:8090", "--limits", "limits.json"]
+  scenarios.run(main.main, settings: settings, files: [("limits.json", limits_file)], scene)
 }
 
 // Sends text on the named connection. Returns the reply, which is empty if there wasn't one.
@@ -31,4 +30,11 @@ pub fn ask(connection: Str, request: Str) -> Text { send(connection, "{request}\
 // Opens a new connection under this name.
 pub fn log_in(connection: Str, project: Str = "science/genomes") {
   expect ask(connection, "LOGIN {token_for(project)}") == "OK {project}"
+}
+
+// Returns the new upload's id.
+pub fn open(connection: Str, name: Str = "report") -> Text {
+  reply = ask(connection, "OPEN {name}")
+  expect reply.starts_with("OK ")
+  reply.trim_prefix("OK ")
 }

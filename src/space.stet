@@ -12,6 +12,7 @@ pub LimitTooLow is Shown {
 
 // Makes the saved quotas match the limits file. What the file no longer lists gets a limit of 0.
 pub fn State.set_limits(edit self, wanted: Limits) {
+  @policy = wanted.policy
   for name in @departments.all().keys() {
     if not wanted.departments.has(name) { @set_department_limit(name, 0) }
   }

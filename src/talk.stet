@@ -1,11 +1,15 @@
 // Handles one connection. A write gets its reply only once it's on disk, and a read sees only
 // what's on disk.
+import error
 import net
 import server/auth_throttle
 import server/config
 import server/listener { Connection }
+import server/rules
 import ./names { ProjectId }
 import ./protocol { Request }
+import ./refusal { Refusal }
+import ./requests
 import ./state { database }
 
 const max_login_size = 1024
@@ -21,7 +25,13 @@ pub fn handle_connection(edit connection: Connection, tokens: config.Tokens) {
     // What follows a bad line may be a file's contents, which mustn't be run as commands.
     request = protocol.parse(connection.read_line(max_line_size))
       else return connection.send("ERR bad_request\n")
-    respond(edit connection, project, request)
+    respond(edit connection, project, request) catch e {
+      match e {
+        Refusal(reason) => connection.send("ERR {reason}\n")
+        error.Error(failure) => return report_failure(edit connection, failure)
+        listener.EndReason(reason) => fail reason
+      }
+    }
   }
 }
 
@@ -46,21 +56,21 @@ fn log_in(edit connection: Connection, tokens: config.Tokens) -> ProjectId? {
 }
 
 fn respond(edit connection: Connection, project: ProjectId, request: Request) {
-  match request {
-    :usage => {
-      saved = database.state()
-      send_lines(edit connection, [
-        "project {project} {saved.project_quota(project)}",
-        "department {project.department} {saved.department_quota(project)}",
-      ])
-    }
+  reply = match request {
+    :query(query) => requests.answer(database.state(), project, query)
+    :command(command) => database.change(
+      rules.no_caller(),
+      (draft, tx) => requests.run(edit draft, edit tx, project, command),
+    )
   }
+
+  connection.send("{reply}\n")
 }
 
-fn send_lines(edit connection: Connection, lines: [Text]) {
-  var reply = "OK {lines.size}\n"
-  for line in lines { reply.add("{line}\n") }
-  connection.send(reply)
+// Tells the caller of a failure that's the server's own. The connection is closed afterward.
+fn report_failure(edit connection: Connection, failure: error.Error) {
+  Log.line("a request failed: {failure.detail()}")
+  connection.send(if failure.status == 507 { "ERR server_full\n" } else { "ERR failed\n" })
 }
 
 pub fn send_goodbye(socket: net.Conn, reason: listener.EndReason) {

@@ -1,0 +1,56 @@
+// Opening, aborting and expiring uploads, over the wire.
+import server/scenarios { kill, move_clock, start, wait }
+import ./scenes { ask, log_in, open, with_server }
+
+with scenarios
+
+test "an upload is listed until it's aborted" {
+  with_server(() => {
+    log_in("a")
+    first = open("a", "runs/1.dat")
+    second = open("a", "runs/2.dat")
+    expect ask("a", "UPLOADS").starts_with("OK 2\n{first} runs/1.dat 2027-03-01T10:00:")
+    expect ask("a", "UPLOADS {first}").starts_with("OK 1\n{second} runs/2.dat ")
+
+    expect ask("a", "ABORT {first}") == "OK"
+    expect ask("a", "ABORT {first}") == "ERR no_upload"
+    expect ask("a", "UPLOADS").starts_with("OK 1\n{second} ")
+  })
+}
+
+test "a project's open uploads are limited, and don't count against another project" {
+  with_server(() => {
+    log_in("a")
+    for _ in 0..3 { _ = open("a") }
+    expect ask("a", "OPEN more") == "ERR too_many_uploads limit=3"
+
+    log_in("b", "science/climate")
+    _ = open("b")
+  })
+}
+
+test "an abandoned upload expires" {
+  with_server(() => {
+    log_in("a")
+    _ = open("a")
+    wait(59m, jumps: 5)
+    log_in("b")
+    expect ask("b", "UPLOADS").starts_with("OK 1\n")
+
+    wait(2m)
+    log_in("c")
+    expect ask("c", "UPLOADS") == "OK 0"
+  })
+}
+
+test "an upload whose time ran out while the server was down expires when it starts" {
+  with_server(() => {
+    log_in("a")
+    _ = open("a")
+    kill()
+    move_clock(2h)
+    start([])
+    log_in("b")
+    expect ask("b", "UPLOADS") == "OK 0"
+  })
+}

@@ -1,0 +1,57 @@
+// Uploads that are open: neither completed, aborted nor expired.
+part of state
+
+pub data Upload {
+  project: ProjectId,
+  name: ObjectName,  // of the object that it will become
+  expires: Moment,
+}
+
+data UploadIndexes { project: store.Index<ProjectId>, expires: store.Due }
+
+UploadIndexes is store.Indexes<UploadId, Upload> {
+  fn add_keys(edit self, _id: UploadId, upload: Upload) {
+    @project.add(upload.project)
+    @expires.add(upload.expires)
+  }
+}
+
+// Another project's upload looks just like one that doesn't exist.
+fn State.own_upload(self, project: ProjectId, id: UploadId) -> Upload {
+  upload = @uploads.get(id) else fail Refusal.no_upload
+  if upload.project != project { fail Refusal.no_upload }
+  upload
+}
+
+pub fn State.open(edit self, project: ProjectId, id: UploadId, name: ObjectName, now: Moment) {
+  if @uploads.count_by(it => it.project, project) >= @policy.max_open_uploads {
+    fail Refusal.too_many_uploads(@policy.max_open_uploads)
+  }
+
+  @uploads.insert(id, Upload { project, name, expires: now + @policy.expire_after() })
+}
+
+pub fn State.abort(edit self, project: ProjectId, id: UploadId) {
+  _ = @own_upload(project, id)
+  @discard_upload(id)
+}
+
+fn State.discard_upload(edit self, id: UploadId) { @uploads.remove(id) }
+
+// Returns a page of the project's open uploads, oldest first.
+pub fn State.list_uploads(self, project: ProjectId, after: UploadId?) -> List<(UploadId, Upload)> {
+  @uploads.all_with_key(it => it.project, project).after(after).limit(page_size).to_list()
+}
+
+// Discards each upload as its time runs out, until the server stops.
+pub fn expire_uploads() {
+  jobs.when_due(
+    database,
+    saved => saved.uploads.times(it => it.expires),
+    (draft, tx, id) => {
+      tx.allow_when_full()
+      draft.discard_upload(id)
+      tx.log_after_commit("upload {id} expired")
+    },
+  )
+}

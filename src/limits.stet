@@ -9,7 +9,11 @@ pub data DepartmentLimits { limit: ByteCount, projects: Map<Name, ByteCount> }
 pub type Lifetime = Int where 1 <= it <= 1_000_000_000  // In seconds, up to about 30 years.
 
 // An empty upload or part is charged no space, so each project also has a limit on their number.
-pub data Policy { expire_after_seconds: Lifetime = 86_400, max_open_uploads: Size = 10_000 }
+pub data Policy {
+  expire_after_seconds: Lifetime = 86_400,
+  max_open_uploads: Size = 10_000,
+  max_parts: Size = 100_000,
+}
 
 pub Policy is Json
 

@@ -58,6 +58,8 @@ fn serve(address: net.Address, tokens: config.Tokens) {
 fn main() {
   system.private_file_modes()  // so that this machine's other users can't read what it saves
   options = cli.read<Options>("uploads")
+
+  // allow(mass-assignment): the whole policy is the operator's to set
   space_limits = settings.json_file<Limits>(options.limits.path())
   tokens = read_tokens(space_limits)
   with saved_state.Store = database.open() {

@@ -32,3 +32,27 @@ fn is_object_name(text: Str) -> Bool {
 
 // The server makes these, and never makes the same one twice.
 pub type UploadId = Text where it.size == 32
+
+pub const max_part_number = 10_000
+
+pub type PartNumber = Int where 1 <= it <= max_part_number
+
+// An upload numbers its announcements from 1, whichever parts they're for.
+pub type Version = Int where it >= 1
+
+// One version of one part. It's written as number:version.
+pub data PartVersion { number: PartNumber, version: Version }
+
+pub PartVersion is store.Row
+
+pub PartVersion is Shown {
+  fn text(self) -> Text { "{@number}:{@version}" }
+}
+
+pub fn PartVersion.parse(text: Str) -> PartVersion? {
+  (number, version) = text.cut(':')
+  PartVersion {
+    number: try PartNumber.of(try number.parse_digits(10)),
+    version: try Version.of(try (try version).parse_digits(10)),
+  }
+}

@@ -1,13 +1,18 @@
 // Parses a line into a request. README.md lists the commands.
-import ./names { ObjectName, UploadId }
+import ./names { ObjectName, PartNumber, PartVersion, UploadId }
+import ./quota { ByteCount }
 
 pub type Request = query(Query) | command(Command)
 
 // A query only reads.
-pub type Query = usage | uploads(after: UploadId?)
+pub type Query = usage | uploads(after: UploadId?) | parts(UploadId)
 
 // A command is one change to the saved state.
-pub type Command = open(ObjectName) | abort(UploadId)
+pub type Command =
+  | open(ObjectName)
+  | announce(id: UploadId, number: PartNumber, size: ByteCount)
+  | drop(UploadId, PartVersion)
+  | abort(UploadId)
 
 // Returns none if the line isn't a well-formed request.
 pub fn parse(line: [u8]) -> Request? {
@@ -15,11 +20,18 @@ pub fn parse(line: [u8]) -> Request? {
     ["USAGE"] => :query(:usage)
     ["UPLOADS"] => :query(:uploads(none))
     ["UPLOADS", after] => :query(:uploads(try UploadId.of(after)))
+    ["PARTS", id] => :query(:parts(try UploadId.of(id)))
     ["OPEN", name] => :command(:open(try ObjectName.of(name)))
+    ["ANNOUNCE", id, number, size] =>
+      :command(:announce(try UploadId.of(id), try parse_number(number), try parse_size(size)))
+    ["DROP", id, named] => :command(:drop(try UploadId.of(id), try PartVersion.parse(named)))
     ["ABORT", id] => :command(:abort(try UploadId.of(id)))
     else => none
   }
 }
+
+fn parse_number(word: Str) -> PartNumber? { PartNumber.of(try word.parse_digits(10)) }
+fn parse_size(word: Str) -> ByteCount? { ByteCount.of(try word.parse_digits(10)) }
 
 // Returns the token in a connection's first line.
 pub fn parse_login(line: [u8]) -> Str? { (try line.utf8()).strip_prefix("LOGIN ") }

@@ -1,15 +1,29 @@
 // Why a request was refused. A refused request changes nothing.
+import ./names { Name, PartVersion, ProjectId }
+import ./quota { ByteCount, Quota }
 
 pub type Refusal =
-  | no_upload                     // The project has no such open upload.
-  | too_many_uploads(limit: Int)  // The project has as many open uploads as it may.
+  | over_project_limit(project: ProjectId, quota: Quota, requested: ByteCount)
+  | over_department_limit(department: Name, quota: Quota, requested: ByteCount)
+  | too_many_uploads(limit: Int)
+  | too_many_parts(limit: Int)
+  | no_upload
+  | missing_part(PartVersion)
+  | replaced_part(named: PartVersion, later: PartVersion)
 
-// This is what follows ERR in the reply.
+// This is what follows ERR in the reply. README.md explains each one.
 pub Refusal is Shown {
   fn text(self) -> Text {
     match self {
-      :no_upload => "no_upload"
+      :over_project_limit(project, held, requested) =>
+        "over_limit project {project} {held} requested={requested}"
+      :over_department_limit(department, held, requested) =>
+        "over_limit department {department} {held} requested={requested}"
       :too_many_uploads(limit) => "too_many_uploads limit={limit}"
+      :too_many_parts(limit) => "too_many_parts limit={limit}"
+      :no_upload => "no_upload"
+      :missing_part(named) => "missing_part {named}"
+      :replaced_part(named, later) => "replaced_part {named} by {later}"
     }
   }
 }

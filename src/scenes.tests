@@ -7,7 +7,7 @@ pub const limits_file = `
   {"departments": {
     "science": {"limit": 100, "projects": {"genomes": 60, "climate": 60}},
     "arts": {"limit": 5000000, "projects": {"film": 5000000}}
-  }, "policy": {"expire_after_seconds": 3600, "max_open_uploads": 3}}
+  }, "policy": {"expire_after_seconds": 3600, "max_open_uploads": 3, "max_parts": 8}}
   `
 
 const projects = ["science/genomes", "science/climate", "arts/film"]
@@ -37,4 +37,9 @@ pub fn open(connection: Str, name: Str = "report") -> Text {
   reply = ask(connection, "OPEN {name}")
   expect reply.starts_with("OK ")
   reply.trim_prefix("OK ")
+}
+
+// Returns what the connection's project is charged, as in "stored=1 reserved=2".
+pub fn charges(connection: Str) -> Text {
+  ask(connection, "USAGE").lines()[1].words().list()[3..].join(" ")
 }

@@ -47,3 +47,30 @@ pub fn State.project_quota(self, project: ProjectId) -> Quota {
 pub fn State.department_quota(self, project: ProjectId) -> Quota {
   @departments.get(project.department) else panic("a project's department has a quota")
 }
+
+fn State.reserve(edit self, project: ProjectId, size: ByteCount) {
+  var own = @project_quota(project), department = @department_quota(project)
+  match quota.refusing_level(own, department, size) {
+    some(:project) => fail Refusal.over_project_limit(project, own, size)
+    some(:department) => fail Refusal.over_department_limit(project.department, department, size)
+    none => {}
+  }
+
+  own.reserve(size)
+  department.reserve(size)
+  @projects.put(project, own)
+  @departments.put(project.department, department)
+}
+
+fn State.release(edit self, part: Part) {
+  @edit_quotas(part.project, held => held.release(part.stored_bytes(), part.reserved_bytes()))
+}
+
+// Makes the same edit to a project's quota and to its department's.
+fn State.edit_quotas(edit self, project: ProjectId, make_edit: fn(edit Quota)) {
+  var own = @project_quota(project), department = @department_quota(project)
+  make_edit(edit own)
+  make_edit(edit department)
+  @projects.put(project, own)
+  @departments.put(project.department, department)
+}

@@ -1,12 +1,12 @@
 // What the server saves, and the rules that every change has to follow. A change edits a draft,
 // which is discarded if it fails.
-part space, uploads
+part space, uploads, parts
 
 import server/jobs
 import server/saved_state { Tx }
 import server/store
 import ./limits { Limits, Policy }
-import ./names { Name, ObjectName, ProjectId, UploadId }
+import ./names { Name, ObjectName, PartNumber, PartVersion, ProjectId, UploadId, Version }
 import ./quota { ByteCount, Quota }
 import ./refusal { Refusal }
 
@@ -17,6 +17,7 @@ pub type State {
   departments: store.Table<Name, Quota> = store.Table(),
   projects: store.Table<ProjectId, Quota> = store.Table(),
   uploads: store.Table<UploadId, Upload, store.InMemory, UploadIndexes> = store.Table(),
+  parts: store.Table<PartKey, Part, store.InMemory, PartIndexes> = store.Table(),
 }
 
 pub State is store.Tables
@@ -24,5 +25,45 @@ pub State is store.Tables
 pub const database = saved_state.Database<State>.new()
 
 pub State is saved_state.Stored {
-  fn rules(_before: State, _after: State, edit _tx: Tx) {}
+  // These are proved for every change, including any that's added later. That a charge is within
+  // its limit is a claim of Quota.
+  fn rules(before: State, after: State, edit tx: Tx) {
+    kept_stored = tx.keeps_rule(
+      "the space that's charged as stored is that of the stored parts",
+      charges_follow(before, after, part => part.stored_bytes(), held => held.stored),
+    )
+    proved require kept_stored
+
+    kept_reserved = tx.keeps_rule(
+      "the space that's charged as reserved is that of the parts still to arrive",
+      charges_follow(before, after, part => part.reserved_bytes(), held => held.reserved),
+    )
+    proved require kept_reserved
+  }
+}
+
+// Returns whether each project's and department's `charge` has moved by as much as the `amount` of
+// its parts has.
+inline fn charges_follow(
+  before: State,
+  after: State,
+  amount: pure fn(Part) -> Int,
+  charge: pure fn(Quota) -> Int,
+) -> Bool {
+  after.parts.totals_match(
+    before.parts,
+    part => part.project,
+    amount,
+    after.projects,
+    before.projects,
+    charge,
+  )
+    and after.parts.totals_match(
+      before.parts,
+      part => part.project.department,
+      amount,
+      after.departments,
+      before.departments,
+      charge,
+    )
 }

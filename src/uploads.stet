@@ -5,6 +5,7 @@ pub data Upload {
   project: ProjectId,
   name: ObjectName,  // of the object that it will become
   expires: Moment,
+  next_version: Version = 1,
 }
 
 data UploadIndexes { project: store.Index<ProjectId>, expires: store.Due }
@@ -36,7 +37,10 @@ pub fn State.abort(edit self, project: ProjectId, id: UploadId) {
   @discard_upload(id)
 }
 
-fn State.discard_upload(edit self, id: UploadId) { @uploads.remove(id) }
+fn State.discard_upload(edit self, id: UploadId) {
+  for key in @parts.keys_in(:under(id)) { @remove_part(key) }
+  @uploads.remove(id)
+}
 
 // Returns a page of the project's open uploads, oldest first.
 pub fn State.list_uploads(self, project: ProjectId, after: UploadId?) -> List<(UploadId, Upload)> {

@@ -1,0 +1,86 @@
+// The parts of an upload. Each row is one version of a part, and is what space is charged for.
+// A part has at most two: the one that's stored, and a later one that's still to arrive.
+part of state
+
+type PartKey = (UploadId, PartNumber, Version)
+
+pub type Status = announced
+
+pub data Part { project: ProjectId, size: ByteCount, status: Status = :announced }
+
+data PartIndexes { project: store.Index<ProjectId> }
+
+PartIndexes is store.Indexes<PartKey, Part> {
+  fn add_keys(edit self, _key: PartKey, part: Part) { @project.add(part.project) }
+}
+
+fn Part.is_stored(self) -> Bool { @status is not :announced }
+
+fn Part.stored_bytes(self) -> ByteCount {
+  if @is_stored() { @size } else { 0 }
+}
+
+fn Part.reserved_bytes(self) -> ByteCount {
+  if @is_stored() { 0 } else { @size }
+}
+
+// Reserves space for a new version of a part. That takes the place of any earlier reservation for
+// the part, so an announcement is safe to repeat. A stored version stays until the new one arrives.
+pub fn State.announce(
+  edit self,
+  project: ProjectId,
+  id: UploadId,
+  number: PartNumber,
+  size: ByteCount,
+  now: Moment,
+) -> PartVersion {
+  var upload = @own_upload(project, id)
+  for (key, part) in @parts.all().under((id, number)).to_list() {
+    if not part.is_stored() { @remove_part(key) }
+  }
+
+  if @parts.count_by(it => it.project, project) >= @policy.max_parts {
+    fail Refusal.too_many_parts(@policy.max_parts)
+  }
+
+  @reserve(project, size)
+  version = upload.next_version
+  @parts.insert((id, number, version), Part { project, size })
+
+  upload.next_version += 1
+  upload.expires = now + @policy.expire_after()
+  @uploads.put(id, upload)
+  PartVersion { number, version }
+}
+
+// Gives up one version, whether or not it has arrived.
+pub fn State.drop_part(edit self, project: ProjectId, id: UploadId, named: PartVersion) {
+  _ = @own_part(project, id, named)
+  @remove_part(key_of(id, named))
+}
+
+// Returns an open upload's versions, in the order of their parts' numbers.
+pub fn State.list_parts(self, project: ProjectId, id: UploadId) -> List<(PartVersion, Part)> {
+  _ = @own_upload(project, id)
+  @parts.all().under(id).map(row => (version_of(row.key()), row.value()))
+}
+
+fn State.own_part(self, project: ProjectId, id: UploadId, named: PartVersion) -> Part {
+  _ = @own_upload(project, id)
+  @parts.get(key_of(id, named)) else fail @explain_absence(id, named)
+}
+
+fn State.explain_absence(self, id: UploadId, named: PartVersion) -> Refusal {
+  held = @parts.keys_in(:under((id, named.number))).map(key => version_of(key))
+  later = held.first_where(other => other.version > named.version) else return :missing_part(named)
+  :replaced_part(named, later)
+}
+
+fn State.remove_part(edit self, key: PartKey) {
+  part = @parts.get(key) else panic("the caller has just found this part")
+  @parts.remove(key)
+  @release(part)
+}
+
+fn key_of(id: UploadId, named: PartVersion) -> PartKey { (id, named.number, named.version) }
+fn version_of(key: PartKey) -> PartVersion { PartVersion { number: key.1, version: key.2 } }

@@ -1,0 +1,116 @@
+// Announcing parts, and the limits that can refuse one.
+import tasks
+import server/scenarios { checkpoint, send_sigterm, start, wait, write_file }
+import ./scenes { ask, charges, limits_file, log_in, open, with_server }
+
+with scenarios
+
+test "space is reserved up to the limit exactly, and a refusal names the limit" {
+  with_server(() => {
+    log_in("a")
+    id = open("a")
+    expect ask("a", "ANNOUNCE {id} 1 50") == "OK 1:1"
+    expect ask("a", "ANNOUNCE {id} 2 11")
+      == "ERR over_limit project science/genomes limit=60 stored=0 reserved=50 requested=11"
+    expect ask("a", "ANNOUNCE {id} 2 10") == "OK 2:2"
+    expect ask("a", "PARTS {id}") == "OK 2\n1:1 50 reserved\n2:2 10 reserved"
+
+    log_in("b", "science/climate")
+    other = open("b")
+
+    // 61 is over both limits, and the department's has less room.
+    for size in [41, 61] {
+      expect ask("b", "ANNOUNCE {other} 1 {size}")
+        == "ERR over_limit department science limit=100 stored=0 reserved=60 requested={size}"
+    }
+
+    expect ask("b", "ANNOUNCE {other} 1 40") == "OK 1:1"
+  })
+}
+
+test "announcing a part again replaces its reservation, unless it's refused" {
+  with_server(() => {
+    log_in("a")
+    id = open("a")
+    expect ask("a", "ANNOUNCE {id} 1 50") == "OK 1:1"
+    expect ask("a", "ANNOUNCE {id} 1 60") == "OK 1:2"
+    expect ask("a", "ANNOUNCE {id} 1 61").starts_with("ERR over_limit project")
+    expect ask("a", "PARTS {id}") == "OK 1\n1:2 60 reserved"
+    expect ask("a", "DROP {id} 1:1") == "ERR replaced_part 1:1 by 1:2"
+    expect charges("a") == "stored=0 reserved=60"
+  })
+}
+
+test "a drop, an abort and an expiry each give the space back" {
+  with_server(() => {
+    log_in("a")
+    ids = [open("a"), open("a"), open("a")]
+    for id in ids { expect ask("a", "ANNOUNCE {id} 1 20") == "OK 1:1" }
+
+    expect ask("a", "DROP {ids[0]} 1:1") == "OK"
+    expect ask("a", "DROP {ids[0]} 1:1") == "ERR missing_part 1:1"
+    expect charges("a") == "stored=0 reserved=40"
+    expect ask("a", "ABORT {ids[1]}") == "OK"
+    expect charges("a") == "stored=0 reserved=20"
+
+    wait(61m, jumps: 5)
+    log_in("b")
+    expect charges("b") == "stored=0 reserved=0"
+  })
+}
+
+test "even empty parts are limited in number" {
+  with_server(() => {
+    log_in("a")
+    id = open("a")
+    for n in 1..=8 { expect ask("a", "ANNOUNCE {id} {n} 0") == "OK {n}:{n}" }
+    expect ask("a", "ANNOUNCE {id} 9 0") == "ERR too_many_parts limit=8"
+  })
+}
+
+test "when two projects' parts race, just as many are accepted as fit" {
+  with_server(() => {
+    for i in 0..6 {
+      log_in("{i}", if i < 3 { "science/genomes" } else { "science/climate" })
+    }
+
+    ids = [open("0"), open("3")]
+    replies = simulate(only: [], () => {
+      tasks.map_index(6, i => ask("{i}", "ANNOUNCE {ids[i / 3]} {i + 1} 30"))
+    })
+
+    accepted = replies.chunks(3).map(three => three.count(reply => reply.starts_with("OK")))
+    expect accepted.sorted() == [1, 2]
+    expect replies.count(reply => reply.starts_with("ERR over_limit")) == 3
+    expect ask("0", "USAGE").ends_with("science limit=100 stored=0 reserved=90")
+  })
+}
+
+test "the server doesn't start with a limit that's below what's in use" {
+  with_server(() => {
+    log_in("a")
+    expect ask("a", "ANNOUNCE {open("a")} 1 50") == "OK 1:1"
+    send_sigterm()
+
+    since = checkpoint()
+    (was, now) = each((`"genomes": 60`, `"genomes": 49`), (`"limit": 100`, `"limit": 49`))
+    write_file("limits.json", limits_file.replace(was, now))
+    start([])
+    expect since.exit_codes() == [2] and since.was_logged("at least the 50 bytes")
+  })
+}
+
+test "a project can be removed only while it uses no space" {
+  with_server(() => {
+    log_in("a")
+    size = each(0, 1)
+    expect ask("a", "ANNOUNCE {open("a")} 1 {size}") == "OK 1:1"
+    send_sigterm()
+
+    since = checkpoint()
+    write_file("limits.json", limits_file.replace(`"genomes": 60,`, ""))
+    start(["TOKENS=arts/film:{scenes.token_for("arts/film")}"])
+    expected: List<Int> = if size == 0 { [] } else { [2] }
+    expect since.exit_codes() == expected
+  })
+}

@@ -12,6 +12,7 @@ import server/rules
 import server/saved_state
 import ./limits { Limits }
 import ./names { ProjectId }
+import ./part_files { PartFiles }
 import ./state { LimitTooLow, database }
 import ./talk
 
@@ -40,13 +41,13 @@ fn apply_limits(space_limits: Limits) {
   }
 }
 
-fn serve(address: net.Address, tokens: config.Tokens) {
+fn serve(address: net.Address, tokens: config.Tokens, files: PartFiles) {
   has_listened = listener.serve(
     address.host,
     address.port,
     talk.options,
     port => Console.line("listening on {address.line_with_port(port)}"),
-    connection => talk.handle_connection(edit connection, tokens),
+    connection => talk.handle_connection(edit connection, tokens, files),
     talk.send_goodbye,
     background: state.expire_uploads,
   )
@@ -62,10 +63,11 @@ fn main() {
   // allow(mass-assignment): the whole policy is the operator's to set
   space_limits = settings.json_file<Limits>(options.limits.path())
   tokens = read_tokens(space_limits)
-  with saved_state.Store = database.open() {
+  data: Path = settings.path("DATA") else "data"
+  with saved_state.Store = database.open_in(data) {
     database.upkeep().run(() => {
       apply_limits(space_limits)
-      serve(options.listen, tokens)
+      serve(options.listen, tokens, PartFiles.open(data))
     })
   }
 }

@@ -4,7 +4,7 @@ part of state
 
 type PartKey = (UploadId, PartNumber, Version)
 
-pub type Status = announced
+pub type Status = announced | arriving(file: FileId) | stored(file: FileId, sha256: [u8; 32])
 
 pub data Part { project: ProjectId, size: ByteCount, status: Status = :announced }
 
@@ -14,7 +14,7 @@ PartIndexes is store.Indexes<PartKey, Part> {
   fn add_keys(edit self, _key: PartKey, part: Part) { @project.add(part.project) }
 }
 
-fn Part.is_stored(self) -> Bool { @status is not :announced }
+fn Part.is_stored(self) -> Bool { @status is :stored(_, _) }
 
 fn Part.stored_bytes(self) -> ByteCount {
   if @is_stored() { @size } else { 0 }

@@ -2,7 +2,10 @@
 import ./names { ObjectName, PartNumber, PartVersion, UploadId }
 import ./quota { ByteCount }
 
-pub type Request = query(Query) | command(Command)
+pub type Request = query(Query) | command(Command) | send(Send)
+
+// `size` bytes follow this request's line.
+pub data Send { upload: UploadId, named: PartVersion, size: ByteCount }
 
 // A query only reads.
 pub type Query = usage | uploads(after: UploadId?) | parts(UploadId)
@@ -24,6 +27,11 @@ pub fn parse(line: [u8]) -> Request? {
     ["OPEN", name] => :command(:open(try ObjectName.of(name)))
     ["ANNOUNCE", id, number, size] =>
       :command(:announce(try UploadId.of(id), try parse_number(number), try parse_size(size)))
+    ["SEND", id, named, size] => :send(Send {
+      upload: try UploadId.of(id),
+      named: try PartVersion.parse(named),
+      size: try parse_size(size),
+    })
     ["DROP", id, named] => :command(:drop(try UploadId.of(id), try PartVersion.parse(named)))
     ["ABORT", id] => :command(:abort(try UploadId.of(id)))
     else => none

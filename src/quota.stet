@@ -36,6 +36,13 @@ pub fn Quota.reserve(edit self, size: ByteCount) {
   @reserved += size
 }
 
+pub fn Quota.store(edit self, size: ByteCount) {
+  require size <= @reserved
+
+  @reserved -= size
+  @stored += size
+}
+
 pub fn Quota.release(edit self, stored: ByteCount, reserved: ByteCount) {
   require stored <= @stored and reserved <= @reserved
 

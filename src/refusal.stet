@@ -10,6 +10,9 @@ pub type Refusal =
   | no_upload
   | missing_part(PartVersion)
   | replaced_part(named: PartVersion, later: PartVersion)
+  | already_stored(PartVersion)
+  | wrong_size(announced: ByteCount)
+  | taken_over(PartVersion)
 
 // This is what follows ERR in the reply. README.md explains each one.
 pub Refusal is Shown {
@@ -24,6 +27,9 @@ pub Refusal is Shown {
       :no_upload => "no_upload"
       :missing_part(named) => "missing_part {named}"
       :replaced_part(named, later) => "replaced_part {named} by {later}"
+      :already_stored(named) => "already_stored {named}"
+      :wrong_size(announced) => "wrong_size announced={announced}"
+      :taken_over(named) => "taken_over {named}"
     }
   }
 }

@@ -1,4 +1,5 @@
 // Carries out queries and commands, and words their replies. Nothing here waits.
+import codec
 import server/saved_state { Tx }
 import ./names { ProjectId }
 import ./protocol { Command, Query }
@@ -22,7 +23,8 @@ pub fn answer(saved: State, project: ProjectId, query: Query) -> Text {
 
 fn describe(part: Part) -> Text {
   match part.status {
-    :announced => "{part.size} reserved"
+    :announced | :arriving(_) => "{part.size} reserved"
+    :stored(_, sha256) => "{part.size} stored {codec.hex(sha256)}"
   }
 }
 

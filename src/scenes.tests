@@ -1,4 +1,6 @@
 // Helpers for the tests that run the real main on a simulated network, disk and clock.
+import codec
+import sha256
 import server/scenarios { write_bytes }
 import ./main
 
@@ -14,10 +16,10 @@ const projects = ["science/genomes", "science/climate", "arts/film"]
 
 pub fn token_for(project: Str) -> Text { "the-test-token-of-{project.replace("/", "-")}" }
 
-pub fn with_server(scene: fn()) {
+pub fn with_server(limits: Str = limits_file, scene: fn()) {
   tokens = "TOKENS=" + projects.map(project => "{project}:{token_for(project)}").join(",")
   settings: List<Str> = [tokens, "--listen", "127.0.0.1:8090", "--limits", "limits.json"]
-  scenarios.run(main.main, settings: settings, files: [("limits.json", limits_file)], scene)
+  scenarios.run(main.main, settings: settings, files: [("limits.json", limits)], scene)
 }
 
 // Sends text on the named connection. Returns the reply, which is empty if there wasn't one.
@@ -42,4 +44,15 @@ pub fn open(connection: Str, name: Str = "report") -> Text {
 // Returns what the connection's project is charged, as in "stored=1 reserved=2".
 pub fn charges(connection: Str) -> Text {
   ask(connection, "USAGE").lines()[1].words().list()[3..].join(" ")
+}
+
+// The reply to a SEND that stored these contents.
+pub fn receipt(contents: Str) -> Text { "OK {codec.hex(sha256.sha256(contents))}" }
+
+// Announces a part and sends it. Returns its number and version.
+pub fn put(connection: Str, id: Str, number: Int, contents: Str) -> Text {
+  reply = ask(connection, "ANNOUNCE {id} {number} {contents.size}")
+  named = reply.trim_prefix("OK ")
+  expect send(connection, "SEND {id} {named} {contents.size}\n{contents}") == receipt(contents)
+  named
 }

@@ -1,12 +1,13 @@
 // What the server saves, and the rules that every change has to follow. A change edits a draft,
 // which is discarded if it fails.
-part space, uploads, parts
+part space, uploads, parts, transfers
 
 import server/jobs
 import server/saved_state { Tx }
 import server/store
 import ./limits { Limits, Policy }
 import ./names { Name, ObjectName, PartNumber, PartVersion, ProjectId, UploadId, Version }
+import ./part_files { FileId }
 import ./quota { ByteCount, Quota }
 import ./refusal { Refusal }
 

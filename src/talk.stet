@@ -1,12 +1,15 @@
 // Handles one connection. A write gets its reply only once it's on disk, and a read sees only
 // what's on disk.
 import error
+import io
 import net
 import server/auth_throttle
 import server/config
 import server/listener { Connection }
 import server/rules
+import ./bodies
 import ./names { ProjectId }
+import ./part_files { PartFiles }
 import ./protocol { Request }
 import ./refusal { Refusal }
 import ./requests
@@ -15,9 +18,12 @@ import ./state { database }
 const max_login_size = 1024
 const max_line_size = 2048
 
-pub const options: listener.Options = listener.Options { shutdown_timeout: 10s }
+pub const options: listener.Options = listener.Options {
+  shutdown_timeout: 10s,
+  memory_per_connection: 3 * bodies.chunk_size,
+}
 
-pub fn handle_connection(edit connection: Connection, tokens: config.Tokens) {
+pub fn handle_connection(edit connection: Connection, tokens: config.Tokens, files: PartFiles) {
   project = log_in(edit connection, tokens) else return
   loop {
     connection.mark_idle()
@@ -25,10 +31,11 @@ pub fn handle_connection(edit connection: Connection, tokens: config.Tokens) {
     // What follows a bad line may be a file's contents, which mustn't be run as commands.
     request = protocol.parse(connection.read_line(max_line_size))
       else return connection.send("ERR bad_request\n")
-    respond(edit connection, project, request) catch e {
+    respond(edit connection, files, project, request) catch e {
       match e {
         Refusal(reason) => connection.send("ERR {reason}\n")
         error.Error(failure) => return report_failure(edit connection, failure)
+        io.Error(failure) => return report_failure(edit connection, failure.error())
         listener.EndReason(reason) => fail reason
       }
     }
@@ -55,13 +62,14 @@ fn log_in(edit connection: Connection, tokens: config.Tokens) -> ProjectId? {
   none
 }
 
-fn respond(edit connection: Connection, project: ProjectId, request: Request) {
+fn respond(edit connection: Connection, files: PartFiles, project: ProjectId, request: Request) {
   reply = match request {
     :query(query) => requests.answer(database.state(), project, query)
     :command(command) => database.change(
       rules.no_caller(),
       (draft, tx) => requests.run(edit draft, edit tx, project, command),
     )
+    :send(send) => return bodies.receive_part(edit connection, files, project, send)
   }
 
   connection.send("{reply}\n")
@@ -70,7 +78,8 @@ fn respond(edit connection: Connection, project: ProjectId, request: Request) {
 // Tells the caller of a failure that's the server's own. The connection is closed afterward.
 fn report_failure(edit connection: Connection, failure: error.Error) {
   Log.line("a request failed: {failure.detail()}")
-  connection.send(if failure.status == 507 { "ERR server_full\n" } else { "ERR failed\n" })
+  is_full = failure.cause is :full | :no_memory
+  connection.send(if is_full { "ERR server_full\n" } else { "ERR failed\n" })
 }
 
 pub fn send_goodbye(socket: net.Conn, reason: listener.EndReason) {

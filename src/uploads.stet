@@ -32,6 +32,12 @@ pub fn State.open(edit self, project: ProjectId, id: UploadId, name: ObjectName,
   @uploads.insert(id, Upload { project, name, expires: now + @policy.expire_after() })
 }
 
+// Puts off an upload's expiry, since it's still in use.
+pub fn State.renew(edit self, project: ProjectId, id: UploadId, now: Moment) {
+  upload = @own_upload(project, id)
+  @uploads.put(id, Upload { ..upload, expires: now + @policy.expire_after() })
+}
+
 pub fn State.abort(edit self, project: ProjectId, id: UploadId) {
   _ = @own_upload(project, id)
   @discard_upload(id)

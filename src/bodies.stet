@@ -1,0 +1,76 @@
+// Moves bytes between a connection and the parts' files. It goes a chunk at a time, so the memory
+// that it takes doesn't depend on their size.
+import codec
+import sha256 { Sha256 }
+import server/listener { Connection }
+import server/rules
+import ./names { ProjectId }
+import ./part_files { FileId, PartFiles }
+import ./protocol { Send }
+import ./refusal { Refusal }
+import ./state { Transfer, database }
+
+pub const chunk_size = 128 << 10
+
+// Reads the bytes that follow a SEND, and replies to it.
+pub fn receive_part(edit connection: Connection, files: PartFiles, project: ProjectId, send: Send) {
+  var unread: Int = send.size
+  digest = store_part(edit connection, edit unread, files, project, send) catch Refusal(reason) {
+    // The caller is told at once, so that it can hang up instead of sending the rest.
+    connection.send("ERR {reason}\n")
+    connection.flush()
+    while unread > 0 { _ = read_chunk(edit connection, edit unread) }
+    return
+  }
+
+  connection.send("OK {codec.hex(digest)}\n")
+}
+
+// Returns the part's SHA-256 hash.
+fn store_part(
+  edit connection: Connection,
+  edit unread: Int,
+  files: PartFiles,
+  project: ProjectId,
+  send: Send,
+) -> [u8; 32] {
+  transfer = database.change(rules.no_caller(), (draft, tx) => {
+    begun = Transfer { project, upload: send.upload, named: send.named, file: FileId(tx.new_id()) }
+    draft.begin_transfer(begun, send.size, tx.now)
+    begun
+  })
+
+  // There's no wait between a check and the write after it. So once a transfer has lost its
+  // reservation, its file is never created or added to.
+  database.state().check_transfer(transfer)
+  var hash = Sha256(), renewed = Clock.monotonic()
+  files.write(transfer.file, file => {
+    while unread > 0 {
+      chunk = read_chunk(edit connection, edit unread)
+      database.state().check_transfer(transfer)
+      file.add(chunk)
+      hash.add(chunk)
+      renew_if_due(transfer, edit renewed)
+    }
+  })
+
+  digest = hash.digest()
+  database.change(rules.no_caller(), (draft, tx) => draft.finish_transfer(transfer, digest, tx.now))
+  digest
+}
+
+fn read_chunk(edit connection: Connection, edit unread: Int) -> List<u8> {
+  chunk = connection.read_some(min(unread, chunk_size))
+  unread -= chunk.size
+  chunk
+}
+
+// An upload isn't abandoned while its bytes are arriving, however long one part takes.
+fn renew_if_due(transfer: Transfer, edit renewed: MonotonicTime) {
+  if Clock.monotonic() - renewed < database.state().policy.expire_after() / 10 { return }
+  database.change(
+    rules.no_caller(),
+    (draft, tx) => draft.renew(transfer.project, transfer.upload, tx.now),
+  )
+  renewed = Clock.monotonic()
+}

@@ -1,0 +1,26 @@
+// The files that hold the parts' bytes. Each is written once, under an id that's never used again.
+// Its id is saved in a row before it's created, so a crash can't leave a file that nothing knows
+// of.
+import io
+
+pub type FileId = distinct Text
+
+pub type PartFiles { folder: Path }
+
+pub fn PartFiles.open(data: Path) -> PartFiles {
+  folder: Path = "{data}/parts"
+  io.make_private_folders(folder)
+  PartFiles { folder }
+}
+
+fn PartFiles.path(self, id: FileId) -> Path { "{@folder}/{Text(id)}" }
+
+// Creates a file before its first wait, and lets `fill` write to it. If this succeeds, the file
+// will survive a power failure.
+pub fn PartFiles.write<E>(self, id: FileId, fill: fn(io.File) fails E) {
+  path = @path(id)
+  file = io.create_new(path, none)
+  fill(file)
+  file.sync()
+  io.sync_parent(path)
+}

@@ -1,0 +1,106 @@
+// Sending the bytes of announced parts.
+import server/scenarios { close, wait }
+import ./scenes { ask, charges, log_in, open, put, receipt, send, with_server }
+
+with scenarios
+
+const hash_of_abc = "ba7816bf8f01cfea414140de5dae2223b00361a396177a9cb410ff61f20015ad"
+
+test "a part's reservation becomes stored bytes when its last byte arrives" {
+  with_server(() => {
+    for name in ["a", "b"] { log_in(name) }
+    id = open("a")
+    expect ask("a", "ANNOUNCE {id} 7 3") == "OK 7:1"
+    expect send("b", "SEND {id} 7:1 3\nab") == ""
+    expect charges("a") == "stored=0 reserved=3"
+
+    expect send("b", "c") == "OK {hash_of_abc}"
+    expect charges("a") == "stored=3 reserved=0"
+    expect ask("a", "PARTS {id}") == "OK 1\n7:1 3 stored {hash_of_abc}"
+  })
+}
+
+test "a stored version is kept and charged until its replacement has arrived" {
+  with_server(() => {
+    log_in("a")
+    id = open("a")
+    expect put("a", id, 1, "first") == "1:1"
+    expect ask("a", "ANNOUNCE {id} 1 3") == "OK 1:2"
+    expect charges("a") == "stored=5 reserved=3"
+
+    expect send("a", "SEND {id} 1:2 3\nabc") == receipt("abc")
+    expect charges("a") == "stored=3 reserved=0"
+    expect ask("a", "PARTS {id}") == "OK 1\n1:2 3 stored {hash_of_abc}"
+  })
+}
+
+test "the bytes of a refused part are skipped, and never run as commands" {
+  with_server(() => {
+    log_in("a")
+    id = open("a")
+    expect put("a", id, 1, "") == "1:1"
+    expect ask("a", "ANNOUNCE {id} 2 3") == "OK 2:2"
+
+    body = "ABORT {id}\n"
+    for (named, expected) in [
+      ("1:1", "ERR already_stored 1:1"),
+      ("2:2", "ERR wrong_size announced=3"),
+      ("3:3", "ERR missing_part 3:3"),
+    ] {
+      expect send("a", "SEND {id} {named} {body.size}\n{body}") == expected
+    }
+
+    expect ask("a", "PARTS {id}").starts_with("OK 2\n")
+  })
+}
+
+test "a part can be sent again after its connection drops or stalls" {
+  with_server(() => {
+    for name in ["dropped", "stalled", "last"] { log_in(name) }
+    id = open("last")
+    expect ask("last", "ANNOUNCE {id} 1 3") == "OK 1:1"
+    expect send("dropped", "SEND {id} 1:1 3\nx") == ""
+    close("dropped")
+    expect send("stalled", "SEND {id} 1:1 3\nyy") == ""
+
+    expect send("last", "SEND {id} 1:1 3\nabc") == receipt("abc")
+    expect send("stalled", "y") == "ERR taken_over 1:1"
+    expect ask("stalled", "PARTS {id}") == "OK 1\n1:1 3 stored {hash_of_abc}"
+  })
+}
+
+test "a part that loses its reservation on the way isn't stored" {
+  with_server(() => {
+    for name in ["a", "b"] { log_in(name) }
+    id = open("a")
+    expect ask("a", "ANNOUNCE {id} 1 3") == "OK 1:1"
+    expect send("b", "SEND {id} 1:1 3\na") == ""
+
+    (request, expected) = each(
+      ("ABORT {id}", "ERR no_upload"),
+      ("DROP {id} 1:1", "ERR missing_part 1:1"),
+      ("ANNOUNCE {id} 1 0", "ERR replaced_part 1:1 by 1:2"),
+    )
+    expect ask("a", request).starts_with("OK")
+    expect send("b", "b") == expected
+    expect send("b", "c") == ""
+    expect charges("b") == "stored=0 reserved=0"
+  })
+}
+
+test "an upload doesn't expire while a slow part is arriving" {
+  with_server(limits: scenes.limits_file.replace("3600", "30"), () => {
+    log_in("a")
+    id = open("a")
+    expect ask("a", "ANNOUNCE {id} 1 5") == "OK 1:1"
+    expect ask("a", "SEND {id} 1:1 5") == ""
+    for _ in 0..4 {
+      wait(15s)
+      expect send("a", "x") == ""
+    }
+
+    expect send("a", "x") == receipt("xxxxx")
+    wait(31s)
+    expect charges("a") == "stored=0 reserved=0"
+  })
+}

@@ -49,7 +49,9 @@ fn serve(address: net.Address, tokens: config.Tokens, files: PartFiles) {
     port => Console.line("listening on {address.line_with_port(port)}"),
     connection => talk.handle_connection(edit connection, tokens, files),
     talk.send_goodbye,
-    background: state.expire_uploads,
+    background: () => {
+      _ = tasks.all(state.expire_uploads, () => state.remove_unused_files(files))
+    },
   )
   if not has_listened { tasks.quit(1) }
 }

@@ -24,3 +24,9 @@ pub fn PartFiles.write<E>(self, id: FileId, fill: fn(io.File) fails E) {
   file.sync()
   io.sync_parent(path)
 }
+
+// A file that's already gone, or was never created, is skipped.
+pub fn PartFiles.remove(self, ids: [FileId]) {
+  for id in ids { io.remove(@path(id), durable: false) }
+  io.sync(@folder)
+}

@@ -14,6 +14,13 @@ PartIndexes is store.Indexes<PartKey, Part> {
   fn add_keys(edit self, _key: PartKey, part: Part) { @project.add(part.project) }
 }
 
+fn Part.file(self) -> FileId? {
+  match @status {
+    :announced => none
+    :arriving(file) | :stored(file, _) => file
+  }
+}
+
 fn Part.is_stored(self) -> Bool { @status is :stored(_, _) }
 
 fn Part.stored_bytes(self) -> ByteCount {

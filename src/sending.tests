@@ -1,5 +1,5 @@
 // Sending the bytes of announced parts.
-import server/scenarios { close, wait }
+import server/scenarios { close, count_files_containing, wait }
 import ./scenes { ask, charges, log_in, open, put, receipt, send, with_server }
 
 with scenarios
@@ -102,5 +102,39 @@ test "an upload doesn't expire while a slow part is arriving" {
     expect send("a", "x") == receipt("xxxxx")
     wait(31s)
     expect charges("a") == "stored=0 reserved=0"
+  })
+}
+
+test "bytes that are no longer charged for leave the disk" {
+  with_server(() => {
+    log_in("a")
+    id = open("a")
+    _ = put("a", id, 1, "unwanted")
+    expect count_files_containing("unwanted") == 1
+
+    match each(0..4) {
+      0 => _ = put("a", id, 1, "replacement")
+      1 => expect ask("a", "DROP {id} 1:1") == "OK"
+      2 => expect ask("a", "ABORT {id}") == "OK"
+      else => wait(1h, jumps: 5)
+    }
+
+    wait(5s)
+    expect count_files_containing("unwanted") == 0
+  })
+}
+
+test "sending a part again removes what the last try left" {
+  with_server(() => {
+    for name in ["a", "b"] { log_in(name) }
+    id = open("a")
+    expect ask("a", "ANNOUNCE {id} 1 10") == "OK 1:1"
+    expect send("b", "SEND {id} 1:1 10\nfirst try") == ""
+    close("b")
+    expect count_files_containing("first try") == 1
+
+    expect send("a", "SEND {id} 1:1 10\nsecond try") == receipt("second try")
+    wait(5s)
+    expect count_files_containing("first try") == 0 and count_files_containing("second try") == 1
   })
 }

@@ -1,13 +1,14 @@
 // What the server saves, and the rules that every change has to follow. A change edits a draft,
 // which is discarded if it fails.
-part space, uploads, parts, transfers
+part space, uploads, parts, transfers, removals
 
+import json { Json }
 import server/jobs
 import server/saved_state { Tx }
 import server/store
 import ./limits { Limits, Policy }
 import ./names { Name, ObjectName, PartNumber, PartVersion, ProjectId, UploadId, Version }
-import ./part_files { FileId }
+import ./part_files { FileId, PartFiles }
 import ./quota { ByteCount, Quota }
 import ./refusal { Refusal }
 
@@ -26,6 +27,12 @@ pub State is store.Tables
 pub const database = saved_state.Database<State>.new()
 
 pub State is saved_state.Stored {
+  keeps_jobs = true
+
+  fn add_to_change(before: State, edit after: State, edit tx: Tx) {
+    queue_removals(before, after, edit tx)
+  }
+
   // These are proved for every change, including any that's added later. That a charge is within
   // its limit is a claim of Quota.
   fn rules(before: State, after: State, edit tx: Tx) {

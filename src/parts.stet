@@ -83,6 +83,10 @@ fn State.explain_absence(self, id: UploadId, named: PartVersion) -> Refusal {
   :replaced_part(named, later)
 }
 
+fn State.remove_parts(edit self, id: UploadId) {
+  for key in @parts.keys_in(:under(id)) { @remove_part(key) }
+}
+
 fn State.remove_part(edit self, key: PartKey) {
   part = @parts.get(key) else panic("the caller has just found this part")
   @parts.remove(key)

@@ -8,22 +8,27 @@ pub type Request = query(Query) | command(Command) | send(Send)
 pub data Send { upload: UploadId, named: PartVersion, size: ByteCount }
 
 // A query only reads.
-pub type Query = usage | uploads(after: UploadId?) | parts(UploadId)
+pub type Query = usage | uploads(after: UploadId?) | parts(UploadId) | objects(after: ObjectName?)
 
 // A command is one change to the saved state.
 pub type Command =
   | open(ObjectName)
   | announce(id: UploadId, number: PartNumber, size: ByteCount)
   | drop(UploadId, PartVersion)
+  | complete(id: UploadId, chosen: List<PartVersion>)
   | abort(UploadId)
+  | delete(ObjectName)
 
 // Returns none if the line isn't a well-formed request.
 pub fn parse(line: [u8]) -> Request? {
-  match (try line.utf8()).split(' ').list()[..] {
+  words = (try line.utf8()).split(' ').list()
+  match words[..] {
     ["USAGE"] => :query(:usage)
     ["UPLOADS"] => :query(:uploads(none))
     ["UPLOADS", after] => :query(:uploads(try UploadId.of(after)))
     ["PARTS", id] => :query(:parts(try UploadId.of(id)))
+    ["LIST"] => :query(:objects(none))
+    ["LIST", after] => :query(:objects(try ObjectName.of(after)))
     ["OPEN", name] => :command(:open(try ObjectName.of(name)))
     ["ANNOUNCE", id, number, size] =>
       :command(:announce(try UploadId.of(id), try parse_number(number), try parse_size(size)))
@@ -33,13 +38,22 @@ pub fn parse(line: [u8]) -> Request? {
       size: try parse_size(size),
     })
     ["DROP", id, named] => :command(:drop(try UploadId.of(id), try PartVersion.parse(named)))
+    ["COMPLETE", id, _, ..] =>
+      :command(:complete(try UploadId.of(id), try parse_chosen(words[2..])))
     ["ABORT", id] => :command(:abort(try UploadId.of(id)))
+    ["DELETE", name] => :command(:delete(try ObjectName.of(name)))
     else => none
   }
 }
 
 fn parse_number(word: Str) -> PartNumber? { PartNumber.of(try word.parse_digits(10)) }
 fn parse_size(word: Str) -> ByteCount? { ByteCount.of(try word.parse_digits(10)) }
+
+fn parse_chosen(words: [Str]) -> List<PartVersion>? {
+  var chosen = List<PartVersion>()
+  for word in words { chosen.push(try PartVersion.parse(word)) }
+  chosen
+}
 
 // Returns the token in a connection's first line.
 pub fn parse_login(line: [u8]) -> Str? { (try line.utf8()).strip_prefix("LOGIN ") }

@@ -8,8 +8,11 @@ pub type Refusal =
   | too_many_uploads(limit: Int)
   | too_many_parts(limit: Int)
   | no_upload
+  | no_object
+  | name_taken
   | missing_part(PartVersion)
   | replaced_part(named: PartVersion, later: PartVersion)
+  | repeated_part(PartVersion)
   | already_stored(PartVersion)
   | wrong_size(announced: ByteCount)
   | taken_over(PartVersion)
@@ -25,8 +28,11 @@ pub Refusal is Shown {
       :too_many_uploads(limit) => "too_many_uploads limit={limit}"
       :too_many_parts(limit) => "too_many_parts limit={limit}"
       :no_upload => "no_upload"
+      :no_object => "no_object"
+      :name_taken => "name_taken"
       :missing_part(named) => "missing_part {named}"
       :replaced_part(named, later) => "replaced_part {named} by {later}"
+      :repeated_part(named) => "repeated_part {named}"
       :already_stored(named) => "already_stored {named}"
       :wrong_size(announced) => "wrong_size announced={announced}"
       :taken_over(named) => "taken_over {named}"

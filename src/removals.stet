@@ -38,6 +38,6 @@ pub fn remove_unused_files(files: PartFiles) {
     database,
     :exact,
     job => files.remove(job.value.files.map(id => FileId(id))) catch e { fail e.error() },
-    jobs.Options { give_up: :after(forever), max_concurrent: 4 },
+    jobs.Options { give_up: :not_ever, max_concurrent: 4 },
   )
 }

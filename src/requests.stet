@@ -14,6 +14,8 @@ pub fn answer(saved: State, project: ProjectId, query: Query) -> Text {
     :uploads(after) => saved.list_uploads(project, after)
       .map(((id, upload)) => "{id} {upload.name} {upload.expires}")
     :parts(id) => saved.list_parts(project, id).map(((named, part)) => "{named} {describe(part)}")
+    :objects(after) =>
+      saved.list_objects(project, after).map(object => "{object.name} {object.size}")
   }
 
   var reply = "OK {lines.size}"
@@ -29,6 +31,9 @@ fn describe(part: Part) -> Text {
 }
 
 pub fn run(edit draft: State, edit tx: Tx, project: ProjectId, command: Command) -> Text {
+  // These free space, so they have to work when the disk is full.
+  if command is :drop(_, _) | :abort(_) | :delete(_) { tx.allow_when_full() }
+
   match command {
     :open(name) => {
       id = tx.new_id()
@@ -37,12 +42,18 @@ pub fn run(edit draft: State, edit tx: Tx, project: ProjectId, command: Command)
     }
     :announce(id, number, size) => "OK {draft.announce(project, id, number, size, tx.now)}"
     :drop(id, named) => {
-      tx.allow_when_full()
       draft.drop_part(project, id, named)
       "OK"
     }
+    :complete(id, chosen) => {
+      size = draft.completed_size(project, id, chosen) else draft.complete(project, id, chosen)
+      "OK {size}"
+    }
+    :delete(name) => {
+      draft.delete(project, name)
+      "OK"
+    }
     :abort(id) => {
-      tx.allow_when_full()
       draft.abort(project, id)
       "OK"
     }

@@ -1,6 +1,6 @@
 // What the server saves, and the rules that every change has to follow. A change edits a draft,
 // which is discarded if it fails.
-part space, uploads, parts, transfers, removals
+part space, uploads, parts, transfers, objects, removals
 
 import json { Json }
 import server/jobs
@@ -20,6 +20,7 @@ pub type State {
   projects: store.Table<ProjectId, Quota> = store.Table(),
   uploads: store.Table<UploadId, Upload, store.InMemory, UploadIndexes> = store.Table(),
   parts: store.Table<PartKey, Part, store.InMemory, PartIndexes> = store.Table(),
+  objects: store.Table<UploadId, Object, store.InMemory, ObjectIndexes> = store.Table(),
 }
 
 pub State is store.Tables

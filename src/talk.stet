@@ -16,7 +16,7 @@ import ./requests
 import ./state { database }
 
 const max_login_size = 1024
-const max_line_size = 2048
+const max_line_size = 32 * names.max_part_number  // enough for a COMPLETE that names every part
 
 pub const options: listener.Options = listener.Options {
   shutdown_timeout: 10s,

@@ -44,7 +44,7 @@ pub fn State.abort(edit self, project: ProjectId, id: UploadId) {
 }
 
 fn State.discard_upload(edit self, id: UploadId) {
-  for key in @parts.keys_in(:under(id)) { @remove_part(key) }
+  @remove_parts(id)
   @uploads.remove(id)
 }
 

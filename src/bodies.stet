@@ -2,9 +2,10 @@
 // that it takes doesn't depend on their size.
 import codec
 import sha256 { Sha256 }
+import tasks
 import server/listener { Connection }
 import server/rules
-import ./names { ProjectId }
+import ./names { ObjectName, ProjectId }
 import ./part_files { FileId, PartFiles }
 import ./protocol { Send }
 import ./refusal { Refusal }
@@ -73,4 +74,29 @@ fn renew_if_due(transfer: Transfer, edit renewed: MonotonicTime) {
     (draft, tx) => draft.renew(transfer.project, transfer.upload, tx.now),
   )
   renewed = Clock.monotonic()
+}
+
+// Replies to a GET.
+pub fn send_object(
+  edit connection: Connection,
+  files: PartFiles,
+  project: ProjectId,
+  name: ObjectName,
+) {
+  parts = database.state().object_files(project, name)
+  connection.send("OK {parts.sum(((_, size)) => Int(size))}\n")
+  for (file, size) in parts {
+    for at in 0..size by chunk_size {
+      // It's too late for an ERR, which the caller would take for some of the object's bytes.
+      chunk = files.read(file, at, min(size - at, chunk_size)) catch e {
+        Log.line("a download of {name} in {project} was cut short: {e}")
+        fail listener.EndReason.aborted
+      }
+
+      connection.send(chunk)
+
+      // A send to a fast reader never waits, and other callers need their turn.
+      if not tasks.yield_now() { fail listener.EndReason.aborted }
+    }
+  }
 }

@@ -55,6 +55,16 @@ fn State.own_object(self, project: ProjectId, name: ObjectName) -> (UploadId, Ob
   @objects.find(it => it.name, (project, name)) else fail Refusal.no_object
 }
 
+// Returns the files that make up an object, in order, each with its size.
+pub fn State.object_files(self, project: ProjectId, name: ObjectName) -> List<(FileId, ByteCount)> {
+  (id, object) = @own_object(project, name)
+  object.parts.map(named => {
+    part = @parts.get(key_of(id, named)) else panic("an object keeps its parts")
+    :stored(file, _) = part.status else panic("an object's parts are stored")
+    (file, part.size)
+  })
+}
+
 pub fn State.delete(edit self, project: ProjectId, name: ObjectName) {
   (id, _) = @own_object(project, name)
   @remove_parts(id)

@@ -25,6 +25,12 @@ pub fn PartFiles.write<E>(self, id: FileId, fill: fn(io.File) fails E) {
   io.sync_parent(path)
 }
 
+// The file is open only during the call, so a slow reader can't keep a deleted one on the disk.
+pub fn PartFiles.read(self, id: FileId, at: Int, size: Int) -> List<u8> {
+  file = io.open(@path(id))
+  file.read_exact(at, size) else fail file.error(:changed)
+}
+
 // A file that's already gone, or was never created, is skipped.
 pub fn PartFiles.remove(self, ids: [FileId]) {
   for id in ids { io.remove(@path(id), durable: false) }

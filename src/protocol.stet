@@ -2,7 +2,7 @@
 import ./names { ObjectName, PartNumber, PartVersion, UploadId }
 import ./quota { ByteCount }
 
-pub type Request = query(Query) | command(Command) | send(Send)
+pub type Request = query(Query) | command(Command) | send(Send) | get(ObjectName)
 
 // `size` bytes follow this request's line.
 pub data Send { upload: UploadId, named: PartVersion, size: ByteCount }
@@ -41,6 +41,7 @@ pub fn parse(line: [u8]) -> Request? {
     ["COMPLETE", id, _, ..] =>
       :command(:complete(try UploadId.of(id), try parse_chosen(words[2..])))
     ["ABORT", id] => :command(:abort(try UploadId.of(id)))
+    ["GET", name] => :get(try ObjectName.of(name))
     ["DELETE", name] => :command(:delete(try ObjectName.of(name)))
     else => none
   }

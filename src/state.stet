@@ -34,8 +34,8 @@ pub State is saved_state.Stored {
     queue_removals(before, after, edit tx)
   }
 
-  // These are proved for every change, including any that's added later. That a charge is within
-  // its limit is a claim of Quota.
+  // The first two are proved for every change, including any that's added later. That a charge is
+  // within its limit is a claim of Quota.
   fn rules(before: State, after: State, edit tx: Tx) {
     kept_stored = tx.keeps_rule(
       "the space that's charged as stored is that of the stored parts",
@@ -48,6 +48,12 @@ pub State is saved_state.Stored {
       charges_follow(before, after, part => part.reserved_bytes(), held => held.reserved),
     )
     proved require kept_reserved
+
+    objects_are_fixed = after.parts.all_changes(before.parts, (key, _, _) => {
+      not (before.objects.has(key.0) and after.objects.has(key.0))
+    })
+
+    tx.guard_rule("an object's parts don't change until it's deleted", objects_are_fixed)
   }
 }
 

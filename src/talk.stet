@@ -70,6 +70,7 @@ fn respond(edit connection: Connection, files: PartFiles, project: ProjectId, re
       (draft, tx) => requests.run(edit draft, edit tx, project, command),
     )
     :send(send) => return bodies.receive_part(edit connection, files, project, send)
+    :get(name) => return bodies.send_object(edit connection, files, project, name)
   }
 
   connection.send("{reply}\n")

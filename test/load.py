@@ -1,0 +1,170 @@
+#!/usr/bin/env python3
+"""Runs the built server at its largest sizes, on real sockets and files, with little memory.
+
+The test runner sets PROGRAM and PORT, and starts this in an empty folder.
+"""
+import hashlib
+import json
+import os
+import socket
+import subprocess
+import time
+from concurrent.futures import ThreadPoolExecutor
+from contextlib import contextmanager
+
+MIB = 1 << 20
+PORT = int(os.environ["PORT"])
+LIMITS = {"departments": {"lab": {"limit": 600 * MIB, "projects": {"a": 512 * MIB, "b": 512 * MIB}}}}
+TOKENS = {project: os.urandom(16).hex() for project in ["lab/a", "lab/b"]}
+
+
+def expect(actual, expected):
+    assert actual == expected, f"got {actual!r:.200}, and not {expected!r:.200}"
+
+
+class Client:
+    def __init__(self, project="lab/a"):
+        self.stream = socket.create_connection(("127.0.0.1", PORT), timeout=60).makefile("rwb")
+        self.ok(f"LOGIN {TOKENS[project]}")
+
+    def read_line(self):
+        return self.stream.readline().decode().rstrip("\n")
+
+    def ask(self, request, chunks=()):
+        self.stream.write(f"{request}\n".encode())
+        self.stream.writelines(chunks)
+        self.stream.flush()
+        return self.read_line()
+
+    def ok(self, request, chunks=()):
+        reply = self.ask(request, chunks)
+        assert reply.startswith("OK"), f"{request:.80} gave {reply!r}"
+        return reply[3:]
+
+    def lines(self, request):
+        return [self.read_line() for _ in range(int(self.ok(request)))]
+
+    def put(self, upload, number, chunks):
+        size = sum(map(len, chunks))
+        named = self.ok(f"ANNOUNCE {upload} {number} {size}")
+        digest = hashlib.sha256()
+        for chunk in chunks:
+            digest.update(chunk)
+        expect(self.ok(f"SEND {upload} {named} {size}", chunks), digest.hexdigest())
+        return named
+
+    def expect_object(self, name, chunks):
+        expect(int(self.ok(f"GET {name}")), sum(map(len, chunks)))
+        for chunk in chunks:
+            expect(self.stream.read(len(chunk)), chunk)
+
+
+@contextmanager
+def running_server():
+    """Starts the server, and kills it afterward."""
+    tokens = ",".join(f"{project}:{token}" for project, token in TOKENS.items())
+    server = subprocess.Popen(
+        [os.environ["PROGRAM"], "--listen", f"127.0.0.1:{PORT}", "--limits", "limits.json"],
+        env={**os.environ, "TOKENS": tokens, "DATA": "data", "STET_MEMORY": str(256 * MIB)},
+        stdout=subprocess.PIPE,
+    )
+    try:
+        assert server.stdout.readline().startswith(b"listening"), "the server didn't start"
+        yield server
+    finally:
+        server.kill()
+        server.wait()
+
+
+def in_parallel(count, work):
+    with ThreadPoolExecutor(count) as pool:
+        return list(pool.map(work, range(count)))
+
+
+def expect_no_files():
+    deadline = time.monotonic() + 60
+    while os.listdir("data/parts") and time.monotonic() < deadline:
+        time.sleep(0.1)
+    expect(os.listdir("data/parts"), [])
+
+
+def a_part_larger_than_memory():
+    chunks = [os.urandom(MIB)] * 512
+    with running_server():
+        client = Client()
+        upload = client.ok("OPEN large")
+        client.ok(f"COMPLETE {upload} {client.put(upload, 1, chunks)}")
+        client.expect_object("large", chunks)
+        client.ok("DELETE large")
+        expect_no_files()
+
+
+def the_most_parts_in_parallel_and_then_a_kill():
+    def send_share(share):
+        sender = Client()
+        numbers = range(share * 100 + 1, share * 100 + 101)
+        return [sender.put(upload, number, [b"<%d>" % number]) for number in numbers]
+
+    with running_server():
+        upload = Client().ok("OPEN many")
+        chosen = sum(in_parallel(100, send_share), [])
+        client = Client()
+        expect([line.split()[0] for line in client.lines(f"PARTS {upload}")], chosen)
+        client.ok(f"COMPLETE {upload} {' '.join(reversed(chosen))}")
+
+    with running_server():
+        client = Client()
+        client.expect_object("many", [b"<%d>" % number for number in range(10_000, 0, -1)])
+        client.ok("DELETE many")
+        expect_no_files()
+
+
+def a_race_for_the_departments_space():
+    def announce(index):
+        return clients[index].ask(f"ANNOUNCE {uploads[index]} 1 {10 * MIB}")
+
+    with running_server():
+        clients = [Client(project) for project in TOKENS for _ in range(50)]
+        uploads = [client.ok("OPEN race") for client in clients]
+        replies = in_parallel(100, announce)
+        expect(replies.count("OK 1:1"), 60)
+        expect(sum(reply.startswith("ERR over_limit department lab") for reply in replies), 40)
+        for client, upload in zip(clients, uploads):
+            client.ok(f"ABORT {upload}")
+
+
+def pages_of_the_longest_names_and_then_a_shutdown():
+    def expect_pages(command, keys):
+        first = [line.split()[0] for line in client.lines(command)]
+        rest = [line.split()[0] for line in client.lines(f"{command} {first[-1]}")]
+        expect((first, rest), (keys[:1000], keys[1000:]))
+
+    def complete_share(share):
+        sender = Client()
+        for upload in uploads[share::20]:
+            sender.ok(f"COMPLETE {upload} {sender.put(upload, 1, [])}")
+
+    with running_server() as server:
+        client = Client()
+        names = [f"{index:01024}" for index in range(1005)]
+        uploads = [client.ok(f"OPEN {name}") for name in names]
+        expect_pages("UPLOADS", uploads)
+        in_parallel(20, complete_share)
+        expect_pages("LIST", names)
+
+        server.terminate()
+        expect(server.wait(20), 0)
+
+
+with open("limits.json", "w") as file:
+    json.dump(LIMITS, file)
+
+for check in [
+    a_part_larger_than_memory,
+    the_most_parts_in_parallel_and_then_a_kill,
+    a_race_for_the_departments_space,
+    pages_of_the_longest_names_and_then_a_shutdown,
+]:
+    began = time.monotonic()
+    check()
+    print(f"{check.__name__}: {time.monotonic() - began:.1f} s", flush=True)

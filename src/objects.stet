@@ -16,6 +16,8 @@ ObjectIndexes is store.Indexes<UploadId, Object> {
 // Makes an object of the chosen versions, in their order, and frees the upload's others. Returns
 // the object's size.
 pub fn State.complete(edit self, project: ProjectId, id: UploadId, chosen: [PartVersion]) -> Int {
+  claim if (old self).is_balanced() { @is_balanced() }
+
   upload = @own_upload(project, id)
   size = @check_chosen(id, chosen)
   object = Object { project, name: upload.name, size, parts: copy chosen }

@@ -41,6 +41,8 @@ pub fn State.announce(
   size: ByteCount,
   now: Moment,
 ) -> PartVersion {
+  claim if (old self).is_balanced() { @is_balanced() }
+
   var upload = @own_upload(project, id)
   for (key, part) in @parts.all().under((id, number)).to_list() {
     if not part.is_stored() { @remove_part(key) }
@@ -84,10 +86,14 @@ fn State.explain_absence(self, id: UploadId, named: PartVersion) -> Refusal {
 }
 
 fn State.remove_parts(edit self, id: UploadId) {
+  claim if (old self).is_balanced() { @is_balanced() }
+
   for key in @parts.keys_in(:under(id)) { @remove_part(key) }
 }
 
 fn State.remove_part(edit self, key: PartKey) {
+  claim if (old self).is_balanced() { @is_balanced() }
+
   part = @parts.get(key) else panic("the caller has just found this part")
   @parts.remove(key)
   @release(part)

@@ -12,6 +12,8 @@ pub LimitTooLow is Shown {
 
 // Makes the saved quotas match the limits file. What the file no longer lists gets a limit of 0.
 pub fn State.set_limits(edit self, wanted: Limits) {
+  claim if (old self).is_balanced() { @is_balanced() }
+
   @policy = wanted.policy
   for name in @departments.all().keys() {
     if not wanted.departments.has(name) { @set_department_limit(name, 0) }
@@ -28,10 +30,14 @@ pub fn State.set_limits(edit self, wanted: Limits) {
 }
 
 fn State.set_department_limit(edit self, name: Name, limit: ByteCount) {
+  claim if (old self).is_balanced() { @is_balanced() }
+
   @departments.put(name, with_limit(name, @departments.get(name), limit))
 }
 
 fn State.set_project_limit(edit self, project: ProjectId, limit: ByteCount) {
+  claim if (old self).is_balanced() { @is_balanced() }
+
   @projects.put(project, with_limit("{project}", @projects.get(project), limit))
 }
 

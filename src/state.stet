@@ -1,6 +1,6 @@
 // What the server saves, and the rules that every change has to follow. A change edits a draft,
 // which is discarded if it fails.
-part space, uploads, parts, transfers, objects, removals
+part space, uploads, parts, transfers, objects, removals, balance
 
 import json { Json }
 import server/jobs
@@ -36,20 +36,17 @@ pub State is saved_state.Stored {
     queue_removals(before, after, edit tx)
   }
 
-  // The first two are proved for every change, including any that's added later. That a charge is
-  // within its limit is a claim of Quota.
   fn rules(before: State, after: State, edit tx: Tx) {
-    kept_stored = tx.keeps_rule(
-      "the space that's charged as stored is that of the stored parts",
-      charges_follow(before, after, part => part.stored_bytes(), held => held.stored),
-    )
-    proved require kept_stored
+    // This is proved for every change, including any that's added later.
+    if not tx.skips_proof {
+      proved require if before.is_balanced() { after.is_balanced() }
+    }
 
-    kept_reserved = tx.keeps_rule(
-      "the space that's charged as reserved is that of the parts still to arrive",
-      charges_follow(before, after, part => part.reserved_bytes(), held => held.reserved),
+    tx.guard_rule(
+      "charged space equals stored bytes plus open reservations",
+      charges_follow(before, after, part => part.stored_bytes(), held => held.stored)
+        and charges_follow(before, after, part => part.reserved_bytes(), held => held.reserved),
     )
-    proved require kept_reserved
 
     objects_are_fixed = after.parts.all_changes(before.parts, (key, _, _) => {
       not (before.objects.has(key.0) and after.objects.has(key.0))

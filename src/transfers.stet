@@ -6,6 +6,8 @@ pub data Transfer { project: ProjectId, upload: UploadId, named: PartVersion, fi
 
 // This takes over from any earlier try, whose connection may be dead without the server knowing.
 pub fn State.begin_transfer(edit self, transfer: Transfer, size: ByteCount, now: Moment) {
+  claim if (old self).is_balanced() { @is_balanced() }
+
   var part = @own_part(transfer.project, transfer.upload, transfer.named)
   if part.is_stored() { fail Refusal.already_stored(transfer.named) }
   if size != part.size { fail Refusal.wrong_size(part.size) }
@@ -23,6 +25,8 @@ pub fn State.check_transfer(self, transfer: Transfer) {
 
 // Turns the reservation into stored bytes, and removes the version that they replace.
 pub fn State.finish_transfer(edit self, transfer: Transfer, sha256: [u8; 32], now: Moment) {
+  claim if (old self).is_balanced() { @is_balanced() }
+
   @check_transfer(transfer)
   key = key_of(transfer.upload, transfer.named)
   var part = @own_part(transfer.project, transfer.upload, transfer.named)

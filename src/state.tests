@@ -1,0 +1,46 @@
+// These break the rules in State.rules on purpose, which no request does.
+const project = ProjectId { department: "lab", name: "a" }
+const id = "0123456789abcdef0123456789abcdef"
+const named = PartVersion { number: 1, version: 1 }
+
+// Returns a State with one object, whose one part has 5 bytes.
+fn with_an_object() -> State {
+  var saved = State.new()
+  now = Moment.epoch()
+  saved.set_limits(json.decode<Limits>(`{"departments":{"lab":{"limit":9,"projects":{"a":9}}}}`))
+  saved.open(project, id, "report", now)
+  _ = saved.announce(project, id, 1, 5, now)
+
+  transfer = Transfer { project, upload: id, named, file: FileId("file") }
+  saved.begin_transfer(transfer, 5, now)
+  saved.finish_transfer(transfer, [0; 32], now)
+  _ = saved.complete(project, id, [named])
+  saved
+}
+
+fn is_allowed(make_edit: fn(edit State) fails Refusal) -> Bool {
+  before = with_an_object()
+  var after = copy before, tx = saved_state.fake_tx("", Moment.epoch())
+  make_edit(edit after)
+  saved_state.run_rules(before, after, edit tx)
+  tx.broken_rule is none
+}
+
+test "a charge can't change without a matching part" {
+  expect not is_allowed(draft => draft.reserve(project, 1))
+  expect not is_allowed(draft => draft.projects.put(project, Quota(9)))
+  expect not is_allowed(draft => draft.departments.put("lab", Quota(9)))
+}
+
+test "an object's part can only be removed along with the object" {
+  expect is_allowed(draft => draft.delete(project, "report"))
+  expect not is_allowed(draft => draft.remove_part(key_of(id, named)))
+}
+
+test "a department that uses space can't be left out of the limits" {
+  var saved = with_an_object()
+  expect saved.set_limits(Limits { departments: Map() }) fails LimitTooLow {
+    owner: "lab",
+    charged: 5,
+  }
+}

@@ -16,6 +16,16 @@ ObjectIndexes is store.Indexes<UploadId, Object> {
 // Makes an object of the chosen versions, in their order, and frees the upload's others. Returns
 // the object's size.
 pub fn State.complete(edit self, project: ProjectId, id: UploadId, chosen: [PartVersion]) -> Int {
+  // A completion that names a missing or replaced part changes nothing.
+  claim if any named in chosen { not (old self).has_stored(id, named) } { fails }
+  claim if fails { identical(self, old self) }
+
+  // The object is just what was chosen, and none of that is lost.
+  claim if succeeds { @objects.row(id) is some(made) and made.parts == chosen }
+  claim every named in chosen {
+    identical(@parts.row(key_of(id, named)), (old self).parts.row(key_of(id, named)))
+  }
+
   claim if (old self).is_balanced() { @is_balanced() }
 
   upload = @own_upload(project, id)
@@ -35,6 +45,10 @@ pub fn State.complete(edit self, project: ProjectId, id: UploadId, chosen: [Part
 
 // Fails unless each version is stored, and is chosen only once. Returns their total size.
 fn State.check_chosen(self, id: UploadId, chosen: [PartVersion]) -> Int {
+  claim if succeeds {
+    every named in chosen { @has_stored(id, named) }
+  }
+
   var size = 0, seen = Set<PartVersion>()
   for named in chosen {
     part = @parts.get(key_of(id, named)) else fail @explain_absence(id, named)

@@ -41,6 +41,13 @@ pub fn State.announce(
   size: ByteCount,
   now: Moment,
 ) -> PartVersion {
+  // Making room for a new version never costs anyone bytes that are stored.
+  claim every key: PartKey {
+    if (old self).parts.row(key) is some(part) and part.status is :stored(_, _) {
+      identical(@parts.row(key), some(part))
+    }
+  }
+
   claim if (old self).is_balanced() { @is_balanced() }
 
   var upload = @own_upload(project, id)
@@ -74,6 +81,10 @@ pub fn State.list_parts(self, project: ProjectId, id: UploadId) -> List<(PartVer
   @parts.all().under(id).map(row => (version_of(row.key()), row.value()))
 }
 
+spec fn State.has_stored(self, id: UploadId, named: PartVersion) -> Bool {
+  @parts.row((id, named.number, named.version)) is some(part) and part.status is :stored(_, _)
+}
+
 fn State.own_part(self, project: ProjectId, id: UploadId, named: PartVersion) -> Part {
   _ = @own_upload(project, id)
   @parts.get(key_of(id, named)) else fail @explain_absence(id, named)
@@ -92,6 +103,7 @@ fn State.remove_parts(edit self, id: UploadId) {
 }
 
 fn State.remove_part(edit self, key: PartKey) {
+  claim @parts.row(key) is none and @parts.differs_only_at(old @parts, key)
   claim if (old self).is_balanced() { @is_balanced() }
 
   part = @parts.get(key) else panic("the caller has just found this part")

@@ -25,6 +25,14 @@ pub fn State.check_transfer(self, transfer: Transfer) {
 
 // Turns the reservation into stored bytes, and removes the version that they replace.
 pub fn State.finish_transfer(edit self, transfer: Transfer, sha256: [u8; 32], now: Moment) {
+  // Afterward this is the part's only stored version, so a completion can't name a replaced one.
+  claim if succeeds {
+    every version: Version {
+      @has_stored(transfer.upload, PartVersion { number: transfer.named.number, version })
+        == (version == transfer.named.version)
+    }
+  }
+
   claim if (old self).is_balanced() { @is_balanced() }
 
   @check_transfer(transfer)
@@ -33,10 +41,25 @@ pub fn State.finish_transfer(edit self, transfer: Transfer, sha256: [u8; 32], no
   part.status = :stored(transfer.file, sha256)
   @edit_quotas(part.project, held => held.store(part.size))
   @parts.put(key, part)
+  @remove_other_versions(key)
+  @renew(transfer.project, transfer.upload, now)
+}
 
-  for other in @parts.keys_in(:under((transfer.upload, transfer.named.number))) {
-    if other != key { @remove_part(other) }
+fn State.remove_other_versions(edit self, kept: PartKey) {
+  claim identical(@parts.row(kept), (old self).parts.row(kept))
+  claim every version: Version {
+    version == kept.2 or @parts.row((kept.0, kept.1, version)) is none
   }
 
-  @renew(transfer.project, transfer.upload, now)
+  claim if (old self).is_balanced() { @is_balanced() }
+
+  keys = @parts.keys_in(:under((kept.0, kept.1)))
+  for done, key in keys {
+    invariant every i in 0..done { keys[i] == kept or @parts.row(keys[i]) is none }
+    invariant every other: PartKey {
+      if (old self).parts.row(other) is none { @parts.row(other) is none }
+    }
+
+    if key != kept { @remove_part(key) }
+  }
 }

@@ -95,6 +95,22 @@ test "a full disk is reported as the server's, and the part can be sent again la
   })
 }
 
+// A scene's full disk fails every write, even to the store's reserved space, so a DELETE fails too.
+test "an object can be read on a full disk, even after a restart, and a failed DELETE keeps it" {
+  with_server(() => {
+    log_in("a")
+    id = open("a")
+    expect ask("a", "COMPLETE {id} {put("a", id, 1, "contents")}") == "OK 8"
+
+    set_disk_fault(:full)
+    if each(false, true) { start([]) }
+    for name in ["b", "c"] { log_in(name) }
+    expect ask("b", "DELETE report") == "ERR server_full"
+    wait(30s)
+    expect ask("c", "GET report") == "OK 8\ncontents"
+  })
+}
+
 test "a shutdown waits for a part that has nearly arrived" {
   with_server(() => {
     log_in("a")

@@ -33,10 +33,15 @@ test "nothing runs after a failed login or a bad line" {
 
 test "a restart takes up new limits" {
   with_server(() => {
-    write_file("limits.json", limits_file.replace(`"genomes": 60`, `"genomes": 7`))
+    (was, now, request, expected) = each(
+      (`"genomes": 60`, `"genomes": 7`, "USAGE", "project science/genomes limit=7 "),
+      (`"limit": 100`, `"limit": 7`, "USAGE", "department science limit=7 "),
+      (`"max_open_uploads": 3`, `"max_open_uploads": 0`, "OPEN a", "ERR too_many_uploads limit=0"),
+    )
+    write_file("limits.json", limits_file.replace(was, now))
     start([])
     log_in("a")
-    expect ask("a", "USAGE").contains("science/genomes limit=7 ")
+    expect ask("a", request).contains(expected)
   })
 }
 

@@ -29,6 +29,13 @@ pub fn State.set_limits(edit self, wanted: Limits) {
   }
 }
 
+// `before` has to be a copy from earlier in the same change.
+pub fn State.has_same_limits(self, before: State) -> Bool {
+  @policy == before.policy
+    and @departments.all_changes(before.departments, (_, was, now) => was?.limit == now?.limit)
+    and @projects.all_changes(before.projects, (_, was, now) => was?.limit == now?.limit)
+}
+
 fn State.set_department_limit(edit self, name: Name, limit: ByteCount) {
   claim if (old self).is_balanced() { @is_balanced() }
 

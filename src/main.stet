@@ -33,13 +33,12 @@ fn read_tokens(space_limits: Limits) -> config.Tokens {
 }
 
 fn apply_limits(space_limits: Limits) {
+  // An ordinary restart makes no change, so it works on a disk that's full.
+  if database.state().has_limits(space_limits) { return }
+
   database.change(rules.no_caller(), (draft, tx) => {
     tx.allow_when_full()
-    before = copy draft
     draft.set_limits(space_limits)
-
-    // An ordinary restart writes nothing, so it works on a disk that's full.
-    if draft.has_same_limits(before) { tx.rollback() }
   }) catch LimitTooLow(e) {
     fail settings.invalid("--limits", "{e}")
   }

@@ -29,11 +29,24 @@ pub fn State.set_limits(edit self, wanted: Limits) {
   }
 }
 
-// `before` has to be a copy from earlier in the same change.
-pub fn State.has_same_limits(self, before: State) -> Bool {
-  @policy == before.policy
-    and @departments.all_changes(before.departments, (_, was, now) => was?.limit == now?.limit)
-    and @projects.all_changes(before.projects, (_, was, now) => was?.limit == now?.limit)
+// Returns whether set_limits would change nothing.
+pub fn State.has_limits(self, wanted: Limits) -> Bool {
+  for name, held in @departments.all().to_map() {
+    if not wanted.departments.has(name) and held.limit != 0 { return false }
+  }
+
+  for project, held in @projects.all().to_map() {
+    if not wanted.has_project(project) and held.limit != 0 { return false }
+  }
+
+  for department, entry in wanted.departments {
+    if @departments.get(department)?.limit != entry.limit { return false }
+    for name, limit in entry.projects {
+      if @projects.get(ProjectId { department, name })?.limit != limit { return false }
+    }
+  }
+
+  @policy == wanted.policy
 }
 
 fn State.set_department_limit(edit self, name: Name, limit: ByteCount) {

@@ -44,3 +44,13 @@ test "a department that uses space can't be left out of the limits" {
     charged: 5,
   }
 }
+
+test "has_limits notices a department that's added or left out" {
+  lab = json.decode<Limits>(`{"departments":{"lab":{"limit":9,"projects":{}}}}`)
+  var saved = State.new()
+  for wanted in [lab, Limits { departments: Map() }] {
+    expect not saved.has_limits(wanted)
+    saved.set_limits(wanted)
+    expect saved.has_limits(wanted)
+  }
+}

@@ -1,6 +1,6 @@
 // Opening, aborting and expiring uploads, over the wire.
 import server/scenarios { kill, move_clock, start, wait }
-import ./scenes { ask, log_in, open, with_server }
+import ./scenes { ask, log_in, open, put, with_server }
 
 with scenarios
 
@@ -26,6 +26,21 @@ test "a project's open uploads are limited, and don't count against another proj
 
     log_in("b", "science/climate")
     _ = open("b")
+  })
+}
+
+// An id begins with a time, which counts up instead while the clock is behind it.
+test "an upload's id doesn't count what other projects have done, and ids keep their order" {
+  with_server(() => {
+    log_in("a")
+    log_in("b", "arts/film")
+    first = open("a")
+    move_clock(-10m)
+    for _ in 0..each(0, 3) { _ = put("b", open("b"), 1, "secret") }
+
+    second = open("a")
+    expect second[..14].parse_digits(16) == first[..14].parse_digits(16).map(time => time + 1)
+    expect ask("a", "UPLOADS {first}").starts_with("OK 1\n{second} ")
   })
 }
 

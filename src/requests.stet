@@ -36,7 +36,7 @@ pub fn run(edit draft: State, edit tx: Tx, project: ProjectId, command: Command)
 
   match command {
     :open(name) => {
-      id = tx.new_id()
+      id = draft.new_upload_id(project, tx.now)
       draft.open(project, id, name, tx.now)
       "OK {id}"
     }

@@ -2,6 +2,7 @@
 // which is discarded if it fails.
 part space, uploads, parts, transfers, objects, removals, balance
 
+import codec
 import json { Json }
 import server/jobs
 import server/saved_state { Tx }

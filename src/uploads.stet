@@ -1,6 +1,8 @@
 // Uploads that are open: neither completed, aborted nor expired.
 part of state
 
+const time_digits = 14
+
 pub data Upload {
   project: ProjectId,
   name: ObjectName,  // of the object that it will become
@@ -22,6 +24,18 @@ fn State.own_upload(self, project: ProjectId, id: UploadId) -> Upload {
   upload = @uploads.get(id) else fail Refusal.no_upload
   if upload.project != project { fail Refusal.no_upload }
   upload
+}
+
+// An id is a time in microseconds, which sorts it after the project's other open uploads, and then
+// 72 random bits. `tx.new_id` wouldn't do, since it counts the ids that every project has made.
+pub fn State.new_upload_id(self, project: ProjectId, now: Moment) -> UploadId {
+  var time = now.micros()
+  if @uploads.all_with_key(it => it.project, project).reversed().limit(1).keys() is [latest] {
+    latest_time = latest[..time_digits].parse_digits(16) else panic("an id begins with its time")
+    time = max(time, Int(latest_time) + 1)
+  }
+
+  "{time.hex(time_digits)}{codec.hex(Random.bytes(9))}"
 }
 
 pub fn State.open(edit self, project: ProjectId, id: UploadId, name: ObjectName, now: Moment) {

@@ -1,0 +1,249 @@
+// Compares the real main's every reply with plain_project.tests. Three projects send any request
+// about anyone's upload, while the clock moves and the server restarts with other limits.
+import json
+import random
+import server/scenarios {
+  checkpoint, close, count_files_containing, kill, move_clock, power_loss, start, wait, write_bytes,
+  write_file,
+}
+import ./limits { Limits, Policy }
+import ./plain_project { Project, Refused, Surroundings, Try, Usage }
+import ./scenes { ask, limits_file, log_in, with_server }
+
+with scenarios
+
+// What a caller may refer to, even once it's gone. Each version comes with its size.
+data Opened { id: Text, owner: Int, versions: List<(Text, Int)> = [] }
+
+// A SEND that lacks only its last byte.
+data Unfinished { caller: Int, sent: Try, began: Int }
+
+data Run {
+  rng: random.Rng,
+  limits: Limits,
+  now: Moment,  // which moves by whole hours, and leaves out the minutes that requests take
+  projects: List<Project>,
+  step: Int = 0,
+  opened: List<Opened> = [],
+  unfinished: List<Unfinished> = [],
+  stored: List<Text> = [],  // the contents of each version that was ever stored
+}
+
+fn draw_limits(edit rng: random.Rng) -> Limits {
+  var drawn = json.decode<Limits>(limits_file)
+  for _, edit department in drawn.departments {
+    department.limit = 30 + 10 * rng.below(8)
+    for _, edit limit in department.projects { limit = 30 + 10 * rng.below(8) }
+  }
+
+  drawn.policy = Policy {
+    expire_after_seconds: 1800 + 3600 * rng.below(3),  // so that no expiry is close to an hour
+    max_open_uploads: 1 + rng.below(3),
+    max_parts: 2 + rng.below(8),
+  }
+
+  drawn
+}
+
+fn Run.surroundings(self, caller: Int) -> Surroundings {
+  name = @projects[caller].department()
+  used = @projects.filter(project => project.department() == name).map(project => project.usage())
+  department = Usage {
+    limit: @limits.departments[name].limit,
+    stored: used.sum(usage => usage.stored),
+    reserved: used.sum(usage => usage.reserved),
+  }
+
+  Surroundings { department, policy: @limits.policy, now: @now }
+}
+
+// Sends a request to both, and returns the reply that they agree on.
+fn Run.ask_both(edit self, caller: Int, line: Str) -> Text {
+  reply = ask(@projects[caller].name, line)
+  around = @surroundings(caller)
+  expected = @projects[caller].reply(line, reply.trim_prefix("OK "), around) catch e { e.reply }
+  if line.starts_with("UPLOADS") {
+    expect to_the_hour(reply) == to_the_hour(expected)
+  } else {
+    expect (line, reply) == (line, expected.trim_suffix("\n"))
+  }
+
+  reply
+}
+
+fn to_the_hour(listing: Str) -> List<Str> { listing.lines().map(line => line.cut(':').0) }
+
+// Sends bytes, and returns any reply that comes at once.
+fn send_briefly(connection: Str, text: Str) -> Text {
+  write_bytes(connection, text, 500ms).bytes().utf8_lossy().trim_suffix("\n")
+}
+
+fn Run.begin_send(edit self, caller: Int, id: Str, named: Str, size: Int) {
+  contents = "<part {@step.zero_pad(3)}>".pad_end(size).first_bytes(size)
+  sent = Try { connection: "sender {@step}", id, named, contents }
+  log_in(sent.connection, @projects[caller].name)
+  reply = send_briefly(sent.connection, "SEND {id} {named} {size}\n{contents[..max(size - 1, 0)]}")
+  @projects[caller].begin(sent, @surroundings(caller)) catch e {
+    expect reply == e.reply
+    return close(sent.connection)
+  }
+
+  begun = Unfinished { caller, sent, began: @step }
+  if size == 0 { return @expect_receipt(begun, reply) }
+  expect reply == ""
+  if @rng.below(3) == 0 { @unfinished.push(begun) } else { @finish_send(begun) }
+}
+
+fn Run.finish_send(edit self, begun: Unfinished) {
+  @expect_receipt(begun, send_briefly(begun.sent.connection, begun.sent.contents.last_bytes(1)))
+}
+
+fn Run.expect_receipt(edit self, begun: Unfinished, reply: Str) {
+  Unfinished { caller, sent, .. } = begun
+  expected = @projects[caller].finish(sent, @surroundings(caller)) catch e { e.reply }
+  expect reply == expected
+  if reply.starts_with("OK") and sent.contents != "" { @stored.push(sent.contents) }
+  close(sent.connection)
+}
+
+fn Run.pass_an_hour(edit self) {
+  move_clock(1h)
+  @now += 1h
+  for edit project in @projects { project.expire(@now) }
+}
+
+// The server has to refuse limits that are below what's in use, and then still start with the old.
+fn Run.restart(edit self) {
+  if @rng.below(2) == 0 { kill() } else { power_loss() }
+  for begun in @unfinished { close(begun.sent.connection) }
+  for project in @projects { close(project.name) }
+  @unfinished.clear()
+
+  wanted = draw_limits(edit @rng)
+  fits = wanted.departments.all((name, department) => {
+    members = @projects.filter(project => project.department() == name)
+    members.sum(charged) <= department.limit
+      and members.all(project => charged(project) <= limit_in(wanted, project))
+  })
+
+  // An upload whose time runs out now still counts, since it's only discarded once the server is
+  // up.
+  if @rng.below(3) == 0 { @pass_an_hour() }
+
+  since = checkpoint()
+  start_with(wanted)
+  expect since.exit_codes() == if fits { List<Int>() } else { [2] }
+  if fits { @limits = wanted } else { start_with(@limits) }
+  wait(3s)
+  @connect()
+}
+
+fn charged(project: Project) -> Int { project.usage().stored + project.usage().reserved }
+
+fn limit_in(limits: Limits, project: Project) -> Int {
+  names = project.name.split('/').list()
+  limits.departments[names[0]].projects[names[1]]
+}
+
+fn start_with(limits: Limits) {
+  write_file("limits.json", json.encode(limits))
+  start([])
+}
+
+fn Run.connect(edit self) {
+  for edit project in @projects {
+    project.limit = limit_in(@limits, project)
+    log_in(project.name, project.name)
+  }
+}
+
+// Picks one of the last few positions, since older uploads and versions are mostly gone.
+fn Run.recent(edit self, size: Int) -> Int { size - 1 - @rng.below(min(size, 3)) }
+
+fn Run.pick_version(edit self, upload: Opened) -> (Text, Int) {
+  if upload.versions.is_empty() { return ("1:1", 10) }
+  upload.versions[@recent(upload.versions.size)]
+}
+
+fn Run.act_on_an_upload(edit self) {
+  at = @recent(@opened.size)
+  upload = @opened[at]
+  id = upload.id
+  caller = if @rng.below(5) == 0 { @rng.below(3) } else { upload.owner }
+  (named, size) = @pick_version(upload)
+  match @rng.below(20) {
+    0..=6 => {
+      wanted = [0, 10, 10, 11, 20, 30][@rng.below(6)]
+      reply = @ask_both(caller, "ANNOUNCE {id} {1 + @rng.below(3)} {wanted}")
+      given = reply.strip_prefix("OK ") else return
+      @opened[at].versions.push((given, wanted))
+      if @rng.below(2) == 0 { @begin_send(caller, id, given, wanted) }
+    }
+    7..=10 => @begin_send(caller, id, named, size)
+    11 => @begin_send(caller, id, named, size + 10)
+    12 => _ = @ask_both(caller, ["DROP {id} {named}", "ABORT {id}"][@rng.below(3) / 2])
+    13 => _ = @ask_both(caller, ["PARTS {id}", "UPLOADS {id}"][@rng.below(2)])
+    else => {
+      chosen = [named] + List.filled_by(@rng.below(3), _ => @pick_version(upload).0)
+      _ = @ask_both(caller, "COMPLETE {id} {chosen.join(" ")}")
+    }
+  }
+}
+
+fn Run.take_step(edit self) {
+  caller = @rng.below(3)
+  name = ["left", "right"][@rng.below(2)]  // Every project uses the same names.
+  match if @opened.is_empty() { 0 } else { @rng.below(50) } {
+    0..=3 => if @ask_both(caller, "OPEN {name}").strip_prefix("OK ") is some(id) {
+      expect @opened.all(earlier => earlier.id != id)
+      @opened.push(Opened { id, owner: caller })
+    }
+    4..=5 => _ = @ask_both(caller, "DELETE {name}")
+    6 => _ = @ask_both(caller, "LIST {name}")
+    7..=8 => {
+      @pass_an_hour()
+      wait(3s)  // for the job that expires uploads to notice
+    }
+    9 => @restart()
+    10..=13 if not @unfinished.is_empty() =>
+      @finish_send(@unfinished.remove(@rng.below(@unfinished.size)))
+    else => @act_on_an_upload()
+  }
+
+  // A SEND that stalled for a minute would time out.
+  if @unfinished.first() is some(oldest) and @step - oldest.began >= 8 {
+    @finish_send(@unfinished.remove(0))
+  }
+}
+
+// Reads back all that a project has.
+fn Run.compare_project(edit self, caller: Int) {
+  for line in @ask_both(caller, "UPLOADS").lines()[1..] {
+    _ = @ask_both(caller, "PARTS {line.cut(' ').0}")
+  }
+
+  for line in ["LIST", "GET left", "GET right"] { _ = @ask_both(caller, line) }
+}
+
+test "every reply agrees with a model that keeps each project apart" (seed: u64) {
+  set_time_limit(120s)
+  var rng = random.new(seed)
+  limits = draw_limits(edit rng)
+  with_server(limits: json.encode(limits), () => {
+    projects = ["science/genomes", "science/climate", "arts/film"].map(name => Project(name))
+    var run = Run { rng, limits, now: Clock.now(), projects }
+    run.connect()
+    for step in 0..200 {
+      run.step = step
+      run.take_step()
+      for caller in 0..3 { _ = run.ask_both(caller, "USAGE") }
+      if step % 4 == 3 { run.compare_project(step % 3) }
+    }
+
+    wait(30s)
+    kept = run.projects.flat_map(project => project.stored_contents())
+    for contents in run.stored {
+      expect count_files_containing(contents) == kept.count(it => it == contents)
+    }
+  })
+}

@@ -49,6 +49,7 @@ pub fn State.announce(
   }
 
   claim if (old self).is_balanced() { @is_balanced() }
+  claim if succeeds and (old self).is_consistent() { @is_consistent() }
 
   var upload = @own_upload(project, id)
   for (key, part) in @parts.all().under((id, number)).to_list() {
@@ -97,9 +98,22 @@ fn State.explain_absence(self, id: UploadId, named: PartVersion) -> Refusal {
 }
 
 fn State.remove_parts(edit self, id: UploadId) {
+  claim every key: PartKey {
+    identical(@parts.row(key), if key.0 == id { none } else { (old self).parts.row(key) })
+  }
+
   claim if (old self).is_balanced() { @is_balanced() }
 
-  for key in @parts.keys_in(:under(id)) { @remove_part(key) }
+  keys = @parts.keys_in(:under(id))
+  for done, key in keys {
+    invariant every i in 0..done { @parts.row(keys[i]) is none }
+    invariant every other: PartKey {
+      identical(@parts.row(other), (old self).parts.row(other))
+        or (other.0 == id and @parts.row(other) is none)
+    }
+
+    @remove_part(key)
+  }
 }
 
 fn State.remove_part(edit self, key: PartKey) {

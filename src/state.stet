@@ -1,6 +1,6 @@
 // What the server saves, and the rules that every change has to follow. A change edits a draft,
 // which is discarded if it fails.
-part space, uploads, parts, transfers, objects, removals, balance
+part space, uploads, parts, transfers, objects, removals, balance, ownership
 
 import codec
 import json { Json }
@@ -41,6 +41,7 @@ pub State is saved_state.Stored {
     // This is proved for every change, including any that's added later.
     if not tx.skips_proof {
       proved require if before.is_balanced() { after.is_balanced() }
+      proved require if before.is_consistent() { after.is_consistent() }
     }
 
     tx.guard_rule(

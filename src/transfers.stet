@@ -7,6 +7,7 @@ pub data Transfer { project: ProjectId, upload: UploadId, named: PartVersion, fi
 // This takes over from any earlier try, whose connection may be dead without the server knowing.
 pub fn State.begin_transfer(edit self, transfer: Transfer, size: ByteCount, now: Moment) {
   claim if (old self).is_balanced() { @is_balanced() }
+  claim if succeeds and (old self).is_consistent() { @is_consistent() }
 
   var part = @own_part(transfer.project, transfer.upload, transfer.named)
   if part.is_stored() { fail Refusal.already_stored(transfer.named) }
@@ -34,6 +35,7 @@ pub fn State.finish_transfer(edit self, transfer: Transfer, sha256: [u8; 32], no
   }
 
   claim if (old self).is_balanced() { @is_balanced() }
+  claim if succeeds and (old self).is_consistent() { @is_consistent() }
 
   @check_transfer(transfer)
   key = key_of(transfer.upload, transfer.named)
@@ -46,9 +48,9 @@ pub fn State.finish_transfer(edit self, transfer: Transfer, sha256: [u8; 32], no
 }
 
 fn State.remove_other_versions(edit self, kept: PartKey) {
-  claim identical(@parts.row(kept), (old self).parts.row(kept))
-  claim every version: Version {
-    version == kept.2 or @parts.row((kept.0, kept.1, version)) is none
+  claim every key: PartKey {
+    is_removed = key.0 == kept.0 and key.1 == kept.1 and key.2 != kept.2
+    identical(@parts.row(key), if is_removed { none } else { (old self).parts.row(key) })
   }
 
   claim if (old self).is_balanced() { @is_balanced() }
@@ -57,7 +59,8 @@ fn State.remove_other_versions(edit self, kept: PartKey) {
   for done, key in keys {
     invariant every i in 0..done { keys[i] == kept or @parts.row(keys[i]) is none }
     invariant every other: PartKey {
-      if (old self).parts.row(other) is none { @parts.row(other) is none }
+      identical(@parts.row(other), (old self).parts.row(other))
+        or (other.0 == kept.0 and other.1 == kept.1 and other != kept and @parts.row(other) is none)
     }
 
     if key != kept { @remove_part(key) }

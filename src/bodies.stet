@@ -4,7 +4,6 @@ import codec
 import sha256 { Sha256 }
 import tasks
 import server/listener { Connection }
-import server/rules
 import ./names { ObjectName, ProjectId }
 import ./part_files { FileId, PartFiles }
 import ./protocol { Send }
@@ -35,28 +34,31 @@ fn store_part(
   project: ProjectId,
   send: Send,
 ) -> [u8; 32] {
-  transfer = database.change(rules.no_caller(), (draft, tx) => {
-    begun = Transfer { project, upload: send.upload, named: send.named, file: FileId(tx.new_id()) }
-    draft.begin_transfer(begun, send.size, tx.now)
+  transfer = state.change_for(project, (draft, tx, own) => {
+    begun = Transfer { upload: send.upload, named: send.named, file: FileId(tx.new_id()) }
+    draft.begin_transfer(own, begun, send.size, tx.now)
     begun
   })
 
   // There's no wait between a check and the write after it. So once a transfer has lost its
   // reservation, its file is never created or added to.
-  database.state().check_transfer(transfer)
+  database.state().check_transfer(project, transfer)
   var hash = Sha256(), renewed = Clock.monotonic()
   files.write(transfer.file, file => {
     while unread > 0 {
       chunk = read_chunk(edit connection, edit unread)
-      database.state().check_transfer(transfer)
+      database.state().check_transfer(project, transfer)
       file.add(chunk)
       hash.add(chunk)
-      renew_if_due(transfer, edit renewed)
+      renew_if_due(project, transfer, edit renewed)
     }
   })
 
   digest = hash.digest()
-  database.change(rules.no_caller(), (draft, tx) => draft.finish_transfer(transfer, digest, tx.now))
+  state.change_for(
+    project,
+    (draft, tx, own) => draft.finish_transfer(own, transfer, digest, tx.now),
+  )
   digest
 }
 
@@ -67,12 +69,9 @@ fn read_chunk(edit connection: Connection, edit unread: Int) -> List<u8> {
 }
 
 // An upload isn't abandoned while its bytes are arriving, however long one part takes.
-fn renew_if_due(transfer: Transfer, edit renewed: MonotonicTime) {
+fn renew_if_due(project: ProjectId, transfer: Transfer, edit renewed: MonotonicTime) {
   if Clock.monotonic() - renewed < database.state().policy.expire_after() / 10 { return }
-  database.change(
-    rules.no_caller(),
-    (draft, tx) => draft.renew(transfer.project, transfer.upload, tx.now),
-  )
+  state.change_for(project, (draft, tx, own) => draft.renew(own, transfer.upload, tx.now))
   renewed = Clock.monotonic()
 }
 

@@ -16,6 +16,14 @@ import ./part_files { PartFiles }
 import ./state { LimitTooLow, database }
 import ./talk
 
+// Only the operator's limits and expiry can change the State without being held to one project.
+claim never uses saved_state.Database.change except [
+  state.change_for,
+  apply_limits,
+  state.expire_uploads,
+  state.remove_unused_files,
+]
+
 data Options is cli.Cli {
   listen: net.Address,  // where callers connect
   limits: cli.File,     // a JSON file of the departments, their projects and their limits

@@ -65,7 +65,7 @@ fn accepts(edit saved: State, change: fn(edit State) fails Refusal) -> Bool {
 }
 
 fn ModelUpload.transfer(self, named: PartVersion, attempt: Int) -> Transfer {
-  Transfer { project: @project, upload: @id, named, file: FileId("{@id} {named} {attempt}") }
+  Transfer { upload: @id, named, file: FileId("{@id} {named} {attempt}") }
 }
 
 fn ModelUpload.announce(edit self, edit saved: State, number: Int, size: Int, room: Int) {
@@ -85,7 +85,7 @@ fn ModelUpload.announce(edit self, edit saved: State, number: Int, size: Int, ro
 fn ModelUpload.begin(edit self, edit saved: State, index: Int) {
   Announcement { named, size, fate, tries } = @versions[index]
   transfer = @transfer(named, tries + 1)
-  expect accepts(edit saved, draft => draft.begin_transfer(transfer, size, now))
+  expect accepts(edit saved, draft => draft.begin_transfer(@project, transfer, size, now))
     == (fate is :reserved)
   if fate is :reserved { @versions[index].tries += 1 }
 }
@@ -93,7 +93,7 @@ fn ModelUpload.begin(edit self, edit saved: State, index: Int) {
 fn ModelUpload.finish(edit self, edit saved: State, index: Int, is_latest_try: Bool) {
   Announcement { named, fate, tries, .. } = @versions[index]
   transfer = @transfer(named, if is_latest_try { tries } else { tries - 1 })
-  accepted = accepts(edit saved, draft => draft.finish_transfer(transfer, [0; 32], now))
+  accepted = accepts(edit saved, draft => draft.finish_transfer(@project, transfer, [0; 32], now))
   expect accepted == (fate is :reserved and tries > 0 and is_latest_try)
   if not accepted { return }
 

@@ -28,6 +28,7 @@ pub fn State.complete(edit self, project: ProjectId, id: UploadId, chosen: [Part
 
   claim if (old self).is_balanced() { @is_balanced() }
   claim if (old self).is_consistent() { @is_consistent() }
+  claim if succeeds and (old self).is_consistent() { @differs_only_for(project, old self) }
 
   upload = @own_upload(project, id)
   size = @check_chosen(id, chosen)

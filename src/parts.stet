@@ -50,6 +50,7 @@ pub fn State.announce(
 
   claim if (old self).is_balanced() { @is_balanced() }
   claim if succeeds and (old self).is_consistent() { @is_consistent() }
+  claim if succeeds and (old self).is_consistent() { @differs_only_for(project, old self) }
 
   var upload = @own_upload(project, id)
   for (key, part) in @parts.all().under((id, number)).to_list() {
@@ -103,6 +104,7 @@ fn State.remove_parts(edit self, id: UploadId) {
   }
 
   claim if (old self).is_balanced() { @is_balanced() }
+  claim @has_same_limits(old self)
 
   keys = @parts.keys_in(:under(id))
   for done, key in keys {
@@ -119,6 +121,7 @@ fn State.remove_parts(edit self, id: UploadId) {
 fn State.remove_part(edit self, key: PartKey) {
   claim @parts.row(key) is none and @parts.differs_only_at(old @parts, key)
   claim if (old self).is_balanced() { @is_balanced() }
+  claim @has_same_limits(old self)
 
   part = @parts.get(key) else panic("the caller has just found this part")
   @parts.remove(key)

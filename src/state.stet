@@ -1,10 +1,11 @@
 // What the server saves, and the rules that every change has to follow. A change edits a draft,
 // which is discarded if it fails.
-part space, uploads, parts, transfers, objects, removals, balance, ownership
+part space, uploads, parts, transfers, objects, removals, balance, ownership, isolation
 
 import codec
 import json { Json }
 import server/jobs
+import server/rules
 import server/saved_state { Tx }
 import server/store
 import ./limits { Limits, Policy }

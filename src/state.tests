@@ -11,9 +11,9 @@ fn with_an_object() -> State {
   saved.open(project, id, "report", now)
   _ = saved.announce(project, id, 1, 5, now)
 
-  transfer = Transfer { project, upload: id, named, file: FileId("file") }
-  saved.begin_transfer(transfer, 5, now)
-  saved.finish_transfer(transfer, [0; 32], now)
+  transfer = Transfer { upload: id, named, file: FileId("file") }
+  saved.begin_transfer(project, transfer, 5, now)
+  saved.finish_transfer(project, transfer, [0; 32], now)
   _ = saved.complete(project, id, [named])
   saved
 }

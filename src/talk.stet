@@ -6,7 +6,6 @@ import net
 import server/auth_throttle
 import server/config
 import server/listener { Connection }
-import server/rules
 import ./bodies
 import ./names { ProjectId }
 import ./part_files { PartFiles }
@@ -24,6 +23,13 @@ pub const options: listener.Options = listener.Options {
 }
 
 pub fn handle_connection(edit connection: Connection, tokens: config.Tokens, files: PartFiles) {
+  // Whatever a connection reads or changes, it's as the project that it logged in as.
+  claim before state.change_for(project, _) { last log_in returned some(own) and project == own }
+  claim before requests.answer(_, project, _) { last log_in returned some(own) and project == own }
+  claim before state.State.object_files(_, project, _) {
+    last log_in returned some(own) and project == own
+  }
+
   project = log_in(edit connection, tokens) else return
   loop {
     connection.mark_idle()
@@ -65,10 +71,8 @@ fn log_in(edit connection: Connection, tokens: config.Tokens) -> ProjectId? {
 fn respond(edit connection: Connection, files: PartFiles, project: ProjectId, request: Request) {
   reply = match request {
     :query(query) => requests.answer(database.state(), project, query)
-    :command(command) => database.change(
-      rules.no_caller(),
-      (draft, tx) => requests.run(edit draft, edit tx, project, command),
-    )
+    :command(command) =>
+      state.change_for(project, (draft, tx, own) => requests.run(edit draft, edit tx, own, command))
     :send(send) => return bodies.receive_part(edit connection, files, project, send)
     :get(name) => return bodies.send_object(edit connection, files, project, name)
   }

@@ -2,30 +2,43 @@
 part of state
 
 // One try at sending a version's bytes.
-pub data Transfer { project: ProjectId, upload: UploadId, named: PartVersion, file: FileId }
+pub data Transfer { upload: UploadId, named: PartVersion, file: FileId }
 
 // This takes over from any earlier try, whose connection may be dead without the server knowing.
-pub fn State.begin_transfer(edit self, transfer: Transfer, size: ByteCount, now: Moment) {
+pub fn State.begin_transfer(
+  edit self,
+  project: ProjectId,
+  transfer: Transfer,
+  size: ByteCount,
+  now: Moment,
+) {
   claim if (old self).is_balanced() { @is_balanced() }
   claim if succeeds and (old self).is_consistent() { @is_consistent() }
+  claim if succeeds and (old self).is_consistent() { @differs_only_for(project, old self) }
 
-  var part = @own_part(transfer.project, transfer.upload, transfer.named)
+  var part = @own_part(project, transfer.upload, transfer.named)
   if part.is_stored() { fail Refusal.already_stored(transfer.named) }
   if size != part.size { fail Refusal.wrong_size(part.size) }
 
   part.status = :arriving(transfer.file)
   @parts.put(key_of(transfer.upload, transfer.named), part)
-  @renew(transfer.project, transfer.upload, now)
+  @renew(project, transfer.upload, now)
 }
 
 // Fails if the transfer has lost its reservation, or another has taken over.
-pub fn State.check_transfer(self, transfer: Transfer) {
-  part = @own_part(transfer.project, transfer.upload, transfer.named)
+pub fn State.check_transfer(self, project: ProjectId, transfer: Transfer) {
+  part = @own_part(project, transfer.upload, transfer.named)
   if part.status != :arriving(transfer.file) { fail Refusal.taken_over(transfer.named) }
 }
 
 // Turns the reservation into stored bytes, and removes the version that they replace.
-pub fn State.finish_transfer(edit self, transfer: Transfer, sha256: [u8; 32], now: Moment) {
+pub fn State.finish_transfer(
+  edit self,
+  project: ProjectId,
+  transfer: Transfer,
+  sha256: [u8; 32],
+  now: Moment,
+) {
   // Afterward this is the part's only stored version, so a completion can't name a replaced one.
   claim if succeeds {
     every version: Version {
@@ -36,15 +49,16 @@ pub fn State.finish_transfer(edit self, transfer: Transfer, sha256: [u8; 32], no
 
   claim if (old self).is_balanced() { @is_balanced() }
   claim if succeeds and (old self).is_consistent() { @is_consistent() }
+  claim if succeeds and (old self).is_consistent() { @differs_only_for(project, old self) }
 
-  @check_transfer(transfer)
+  @check_transfer(project, transfer)
   key = key_of(transfer.upload, transfer.named)
-  var part = @own_part(transfer.project, transfer.upload, transfer.named)
+  var part = @own_part(project, transfer.upload, transfer.named)
   part.status = :stored(transfer.file, sha256)
   @edit_quotas(part.project, held => held.store(part.size))
   @parts.put(key, part)
   @remove_other_versions(key)
-  @renew(transfer.project, transfer.upload, now)
+  @renew(project, transfer.upload, now)
 }
 
 fn State.remove_other_versions(edit self, kept: PartKey) {
@@ -54,6 +68,7 @@ fn State.remove_other_versions(edit self, kept: PartKey) {
   }
 
   claim if (old self).is_balanced() { @is_balanced() }
+  claim @has_same_limits(old self)
 
   keys = @parts.keys_in(:under((kept.0, kept.1)))
   for done, key in keys {

@@ -1,0 +1,56 @@
+// Keeps each project's changes away from the others.
+part of state
+
+// Makes a change that a project asked for. main.stet claims that requests have no other way to make
+// one, so a request that's added later has to keep to its own project too. `make_change` is passed
+// the project, since a proof doesn't know which one it has captured.
+pub inline fn change_for<T: Copy + Owned, E: Copy + Owned>(
+  project: ProjectId,
+  make_change: fn(edit State, edit Tx, ProjectId) -> T fails E,
+) -> T {
+  database.change(rules.no_caller(), (draft, tx) => draft.edit_for(edit tx, project, make_change))
+}
+
+inline fn State.edit_for<T, E>(
+  edit self,
+  edit tx: Tx,
+  project: ProjectId,
+  make_change: fn(edit State, edit Tx, ProjectId) -> T fails E,
+) -> T {
+  spec before = self
+  outcome = make_change(edit self, edit tx, project)
+  proved require if before.is_consistent() { @differs_only_for(project, before) }
+  outcome
+}
+
+// Nothing of another project's was added, edited or removed, and no limit was changed.
+pub spec fn State.differs_only_for(self, project: ProjectId, before: State) -> Bool {
+  (every id: UploadId {
+    identical(@uploads.row(id), before.uploads.row(id))
+      or are_own(project, @uploads.row(id)?.project, before.uploads.row(id)?.project)
+  })
+    and (every id: UploadId {
+      identical(@objects.row(id), before.objects.row(id))
+        or are_own(project, @objects.row(id)?.project, before.objects.row(id)?.project)
+    })
+    and (every key: PartKey {
+      identical(@parts.row(key), before.parts.row(key))
+        or are_own(project, @parts.row(key)?.project, before.parts.row(key)?.project)
+    })
+    and @has_same_limits(before)
+}
+
+// Whether a row is the project's, both before and after. It has no owner while it doesn't exist.
+spec fn are_own(project: ProjectId, owner: ProjectId?, earlier_owner: ProjectId?) -> Bool {
+  (owner else project) == project and (earlier_owner else project) == project
+}
+
+spec fn State.has_same_limits(self, before: State) -> Bool {
+  @policy == before.policy
+    and (every project: ProjectId {
+      @projects.row(project)?.limit == before.projects.row(project)?.limit
+    })
+    and (every name: Name {
+      @departments.row(name)?.limit == before.departments.row(name)?.limit
+    })
+}

@@ -41,6 +41,22 @@ pub fn State.announce(
   size: ByteCount,
   now: Moment,
 ) -> PartVersion {
+  // It's only refused for a reason that's true, so a part that fits isn't refused for space.
+  claim if (old self).is_consistent() and fails refusal {
+    (old self).justifies_refusal(refusal, project, id, number, size)
+  }
+
+  // Otherwise the part fitted, and the version that's returned holds that much space.
+  claim if (old self).is_consistent() and succeeds {
+    replaced = (old self).reserved_for(id, number)
+    has_room((old self).projects.row(project), size - replaced)
+      and has_room((old self).departments.row(project.department), size - replaced)
+  }
+
+  claim if succeeds {
+    result.number == number and @parts.row(key_of(id, result)) == some(Part { project, size })
+  }
+
   // Making room for a new version never costs anyone bytes that are stored.
   claim every key: PartKey {
     if (old self).parts.row(key) is some(part) and part.status is :stored(_, _) {
@@ -53,10 +69,7 @@ pub fn State.announce(
   claim if succeeds and (old self).is_consistent() { @differs_only_for(project, old self) }
 
   var upload = @own_upload(project, id)
-  for (key, part) in @parts.all().under((id, number)).to_list() {
-    if not part.is_stored() { @remove_part(key) }
-  }
-
+  @cancel_reservation(project, id, number)
   if @parts.count_by(it => it.project, project) >= @policy.max_parts {
     fail Refusal.too_many_parts(@policy.max_parts)
   }
@@ -69,6 +82,50 @@ pub fn State.announce(
   upload.expires = now + @policy.expire_after()
   @uploads.put(id, upload)
   PartVersion { number, version }
+}
+
+// Removes the version of this part that's still to arrive, if there is one.
+fn State.cancel_reservation(edit self, project: ProjectId, id: UploadId, number: PartNumber) {
+  spec is_own = (old self).is_consistent() and (old self).has_open(project, id)
+
+  claim every key: PartKey {
+    earlier = (old self).parts.row(key)
+    is_canceled = key.0 == id and key.1 == number and earlier?.status is not some(:stored(_, _))
+    identical(@parts.row(key), if is_canceled { none } else { earlier })
+  }
+
+  claim if is_own {
+    @has_released(old self, project, (old self).reserved_for(id, number))
+  }
+
+  claim @part_count(project) <= (old self).part_count(project)
+  claim if (old self).is_balanced() { @is_balanced() }
+  claim @has_same_limits(old self)
+
+  keys = @parts.keys_in(:under((id, number)))
+  for done, key in keys {
+    invariant every i in 0..done {
+      @parts.row(keys[i]) is none or @parts.row(keys[i])?.status is some(:stored(_, _))
+    }
+
+    invariant every i in done..keys.size {
+      identical(@parts.row(keys[i]), (old self).parts.row(keys[i]))
+    }
+
+    invariant every other: PartKey {
+      identical(@parts.row(other), (old self).parts.row(other))
+        or (other.0 == id
+          and other.1 == number
+          and @parts.row(other) is none
+          and (old self).parts.row(other)?.status is not some(:stored(_, _)))
+    }
+
+    invariant if is_own {
+      @has_released(old self, project, keys[..done].sum(each => (old self).reserved_at(each)))
+    }
+
+    if @parts.get(key) is some(part) and not part.is_stored() { @remove_part(key) }
+  }
 }
 
 // Gives up one version, whether or not it has arrived.
@@ -120,6 +177,10 @@ fn State.remove_parts(edit self, id: UploadId) {
 
 fn State.remove_part(edit self, key: PartKey) {
   claim @parts.row(key) is none and @parts.differs_only_at(old @parts, key)
+  claim if (old self).parts.row(key) is some(part) and part.status is not :stored(_, _) {
+    @has_released(old self, part.project, part.size)
+  }
+
   claim if (old self).is_balanced() { @is_balanced() }
   claim @has_same_limits(old self)
 

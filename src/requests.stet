@@ -31,6 +31,13 @@ fn describe(part: Part) -> Text {
 }
 
 pub fn run(edit draft: State, edit tx: Tx, project: ProjectId, command: Command) -> Text {
+  claim if succeeds and (old draft).is_consistent() { draft.differs_only_for(project, old draft) }
+  claim if (old draft).is_consistent()
+      and command is :announce(id, number, size)
+      and fails refusal {
+    (old draft).justifies_refusal(refusal, project, id, number, size)
+  }
+
   // These free space, so they have to work when the disk is full.
   if command is :drop(_, _) | :abort(_) | :delete(_) { tx.allow_when_full() }
 

@@ -1,6 +1,6 @@
 // What the server saves, and the rules that every change has to follow. A change edits a draft,
 // which is discarded if it fails.
-part space, uploads, parts, transfers, objects, removals, balance, ownership, isolation
+part space, uploads, parts, transfers, objects, removals, balance, ownership, isolation, refusing
 
 import codec
 import json { Json }

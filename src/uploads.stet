@@ -19,6 +19,10 @@ UploadIndexes is store.Indexes<UploadId, Upload> {
   }
 }
 
+spec fn State.has_open(self, project: ProjectId, id: UploadId) -> Bool {
+  @uploads.row(id) is some(upload) and upload.project == project
+}
+
 // Another project's upload looks just like one that doesn't exist.
 fn State.own_upload(self, project: ProjectId, id: UploadId) -> Upload {
   upload = @uploads.get(id) else fail Refusal.no_upload

@@ -16,15 +16,26 @@ ObjectIndexes is store.Indexes<UploadId, Object> {
 // Makes an object of the chosen versions, in their order, and frees the upload's others. Returns
 // the object's size.
 pub fn State.complete(edit self, project: ProjectId, id: UploadId, chosen: [PartVersion]) -> Int {
-  // A completion that names a missing or replaced part changes nothing.
+  // A completion that names a missing or replaced part changes nothing, and a valid one is
+  // accepted.
   claim if any named in chosen { not (old self).has_stored(id, named) } { fails }
   claim if fails { identical(self, old self) }
+  claim succeeds == (old self).can_complete(project, id, chosen)
 
   // The object is just what was chosen, and none of that is lost.
-  claim if succeeds { @objects.row(id) is some(made) and made.parts == chosen }
+  claim if succeeds {
+    @has_object(project, id, chosen)
+      and @objects.row(id)?.name == (old self).uploads.row(id)?.name
+      and @objects.row(id)?.size == result
+      and result == (old self).total_size(id, chosen)
+  }
+
   claim every named in chosen {
     identical(@parts.row(key_of(id, named)), (old self).parts.row(key_of(id, named)))
   }
+
+  // The versions that weren't chosen are gone, so they're no longer charged for.
+  claim if succeeds { @keeps_only(id, chosen, old self) }
 
   claim if (old self).is_balanced() { @is_balanced() }
   claim if (old self).is_consistent() { @is_consistent() }
@@ -32,27 +43,85 @@ pub fn State.complete(edit self, project: ProjectId, id: UploadId, chosen: [Part
 
   upload = @own_upload(project, id)
   size = @check_chosen(id, chosen)
-  object = Object { project, name: upload.name, size, parts: copy chosen }
-  if @objects.has_conflict(id, object) { fail Refusal.name_taken }
+  if @objects.find(it => it.name, (project, upload.name)) is not none { fail Refusal.name_taken }
+
+  @remove_unchosen(id, chosen)
+  @uploads.remove(id)
+  @objects.insert(id, Object { project, name: upload.name, size, parts: copy chosen })
+  size
+}
+
+pub spec fn State.can_complete(
+  self,
+  project: ProjectId,
+  id: UploadId,
+  chosen: [PartVersion],
+) -> Bool {
+  upload = @uploads.row(id) else return false
+  upload.project == project
+    and (every named in chosen { @has_stored(id, named) })
+    and chosen.all_distinct(named => named)
+    and (every other: UploadId {
+      if @objects.row(other) is some(object) {
+        object.project != project or object.name != upload.name
+      }
+    })
+}
+
+pub spec fn State.has_object(
+  self,
+  project: ProjectId,
+  id: UploadId,
+  chosen: [PartVersion],
+) -> Bool {
+  @objects.row(id) is some(object) and object.project == project and object.parts == chosen
+}
+
+pub spec fn State.total_size(self, id: UploadId, chosen: [PartVersion]) -> Int {
+  chosen.sum(named => @parts.row((id, named.number, named.version))?.size else 0)
+}
+
+// Whether the parts are as they were, apart from this upload's unchosen versions.
+spec fn State.keeps_only(self, id: UploadId, chosen: [PartVersion], before: State) -> Bool {
+  every key: PartKey {
+    is_unchosen = key.0 == id and not chosen.has(version_of(key))
+    identical(@parts.row(key), if is_unchosen { none } else { before.parts.row(key) })
+  }
+}
+
+fn State.remove_unchosen(edit self, id: UploadId, chosen: [PartVersion]) {
+  claim @keeps_only(id, chosen, old self)
+  claim if (old self).is_balanced() { @is_balanced() }
+  claim @has_same_limits(old self)
 
   kept = Set.of(chosen)
-  for key in @parts.keys_in(:under(id)) {
+  keys = @parts.keys_in(:under(id))
+  for done, key in keys {
+    invariant every i in 0..done {
+      chosen.has(version_of(keys[i])) or @parts.row(keys[i]) is none
+    }
+
+    invariant every other: PartKey {
+      identical(@parts.row(other), (old self).parts.row(other))
+        or (other.0 == id and not chosen.has(version_of(other)) and @parts.row(other) is none)
+    }
+
     if not kept.has(version_of(key)) { @remove_part(key) }
   }
-
-  @uploads.remove(id)
-  @objects.insert(id, object)
-  size
 }
 
 // Fails unless each version is stored, and is chosen only once. Returns their total size.
 fn State.check_chosen(self, id: UploadId, chosen: [PartVersion]) -> Int {
-  claim if succeeds {
-    every named in chosen { @has_stored(id, named) }
-  }
+  claim succeeds
+    == ((every named in chosen { @has_stored(id, named) }) and chosen.all_distinct(named => named))
+  claim if succeeds { result == @total_size(id, chosen) }
 
   var size = 0, seen = Set<PartVersion>()
-  for named in chosen {
+  for done, named in chosen {
+    invariant size == @total_size(id, chosen[..done])
+    invariant every other: PartVersion { seen.has(other) == chosen[..done].has(other) }
+    invariant chosen[..done].all_distinct(each => each)
+
     part = @parts.get(key_of(id, named)) else fail @explain_absence(id, named)
     if not part.is_stored() { fail Refusal.missing_part(named) }
     if not seen.add(named) { fail Refusal.repeated_part(named) }
@@ -65,6 +134,9 @@ fn State.check_chosen(self, id: UploadId, chosen: [PartVersion]) -> Int {
 // Returns the object's size if this same completion has already succeeded, so that a caller who
 // missed the reply can ask again.
 pub fn State.completed_size(self, project: ProjectId, id: UploadId, chosen: [PartVersion]) -> Int? {
+  claim (result is not none) == @has_object(project, id, chosen)
+  claim if @is_consistent() and result is some(size) { size == @total_size(id, chosen) }
+
   object = try @objects.get(id)
   if object.project == project and object.parts == chosen { object.size } else { none }
 }

@@ -25,7 +25,8 @@ spec fn State.ids_are_used_once(self) -> Bool {
 spec fn State.objects_are_whole(self) -> Bool {
   every id: UploadId {
     if @objects.row(id) is some(object) {
-      every named in object.parts { @has_stored(id, named) }
+      object.size == @total_size(id, object.parts)
+        and (every named in object.parts { @has_stored(id, named) })
     }
   }
 }

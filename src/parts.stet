@@ -140,7 +140,7 @@ pub fn State.list_parts(self, project: ProjectId, id: UploadId) -> List<(PartVer
   @parts.all().under(id).map(row => (version_of(row.key()), row.value()))
 }
 
-spec fn State.has_stored(self, id: UploadId, named: PartVersion) -> Bool {
+pub spec fn State.has_stored(self, id: UploadId, named: PartVersion) -> Bool {
   @parts.row((id, named.number, named.version)) is some(part) and part.status is :stored(_, _)
 }
 

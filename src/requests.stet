@@ -38,6 +38,20 @@ pub fn run(edit draft: State, edit tx: Tx, project: ProjectId, command: Command)
     (old draft).justifies_refusal(refusal, project, id, number, size)
   }
 
+  // A COMPLETE is accepted just if it's valid or a repeat, and even a repeat names only stored
+  // parts.
+  claim if (old draft).is_consistent() and command is :complete(id, chosen) {
+    succeeds
+        == ((old draft).can_complete(project, id, chosen)
+          or (old draft).has_object(project, id, chosen))
+      and (if any named in chosen { not (old draft).has_stored(id, named) } { fails })
+      and (if fails or (old draft).has_object(project, id, chosen) { identical(draft, old draft) })
+  }
+
+  claim if (old draft).is_consistent() and command is :complete(id, chosen) and succeeds {
+    draft.has_object(project, id, chosen) and result == "OK {(old draft).total_size(id, chosen)}"
+  }
+
   // These free space, so they have to work when the disk is full.
   if command is :drop(_, _) | :abort(_) | :delete(_) { tx.allow_when_full() }
 

@@ -39,12 +39,6 @@ pub State is saved_state.Stored {
   }
 
   fn rules(before: State, after: State, edit tx: Tx) {
-    // This is proved for every change, including any that's added later.
-    if not tx.skips_proof {
-      proved require if before.is_balanced() { after.is_balanced() }
-      proved require if before.is_consistent() { after.is_consistent() }
-    }
-
     tx.guard_rule(
       "charged space equals stored bytes plus open reservations",
       charges_follow(before, after, part => part.stored_bytes(), held => held.stored)
@@ -56,6 +50,25 @@ pub State is saved_state.Stored {
     })
 
     tx.guard_rule("an object's parts don't change until it's deleted", objects_are_fixed)
+
+    records_are_fixed =
+      after.objects.all_changes(before.objects, (_, was, now) => was is none or now is none)
+    tx.guard_rule("an object's record doesn't change until it's deleted", records_are_fixed)
+
+    stored_are_fixed = after.parts.all_changes(before.parts, (_, was, now) => {
+      was?.status is not some(:stored(_, _)) or now is none
+    })
+
+    tx.guard_rule("a stored version doesn't change until it's freed", stored_are_fixed)
+
+    // These are proved for every change, including any that's added later.
+    if not tx.skips_proof {
+      proved require if before.is_balanced() { after.is_balanced() }
+      proved require if before.is_consistent() { after.is_consistent() }
+      proved require if before.is_consistent() { objects_are_fixed }
+      proved require if before.is_consistent() { records_are_fixed }
+      proved require if before.is_consistent() { stored_are_fixed }
+    }
   }
 }
 

@@ -37,6 +37,22 @@ test "an object's part can only be removed along with the object" {
   expect not is_allowed(draft => draft.remove_part(key_of(id, named)))
 }
 
+test "an object's record can't be edited" {
+  expect not is_allowed(draft => {
+    _ = draft.objects.update(id, object => object.parts.push(named))
+  })
+}
+
+test "a stored version can't be given another file, even in an open upload" {
+  var before = with_an_object(), tx = saved_state.fake_tx("", Moment.epoch())
+  before.objects.remove(id)
+
+  var after = copy before
+  _ = after.parts.update(key_of(id, named), part => part.status = :stored(FileId("other"), [0; 32]))
+  saved_state.run_rules(before, after, edit tx)
+  expect tx.broken_rule?.text() == "a stored version doesn't change until it's freed"
+}
+
 test "a department that uses space can't be left out of the limits" {
   var saved = with_an_object()
   expect saved.set_limits(Limits { departments: Map() }) fails LimitTooLow {

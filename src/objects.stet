@@ -61,11 +61,13 @@ pub spec fn State.can_complete(
   upload.project == project
     and (every named in chosen { @has_stored(id, named) })
     and chosen.all_distinct(named => named)
-    and (every other: UploadId {
-      if @objects.row(other) is some(object) {
-        object.project != project or object.name != upload.name
-      }
-    })
+    and @lacks_object(project, upload.name)
+}
+
+spec fn State.lacks_object(self, project: ProjectId, name: ObjectName) -> Bool {
+  every id: UploadId {
+    if @objects.row(id) is some(object) { object.project != project or object.name != name }
+  }
 }
 
 pub spec fn State.has_object(
@@ -147,6 +149,21 @@ fn State.own_object(self, project: ProjectId, name: ObjectName) -> (UploadId, Ob
 
 // Returns the files that make up an object, in order, each with its size.
 pub fn State.object_files(self, project: ProjectId, name: ObjectName) -> List<(FileId, ByteCount)> {
+  claim fails == @lacks_object(project, name)
+  claim every id: UploadId {
+    if succeeds
+        and @objects.row(id) is some(object)
+        and object.project == project
+        and object.name == name {
+      result.size == object.parts.size
+        and (every i, named in object.parts {
+          @parts.row(key_of(id, named)) is some(part)
+            and part.status is :stored(file, _)
+            and result[i] == (file, part.size)
+        })
+    }
+  }
+
   (id, object) = @own_object(project, name)
   object.parts.map(named => {
     part = @parts.get(key_of(id, named)) else panic("an object keeps its parts")

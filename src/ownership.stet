@@ -3,7 +3,7 @@
 part of state
 
 pub spec fn State.is_consistent(self) -> Bool {
-  @parts_have_owners() and @ids_are_used_once() and @objects_are_whole()
+  @parts_have_owners() and @ids_are_used_once() and @objects_are_whole() and @files_are_used_once()
 }
 
 // The project that has an open upload or an object with this id.
@@ -27,6 +27,16 @@ spec fn State.objects_are_whole(self) -> Bool {
     if @objects.row(id) is some(object) {
       object.size == @total_size(id, object.parts)
         and (every named in object.parts { @has_stored(id, named) })
+    }
+  }
+}
+
+spec fn State.files_are_used_once(self) -> Bool {
+  every key: PartKey {
+    every other: PartKey {
+      if @parts.row(key)?.file() is some(file) and other != key {
+        @parts.row(other)?.file() != file
+      }
     }
   }
 }

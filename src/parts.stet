@@ -8,10 +8,15 @@ pub type Status = announced | arriving(file: FileId) | stored(file: FileId, sha2
 
 pub data Part { project: ProjectId, size: ByteCount, status: Status = :announced }
 
-data PartIndexes { project: store.Index<ProjectId> }
+data PartIndexes { project: store.Index<ProjectId>, file: store.Index<Text> }
 
 PartIndexes is store.Indexes<PartKey, Part> {
-  fn add_keys(edit self, _key: PartKey, part: Part) { @project.add(part.project) }
+  fn add_keys(edit self, _key: PartKey, part: Part) {
+    @project.add(part.project)
+
+    // No two versions share a file, so freeing one can't remove another's bytes.
+    if part.file() is some(file) { @file.add_unique(Text(file)) }
+  }
 }
 
 fn Part.file(self) -> FileId? {

@@ -1,4 +1,7 @@
 // These break the rules in State.rules on purpose, which no request does.
+import sim
+import tasks
+
 const project = ProjectId { department: "lab", name: "a" }
 const id = "0123456789abcdef0123456789abcdef"
 const named = PartVersion { number: 1, version: 1 }
@@ -51,6 +54,20 @@ test "a stored version can't be given another file, even in an open upload" {
   _ = after.parts.update(key_of(id, named), part => part.status = :stored(FileId("other"), [0; 32]))
   saved_state.run_rules(before, after, edit tx)
   expect tx.broken_rule?.text() == "a stored version doesn't change until it's freed"
+}
+
+test "a transfer can't be given a file that another version has" {
+  var saved = with_an_object()
+  (other, now) = ("f".repeat(32), Moment.epoch())
+  saved.open(project, other, "draft", now)
+  _ = saved.announce(project, other, 1, 1, now)
+
+  transfer = Transfer { upload: other, named, file: FileId("file") }
+  sim.allow_panics(1)
+  expect tasks.isolated(() => {
+    var draft = copy saved
+    draft.begin_transfer(project, transfer, 1, now)
+  }) fails tasks.StopReport { .. }
 }
 
 test "a department that uses space can't be left out of the limits" {

@@ -12,6 +12,8 @@ pub fn State.begin_transfer(
   size: ByteCount,
   now: Moment,
 ) {
+  require @parts.find(it => it.file, Text(transfer.file)) is none
+
   claim if (old self).is_balanced() { @is_balanced() }
   claim if succeeds and (old self).is_consistent() { @is_consistent() }
   claim if succeeds and (old self).is_consistent() { @differs_only_for(project, old self) }
@@ -45,6 +47,14 @@ pub fn State.finish_transfer(
       @has_stored(transfer.upload, PartVersion { number: transfer.named.number, version })
         == (version == transfer.named.version)
     }
+  }
+
+  // It keeps the size that was announced, and the file of the try that has just finished.
+  claim if succeeds {
+    key = key_of(transfer.upload, transfer.named)
+    (old self).parts.row(key) is some(part)
+      and part.status == :arriving(transfer.file)
+      and @parts.row(key) == some(Part { ..part, status: :stored(transfer.file, sha256) })
   }
 
   claim if (old self).is_balanced() { @is_balanced() }

@@ -1,12 +1,14 @@
 // Moves bytes between a connection and the parts' files. It goes a chunk at a time, so the memory
 // that it takes doesn't depend on their size.
 import codec
+import io
 import sha256 { Sha256 }
 import tasks
 import server/listener { Connection }
 import ./names { ObjectName, ProjectId }
 import ./part_files { FileId, PartFiles }
 import ./protocol { Send }
+import ./quota { ByteCount }
 import ./refusal { Refusal }
 import ./state { Transfer, database }
 
@@ -34,6 +36,11 @@ fn store_part(
   project: ProjectId,
   send: Send,
 ) -> [u8; 32] {
+  // A version is only recorded as stored once its file is safely on the disk.
+  claim before state.State.finish_transfer(_, _, finished, _, _) {
+    any PartFiles.write(_, file, _) returned _ { file == finished.file }
+  }
+
   transfer = state.change_for(project, (draft, tx, own) => {
     begun = Transfer { upload: send.upload, named: send.named, file: FileId(tx.new_id()) }
     draft.begin_transfer(own, begun, send.size, tx.now)
@@ -82,20 +89,61 @@ pub fn send_object(
   project: ProjectId,
   name: ObjectName,
 ) {
+  // It sends each of the object's files once, in order.
+  claim before send_file(_, _, file, size) {
+    last state.State.object_files(_, owner, wanted) returned parts
+      and owner == project
+      and wanted == name
+      and parts.get(send_file.calls.size) == some((file, size))
+  }
+
+  claim if succeeds {
+    last state.State.object_files returned parts
+      and send_file.calls.size == parts.size
+      and send_file never failed
+  }
+
   parts = database.state().object_files(project, name)
   connection.send("OK {parts.sum(((_, size)) => Int(size))}\n")
-  for (file, size) in parts {
-    for at in 0..size by chunk_size {
-      // It's too late for an ERR, which the caller would take for some of the object's bytes.
-      chunk = files.read(file, at, min(size - at, chunk_size)) catch e {
-        Log.line("a download of {name} in {project} was cut short: {e}")
-        fail listener.EndReason.aborted
-      }
+  for done, (file, size) in parts {
+    invariant send_file.calls.size == done
 
-      connection.send(chunk)
-
-      // A send to a fast reader never waits, and other callers need their turn.
-      if not tasks.yield_now() { fail listener.EndReason.aborted }
+    // It's too late for an ERR, which the caller would take for some of the object's bytes.
+    send_file(edit connection, files, file, size) catch io.Error(e) {
+      Log.line("a download of {name} in {project} was cut short: {e}")
+      fail listener.EndReason.aborted
     }
+  }
+}
+
+fn send_file(edit connection: Connection, files: PartFiles, file: FileId, size: ByteCount) {
+  // It reads the file from start to end, and sends each chunk as it was read.
+  claim before PartFiles.read(_, id, at, wanted) {
+    id == file
+      and at == chunk_size * Connection.send.calls.size
+      and wanted == min(size - at, chunk_size)
+  }
+
+  claim before Connection.send(_, bytes) {
+    last PartFiles.read returned chunk
+      and bytes == chunk
+      and PartFiles.read.calls.size == Connection.send.calls.size + 1
+  }
+
+  claim if succeeds {
+    Connection.send.calls.size == size.ceil_div(chunk_size)
+      and PartFiles.read never failed
+      and Connection.send never failed
+  }
+
+  for done in 0..size.ceil_div(chunk_size) {
+    invariant PartFiles.read.calls.size == done and Connection.send.calls.size == done
+
+    at = done * chunk_size
+    chunk = files.read(file, at, min(size - at, chunk_size))
+    connection.send(chunk)
+
+    // A send to a fast reader never waits, and other callers need their turn.
+    if not tasks.yield_now() { fail listener.EndReason.aborted }
   }
 }

@@ -18,6 +18,8 @@ fn PartFiles.path(self, id: FileId) -> Path { "{@folder}/{Text(id)}" }
 // Creates a file before its first wait, and lets `fill` write to it. If this succeeds, the file
 // will survive a power failure.
 pub fn PartFiles.write<E>(self, id: FileId, fill: fn(io.File) fails E) {
+  claim if succeeds { io.File.sync returned _ and io.sync_parent returned _ }
+
   path = @path(id)
   file = io.create_new(path, none)
   fill(file)

@@ -12,8 +12,6 @@ pub fn State.begin_transfer(
   size: ByteCount,
   now: Moment,
 ) {
-  require @parts.find(it => it.file, Text(transfer.file)) is none
-
   claim if (old self).is_balanced() { @is_balanced() }
   claim if succeeds and (old self).is_consistent() { @is_consistent() }
   claim if succeeds and (old self).is_consistent() { @differs_only_for(project, old self) }
@@ -22,6 +20,7 @@ pub fn State.begin_transfer(
   if part.is_stored() { fail Refusal.already_stored(transfer.named) }
   if size != part.size { fail Refusal.wrong_size(part.size) }
 
+  if @parts.find(it => it.file, Text(transfer.file)) is not none { panic("a file's id is new") }
   part.status = :arriving(transfer.file)
   @parts.put(key_of(transfer.upload, transfer.named), part)
   @renew(project, transfer.upload, now)

@@ -43,8 +43,7 @@ pub fn State.new_upload_id(self, project: ProjectId, now: Moment) -> UploadId {
 }
 
 pub fn State.open(edit self, project: ProjectId, id: UploadId, name: ObjectName, now: Moment) {
-  require not @objects.has(id)
-
+  if @objects.has(id) { panic("an upload's id is new") }
   if @uploads.count_by(it => it.project, project) >= @policy.max_open_uploads {
     fail Refusal.too_many_uploads(@policy.max_open_uploads)
   }
@@ -64,8 +63,7 @@ pub fn State.abort(edit self, project: ProjectId, id: UploadId) {
 }
 
 fn State.discard_upload(edit self, id: UploadId) {
-  require @uploads.has(id)
-
+  if not @uploads.has(id) { panic("the caller has just found this upload") }
   @remove_parts(id)
   @uploads.remove(id)
 }

@@ -13,6 +13,7 @@ import server/saved_state
 import ./limits { Limits }
 import ./names { ProjectId }
 import ./part_files { PartFiles }
+import ./privacy
 import ./state { LimitTooLow, database }
 import ./talk
 

@@ -64,7 +64,7 @@ pub spec fn State.can_complete(
     and @lacks_object(project, upload.name)
 }
 
-spec fn State.lacks_object(self, project: ProjectId, name: ObjectName) -> Bool {
+pub spec fn State.lacks_object(self, project: ProjectId, name: ObjectName) -> Bool {
   every id: UploadId {
     if @objects.row(id) is some(object) { object.project != project or object.name != name }
   }
@@ -149,7 +149,7 @@ fn State.own_object(self, project: ProjectId, name: ObjectName) -> (UploadId, Ob
 
 // Returns the files that make up an object, in order, each with its size.
 pub fn State.object_files(self, project: ProjectId, name: ObjectName) -> List<(FileId, ByteCount)> {
-  claim fails == @lacks_object(project, name)
+  claim if @lacks_object(project, name) { fails :no_object } else { succeeds }
   claim every id: UploadId {
     if succeeds
         and @objects.row(id) is some(object)
@@ -180,7 +180,9 @@ pub fn State.delete(edit self, project: ProjectId, name: ObjectName) {
 
 // Returns a page of the project's objects, in the order of their names.
 pub fn State.list_objects(self, project: ProjectId, after: ObjectName?) -> List<Object> {
-  var walk = @objects.all_by(it => it.name).under(project)
-  if after is some(name) { walk = walk.after((project, name)) }
-  walk.limit(page_size).values()
+  claim every listed in result { listed.project == project }
+
+  walk = @objects.all_by(it => it.name).under(project)
+  name = after else return walk.limit(page_size).values()
+  walk.after((project, name)).limit(page_size).values()
 }

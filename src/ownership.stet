@@ -7,7 +7,7 @@ pub spec fn State.is_consistent(self) -> Bool {
 }
 
 // The project that has an open upload or an object with this id.
-spec fn State.owner_of(self, id: UploadId) -> ProjectId? {
+pub spec fn State.owner_of(self, id: UploadId) -> ProjectId? {
   if @uploads.row(id) is some(upload) { upload.project } else { @objects.row(id)?.project }
 }
 

@@ -141,8 +141,22 @@ pub fn State.drop_part(edit self, project: ProjectId, id: UploadId, named: PartV
 
 // Returns an open upload's versions, in the order of their parts' numbers.
 pub fn State.list_parts(self, project: ProjectId, id: UploadId) -> List<(PartVersion, Part)> {
+  claim if succeeds {
+    keys = @parts.keys_in(:under(id))
+    result.size == keys.size
+      and (every i, key in keys {
+        result[i].0 == version_of(key) and @parts.row(key) == some(result[i].1)
+      })
+  }
+
+  claim if @has_open(project, id) { succeeds } else { fails :no_upload }
+  claim if succeeds and @is_consistent() {
+    every listed in result { listed.1.project == project }
+  }
+
   _ = @own_upload(project, id)
-  @parts.all().under(id).map(row => (version_of(row.key()), row.value()))
+  @parts.keys_in(:under(id))
+    .map(key => (version_of(key), @parts.get(key) else panic("this key was just found")))
 }
 
 pub spec fn State.has_stored(self, id: UploadId, named: PartVersion) -> Bool {

@@ -1,7 +1,7 @@
 // Carries out queries and commands, and words their replies. Nothing here waits.
 import codec
 import server/saved_state { Tx }
-import ./names { ProjectId }
+import ./names { ProjectId, UploadId }
 import ./protocol { Command, Query }
 import ./state { Part, State }
 
@@ -32,6 +32,22 @@ fn describe(part: Part) -> Text {
 
 pub fn run(edit draft: State, edit tx: Tx, project: ProjectId, command: Command) -> Text {
   claim if succeeds and (old draft).is_consistent() { draft.differs_only_for(project, old draft) }
+
+  // Another project's upload or object gets the same refusal as one that doesn't exist.
+  claim if (old draft).is_consistent()
+      and upload_in(command) is some(id)
+      and (old draft).owner_of(id) != project {
+    fails :no_upload
+  }
+
+  claim if command is :delete(name) and (old draft).lacks_object(project, name) { fails :no_object }
+
+  // Only a project's own uploads can keep it from opening another.
+  claim if command is :open(_) and fails refusal {
+    refusal == :too_many_uploads((old draft).policy.max_open_uploads)
+      and (old draft).upload_count(project) >= (old draft).policy.max_open_uploads
+  }
+
   claim if (old draft).is_consistent()
       and command is :announce(id, number, size)
       and fails refusal {
@@ -78,5 +94,12 @@ pub fn run(edit draft: State, edit tx: Tx, project: ProjectId, command: Command)
       draft.abort(project, id)
       "OK"
     }
+  }
+}
+
+spec fn upload_in(command: Command) -> UploadId? {
+  match command {
+    :announce(id, _, _) | :drop(id, _) | :complete(id, _) | :abort(id) => id
+    :open(_) | :delete(_) => none
   }
 }

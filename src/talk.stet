@@ -49,6 +49,11 @@ pub fn handle_connection(edit connection: Connection, tokens: config.Tokens, fil
 }
 
 fn log_in(edit connection: Connection, tokens: config.Tokens) -> ProjectId? {
+  claim if succeeds and result is some(project) {
+    last auth_throttle.verify_token_text returned :valid(name)
+      and ProjectId.parse(name) == some(project)
+  }
+
   connection.mark_idle()
   line = connection.read_line(max_login_size)
   token = protocol.parse_login(line) else {

@@ -12,6 +12,7 @@ pub fn State.begin_transfer(
   size: ByteCount,
   now: Moment,
 ) {
+  claim if not (old self).has_open(project, transfer.upload) { fails :no_upload }
   claim if (old self).is_balanced() { @is_balanced() }
   claim if succeeds and (old self).is_consistent() { @is_consistent() }
   claim if succeeds and (old self).is_consistent() { @differs_only_for(project, old self) }
@@ -56,6 +57,7 @@ pub fn State.finish_transfer(
       and @parts.row(key) == some(Part { ..part, status: :stored(transfer.file, sha256) })
   }
 
+  claim if not (old self).has_open(project, transfer.upload) { fails :no_upload }
   claim if (old self).is_balanced() { @is_balanced() }
   claim if succeeds and (old self).is_consistent() { @is_consistent() }
   claim if succeeds and (old self).is_consistent() { @differs_only_for(project, old self) }

@@ -19,8 +19,12 @@ UploadIndexes is store.Indexes<UploadId, Upload> {
   }
 }
 
-spec fn State.has_open(self, project: ProjectId, id: UploadId) -> Bool {
+pub spec fn State.has_open(self, project: ProjectId, id: UploadId) -> Bool {
   @uploads.row(id) is some(upload) and upload.project == project
+}
+
+pub spec fn State.upload_count(self, project: ProjectId) -> Int {
+  @uploads.rows_with(it => it.project, project).size()
 }
 
 // Another project's upload looks just like one that doesn't exist.
@@ -70,6 +74,19 @@ fn State.discard_upload(edit self, id: UploadId) {
 
 // Returns a page of the project's open uploads, oldest first.
 pub fn State.list_uploads(self, project: ProjectId, after: UploadId?) -> List<(UploadId, Upload)> {
+  // The page is settled by the project's own uploads: it has only those, and skips none.
+  claim every i in 1..result.size { result[i - 1].0 < result[i].0 }
+  claim every id: UploadId {
+    if @has_open(project, id) and (after is none or (after is some(cursor) and id > cursor)) {
+      (any listed in result { listed.0 == id })
+        or (result.size == page_size and result[page_size - 1].0 < id)
+    }
+  }
+
+  claim every listed in result {
+    listed.1.project == project and @uploads.row(listed.0) == some(listed.1)
+  }
+
   @uploads.all_with_key(it => it.project, project).after(after).limit(page_size).to_list()
 }
 

@@ -12,6 +12,7 @@ pub LimitTooLow is Shown {
 
 // Makes the saved quotas match the limits file. What the file no longer lists gets a limit of 0.
 pub fn State.set_limits(edit self, wanted: Limits) {
+  claim if succeeds { @follows(wanted) }
   claim if (old self).is_balanced() { @is_balanced() }
 
   @policy = wanted.policy
@@ -24,13 +25,34 @@ pub fn State.set_limits(edit self, wanted: Limits) {
   }
 
   for department, entry in wanted.departments {
+    invariant every done, its in wanted.departments { _rest.has(done) or @follows_entry(done, its) }
+
     @set_department_limit(department, entry.limit)
-    for name, limit in entry.projects { @set_project_limit(ProjectId { department, name }, limit) }
+    @set_project_limits(department, entry.projects)
   }
+}
+
+fn State.set_project_limits(edit self, department: Name, wanted: Map<Name, ByteCount>) {
+  claim if succeeds {
+    every name, limit in wanted {
+      @projects.row(ProjectId { department, name })?.limit == limit
+    }
+  }
+
+  claim every other: ProjectId {
+    other.department == department
+      or identical(@projects.row(other), (old self).projects.row(other))
+  }
+
+  claim if (old self).is_balanced() { @is_balanced() }
+
+  for name, limit in wanted { @set_project_limit(ProjectId { department, name }, limit) }
 }
 
 // Returns whether set_limits would change nothing.
 pub fn State.has_limits(self, wanted: Limits) -> Bool {
+  claim if result { @follows(wanted) }
+
   for name, held in @departments.all().to_map() {
     if not wanted.departments.has(name) and held.limit != 0 { return false }
   }
@@ -49,13 +71,34 @@ pub fn State.has_limits(self, wanted: Limits) -> Bool {
   @policy == wanted.policy
 }
 
+// Whether each department and project in the limits file has the limit that it gives.
+spec fn State.follows(self, wanted: Limits) -> Bool {
+  @policy == wanted.policy
+    and (every department, entry in wanted.departments { @follows_entry(department, entry) })
+}
+
+spec fn State.follows_entry(self, department: Name, entry: DepartmentLimits) -> Bool {
+  @departments.row(department)?.limit == entry.limit
+    and (every name, limit in entry.projects {
+      @projects.row(ProjectId { department, name })?.limit == limit
+    })
+}
+
 fn State.set_department_limit(edit self, name: Name, limit: ByteCount) {
+  claim if succeeds {
+    @departments.row(name)?.limit == limit and @departments.differs_only_at(old @departments, name)
+  }
+
   claim if (old self).is_balanced() { @is_balanced() }
 
   @departments.put(name, with_limit(name, @departments.get(name), limit))
 }
 
 fn State.set_project_limit(edit self, project: ProjectId, limit: ByteCount) {
+  claim if succeeds {
+    @projects.row(project)?.limit == limit and @projects.differs_only_at(old @projects, project)
+  }
+
   claim if (old self).is_balanced() { @is_balanced() }
 
   @projects.put(project, with_limit("{project}", @projects.get(project), limit))

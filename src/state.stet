@@ -8,7 +8,7 @@ import server/jobs
 import server/rules
 import server/saved_state { Tx }
 import server/store
-import ./limits { Limits, Policy }
+import ./limits { DepartmentLimits, Limits, Policy }
 import ./names { Name, ObjectName, PartNumber, PartVersion, ProjectId, UploadId, Version }
 import ./part_files { FileId, PartFiles }
 import ./quota { ByteCount, Quota }

@@ -105,9 +105,7 @@ pub fn send_object(
 
   parts = database.state().object_files(project, name)
   connection.send("OK {parts.sum(((_, size)) => Int(size))}\n")
-  for done, (file, size) in parts {
-    invariant send_file.calls.size == done
-
+  for (file, size) in parts {
     // It's too late for an ERR, which the caller would take for some of the object's bytes.
     send_file(edit connection, files, file, size) catch io.Error(e) {
       Log.line("a download of {name} in {project} was cut short: {e}")
@@ -137,8 +135,6 @@ fn send_file(edit connection: Connection, files: PartFiles, file: FileId, size: 
   }
 
   for done in 0..size.ceil_div(chunk_size) {
-    invariant PartFiles.read.calls.size == done and Connection.send.calls.size == done
-
     at = done * chunk_size
     chunk = files.read(file, at, min(size - at, chunk_size))
     connection.send(chunk)

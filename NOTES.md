@@ -4,6 +4,7 @@
 - **May a department's projects be given more between them than the department has?** SPEC.md says that its limit is "divided" among them, but also that the quotas are nested and that a refusal names its limit. With a strict division a department's limit could never refuse anything. So the server allows both, and enforces both limits.
 - **What if the operator lowers a limit below what's in use, or removes a project that has data?** The server refuses to start and says which, since it would otherwise have to break the limit or delete data.
 - **Should completing an upload replace an object of the same name?** It's refused, so that nothing is lost by accident. The upload stays open, and can be completed once the old object is deleted.
+- **May a project see its department's totals?** USAGE and a refusal show them, since a refusal has to explain its limit. In a department of two projects, that tells each how much space the other uses, though nothing more about its uploads.
 
 ## Rules that must always hold
 1. No project or department ever exceeds its limit, even when parts race each other.
@@ -24,6 +25,9 @@
 - A part may be empty. A completion names at least one, and their numbers may be in any order and have gaps.
 - Sizes and limits go up to 2^60 bytes.
 - An upload's time to expiry starts again at each accepted ANNOUNCE or SEND, and each tenth of that time while bytes are arriving. It keeps running while the server is down.
+- An upload that ran out of time while the server was down still counts against new limits at the next start, since it's only discarded once the server is up.
+- A new policy removes nothing that's over its counts, and its time to expiry applies from each upload's next renewal.
+- An upload's id sorts after those of the project's other open uploads, and says nothing of other projects' requests.
 - A reservation holds quota and not disk, so the operator has to keep the departments' limits within the disk's size.
 - Freed space can be reserved again at once. Its files are removed moments later, though a stalled SEND holds its file's blocks until it times out.
 - A connection that's silent for 60 seconds is closed, and a shutdown gives transfers under 10 seconds to finish.

@@ -69,16 +69,39 @@ A request is one line of words with single spaces between them. The reply is `OK
 After `failed` or no reply, a request may or may not have taken effect. ANNOUNCE, SEND and COMPLETE are safe to repeat.
 
 ## What's proved
-These are about the server's saved records, and take the store library's word for its tables and for making one change at a time.
-- Each project and department is charged exactly the sizes of its stored parts plus its open reservations, after every change. Each change is also checked for that before it's saved.
-- Those sizes never add up to more than its saved limit, in whatever order the changes come.
-- Completing an open upload is refused if it names a version that isn't stored, and a refused completion changes nothing. Storing a version leaves it as its part's only stored one.
-- A completion that succeeds records just the named versions, in order, and leaves them untouched.
-- The test for space passes exactly when a part fits both quotas that it's given, and otherwise picks one that the part doesn't fit. An announcement never removes a stored version.
+The proofs take the store library's word for its tables and for making one change at a time. They're about requests that don't panic, on data that began empty and was saved by code that keeps these rules. Nothing checks older data when it's loaded.
 
-That an object's parts don't change until it's deleted is checked on every change, and not proved.
+**Space**
+- Each project and department is charged exactly the sizes of its stored parts plus its open reservations, after every change. Those never add up to more than its saved limit, in whatever order the changes come.
+- Setting the limits saves the policy and each limit that the file lists, and no request changes them. Reading the file at startup, and what happens to a project that it leaves out, are only tested.
+- ANNOUNCE is refused only if the project has no such open upload, has as many parts as the policy allows, or the part doesn't fit. A refusal for space names a limit that the part doesn't fit, with that limit's owner and figures, less the reservation that it would have replaced. Which of two such limits it names is only tested.
+- An accepted announcement fitted both limits and holds the size that was asked for. It never removes a stored version.
+
+**Completing**
+- COMPLETE is accepted exactly when the upload is the project's and open, each version is stored and named once, and the project has no object of that name, or else when it repeats the completion that made one of the project's objects. A refusal or a repeat changes nothing.
+- It records just the named versions, in order, and replies with the sum of their sizes. It leaves those untouched and frees all of the upload's others.
+- Storing a version leaves it as its part's only stored one, so a replaced one can't be named.
+
+**Downloading**
+- An object's record and its parts don't change until it's deleted, and a stored version doesn't change until it's freed.
+- A version is recorded as stored only once its own file has been written, with syncs that succeeded. That the file holds the bytes that were sent is only tested.
+- GET looks up the files of just the named versions. If it finishes, it has read each one from start to end, in the order that they were named, and sent each chunk as it was read. The size in its first line is only tested.
+
+**Keeping projects apart**
+- A connection's changes, listings and downloads are made as the project whose token it gave. Checking the token is left to the server library, and is tested.
+- No request, including one that's added later, adds, edits or removes another project's upload, part or object. Only expiry and setting the limits act for no one project.
+- A request to list, send to, change or complete another project's upload gets `no_upload`, just as for one that doesn't exist. GET or DELETE of a name that only another project has gets `no_object`.
+- USAGE, and the files that GET sends, depend on other projects only through the department's totals. UPLOADS, PARTS and LIST find only the project's own rows, and only its own uploads count toward `too_many_uploads`.
+- That no reply's text depends on other projects in any further way is only tested. Nothing is proved or tested about timing, `busy` or `server_full`, which do depend on what others are doing.
+
+## What's checked as it runs
+A change that breaks one of these isn't saved.
+- No two versions share a file, and a new upload's id isn't in use. These ids are partly random, so each is checked when it's first used. It's proved that no later change makes two versions share a file.
+- The charges match the parts, and objects and stored versions don't change. These are proved too.
 
 ## What's only tested
-Everything else: that the files hold the bytes that were sent and are removed once they're freed, downloads, that the saved limits are the file's, that a valid request is accepted, the wording of replies, expiry, logins and keeping projects apart, and that confirmed writes survive crashes and power failures. Freeing space on a full disk relies on the store's reserve, and isn't tested.
+Everything else, including that the files hold the bytes that were sent and are removed just when they're freed, that other valid requests are accepted and none panics, parsing, the wording of replies, expiry, and that confirmed writes survive crashes and power failures. Freeing space on a full disk relies on the store's reserve, and isn't tested.
+
+src/whole_server.tests compares every reply of the real server with a plain model, in which a project knows only its own data and its department's totals. Three projects send requests about their own and each other's uploads, mixed with unfinished SENDs, expiry, and restarts with other limits and policies.
 
 test/load.py, which needs Python 3, runs the built server with a part twice the size of its memory, and with 10,000 parts over 100 connections.

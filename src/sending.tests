@@ -138,3 +138,17 @@ test "sending a part again removes what the last try left" {
     expect count_files_containing("first try") == 0 and count_files_containing("second try") == 1
   })
 }
+
+test "a stalled SEND that loses its reservation is told at once, and leaves nothing on the disk" {
+  with_server(() => {
+    for name in ["a", "stalled"] { log_in(name) }
+    id = open("a")
+    expect ask("a", "ANNOUNCE {id} 1 60") == "OK 1:1"
+    expect send("stalled", "SEND {id} 1:1 60\nmost of it") == ""
+    expect ask("a", "ABORT {id}") == "OK"
+
+    wait(5s)
+    expect count_files_containing("most of it") == 0
+    expect send("stalled", "") == "ERR no_upload"
+  })
+}

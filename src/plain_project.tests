@@ -151,9 +151,15 @@ pub fn Project.begin(edit self, sent: Try, around: Surroundings) {
   @uploads[sent.id].expires = around.expiry()
 }
 
-pub fn Project.finish(edit self, sent: Try, around: Surroundings) -> Text {
+// Refuses a SEND that no longer has its reservation.
+pub fn Project.check_try(self, sent: Try) {
   part = @parts[@find_part(sent.id, sent.named)]
   if part.sender != sent.connection { refuse("taken_over {sent.named}") }
+}
+
+pub fn Project.finish(edit self, sent: Try, around: Surroundings) -> Text {
+  @check_try(sent)
+  part = @parts[@find_part(sent.id, sent.named)]
   @parts.retain(other => not (other.id == part.id and other.number == part.number))
   @parts.push(Part { ..part, bytes: sent.contents })
   @uploads[sent.id].expires = around.expiry()

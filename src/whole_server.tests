@@ -106,6 +106,22 @@ fn Run.expect_receipt(edit self, begun: Unfinished, reply: Str) {
   close(sent.connection)
 }
 
+// However a SEND loses its reservation, it's told so, and its bytes don't stay on the disk.
+fn Run.end_lost_sends(edit self) {
+  for begun in replace(edit @unfinished, []) {
+    Unfinished { caller, sent, .. } = begun
+    @projects[caller].check_try(sent) catch e {
+      wait(1s)
+      expect count_files_containing(sent.contents[..sent.contents.size - 1]) == 0
+      expect send_briefly(sent.connection, "") == e.reply
+      close(sent.connection)
+      continue
+    }
+
+    @unfinished.push(begun)
+  }
+}
+
 fn Run.pass_an_hour(edit self) {
   move_clock(1h)
   @now += 1h
@@ -209,6 +225,8 @@ fn Run.take_step(edit self) {
       @finish_send(@unfinished.remove(@rng.below(@unfinished.size)))
     else => @act_on_an_upload()
   }
+
+  @end_lost_sends()
 
   // A SEND that stalled for a minute would time out.
   if @unfinished.first() is some(oldest) and @step - oldest.began >= 8 {

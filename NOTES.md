@@ -21,7 +21,7 @@
 - A stored version can still be named in a completion while its replacement hasn't arrived.
 - Announcing a part cancels its earlier reservation, even in mid-transfer, so the last announcement wins. A refused one cancels nothing, and its figures leave out the reservation that it would have replaced.
 - A reservation outlasts its connection and a restart. An interrupted SEND starts again from its first byte.
-- A refused SEND gets its reply at once. The caller then sends the rest of its bytes, which are discarded, or hangs up.
+- A SEND that's refused, or that loses its reservation on the way, gets its reply at once. The caller then sends the rest of its bytes, which are discarded, or hangs up.
 - A part may be empty. A completion names at least one, and their numbers may be in any order and have gaps.
 - Sizes and limits go up to 2^60 bytes.
 - An upload's time to expiry starts again at each accepted ANNOUNCE or SEND, and each tenth of that time while bytes are arriving. It keeps running while the server is down.
@@ -29,6 +29,6 @@
 - A new policy removes nothing that's over its counts, and its time to expiry applies from each upload's next renewal.
 - An upload's id sorts after those of the project's other open uploads, and says nothing of other projects' requests.
 - A reservation holds quota and not disk, so the operator has to keep the departments' limits within the disk's size.
-- Freed space can be reserved again at once. Its files are removed moments later, though a stalled SEND holds its file's blocks until it times out.
+- Freed space can be reserved again at once. Its files are removed moments later.
 - A connection that's silent for 60 seconds is closed, and a shutdown gives transfers under 10 seconds to finish.
 - If an object is deleted or can't be read during a download, the connection is reset before the promised size.

@@ -51,7 +51,7 @@ fn store_part(
   // reservation, its file is never created or added to.
   database.state().check_transfer(project, transfer)
   var hash = Sha256(), renewed = Clock.monotonic()
-  files.write(transfer.file, file => {
+  files.write(transfer.file, file => until_lost(project, transfer, () => {
     while unread > 0 {
       chunk = read_chunk(edit connection, edit unread)
       database.state().check_transfer(project, transfer)
@@ -59,7 +59,7 @@ fn store_part(
       hash.add(chunk)
       renew_if_due(project, transfer, edit renewed)
     }
-  })
+  }))
 
   digest = hash.digest()
   state.change_for(
@@ -67,6 +67,22 @@ fn store_part(
     (draft, tx, own) => draft.finish_transfer(own, transfer, digest, tx.now),
   )
   digest
+}
+
+// Runs `receive`, but stops it and fails as soon as the transfer loses its reservation. Otherwise a
+// silent sender would keep its file open, and an open file takes space even after it's removed.
+fn until_lost<E>(project: ProjectId, transfer: Transfer, receive: fn() fails E) {
+  tasks.cancel_when(receive, () => wait_for_loss(transfer)) catch e {
+    database.state().check_transfer(project, transfer)
+    fail e
+  }
+}
+
+fn wait_for_loss(transfer: Transfer) {
+  while database.state().is_arriving(transfer) {
+    news = database.watch(saved => not saved.is_arriving(transfer)) catch _ { return }
+    if not news.key.wait_until(forever, () => news.is_due()) { return }
+  }
 }
 
 fn read_chunk(edit connection: Connection, edit unread: Int) -> List<u8> {

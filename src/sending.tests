@@ -1,5 +1,5 @@
 // Sending the bytes of announced parts.
-import server/scenarios { close, count_files_containing, wait }
+import server/scenarios { close, count_files_containing, wait, write_bytes }
 import ./scenes { ask, charges, log_in, open, put, receipt, send, with_server }
 
 with scenarios
@@ -150,5 +150,18 @@ test "a stalled SEND that loses its reservation is told at once, and leaves noth
     wait(5s)
     expect count_files_containing("most of it") == 0
     expect send("stalled", "") == "ERR no_upload"
+  })
+}
+
+test "a SEND that's silent for a minute is closed, and keeps its reservation" {
+  with_server(() => {
+    log_in("a")
+    id = open("a")
+    expect ask("a", "ANNOUNCE {id} 1 3") == "OK 1:1"
+    expect not write_bytes("a", "SEND {id} 1:1 3\nx", 55s).is_closed()
+    expect write_bytes("a", "", 10s).is_closed()
+
+    log_in("b")
+    expect charges("b") == "stored=0 reserved=3"
   })
 }

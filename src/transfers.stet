@@ -29,8 +29,12 @@ pub fn State.begin_transfer(
 
 // Fails if the transfer has lost its reservation, or another has taken over.
 pub fn State.check_transfer(self, project: ProjectId, transfer: Transfer) {
-  part = @own_part(project, transfer.upload, transfer.named)
-  if part.status != :arriving(transfer.file) { fail Refusal.taken_over(transfer.named) }
+  _ = @own_part(project, transfer.upload, transfer.named)
+  if not @is_arriving(transfer) { fail Refusal.taken_over(transfer.named) }
+}
+
+pub fn State.is_arriving(self, transfer: Transfer) -> Bool {
+  @parts.get(key_of(transfer.upload, transfer.named))?.status == some(:arriving(transfer.file))
 }
 
 // Turns the reservation into stored bytes, and removes the version that they replace.

@@ -133,6 +133,23 @@ def a_race_for_the_departments_space():
             client.ok(f"ABORT {upload}")
 
 
+def files_that_are_freed_as_fast_as_possible():
+    def churn(_):
+        sender = Client()
+        upload = sender.ok("OPEN churn")
+        for _ in range(30):
+            sender.put(upload, 1, [b"x"])
+        files = len(os.listdir("data/parts"))
+        sender.ok(f"ABORT {upload}")
+        return files
+
+    with running_server():
+        # Each connection has two files at most, and the rest are waiting to be removed.
+        most = max(in_parallel(100, churn))
+        assert most <= 400, f"100 connections had {most} files on the disk"
+        expect_no_files()
+
+
 def pages_of_the_longest_names_and_then_a_shutdown():
     def expect_pages(command, keys):
         first = [line.split()[0] for line in client.lines(command)]
@@ -163,6 +180,7 @@ for check in [
     a_part_larger_than_memory,
     the_most_parts_in_parallel_and_then_a_kill,
     a_race_for_the_departments_space,
+    files_that_are_freed_as_fast_as_possible,
     pages_of_the_longest_names_and_then_a_shutdown,
 ]:
     began = time.monotonic()

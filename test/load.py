@@ -6,6 +6,7 @@ The test runner sets PROGRAM and PORT, and starts this in an empty folder.
 import hashlib
 import json
 import os
+import random
 import socket
 import subprocess
 import time
@@ -134,20 +135,34 @@ def a_race_for_the_departments_space():
 
 
 def files_that_are_freed_as_fast_as_possible():
-    def churn(_):
-        sender = Client()
-        upload = sender.ok("OPEN churn")
-        for _ in range(30):
-            sender.put(upload, 1, [b"x"])
+    def churn(way, seed):
+        sender, rng = Client(), random.Random(seed)
+        name = f"churn{seed}"
+        upload = sender.ok(f"OPEN {name}")
+        for _ in range(20):
+            named = sender.put(upload, 1, [b"x"])
+            freeing = {
+                "replace": [],
+                "drop": [f"DROP {upload} {named}"],
+                "abort": [f"ABORT {upload}"],
+                "delete": [f"COMPLETE {upload} {named}", f"DELETE {name}"],
+            }
+            chosen = way or rng.choice(list(freeing))
+            for request in freeing[chosen]:
+                sender.ok(request)
+            if chosen in ["abort", "delete"]:
+                upload = sender.ok(f"OPEN {name}")
+
         files = len(os.listdir("data/parts"))
         sender.ok(f"ABORT {upload}")
         return files
 
-    with running_server():
-        # Each connection has two files at most, and the rest are waiting to be removed.
-        most = max(in_parallel(100, churn))
-        assert most <= 400, f"100 connections had {most} files on the disk"
-        expect_no_files()
+    for way in ["replace", "drop", "abort", "delete", None]:
+        with running_server():
+            # Each connection has two files at most, and the rest are waiting to be removed.
+            most = max(in_parallel(100, lambda seed: churn(way, seed)))
+            assert most <= 400, f"{way or 'a mix'} left {most} files on the disk"
+            expect_no_files()
 
 
 def pages_of_the_longest_names_and_then_a_shutdown():

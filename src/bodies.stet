@@ -41,11 +41,7 @@ fn store_part(
     any PartFiles.write(_, file, _) returned _ { file == finished.file }
   }
 
-  transfer = state.change_for(project, (draft, tx, own) => {
-    begun = Transfer { upload: send.upload, named: send.named, file: FileId(tx.new_id()) }
-    draft.begin_transfer(own, begun, send.size, tx.now)
-    begun
-  })
+  transfer = begin_transfer(edit connection, project, send)
 
   // There's no wait between a check and the write after it. So once a transfer has lost its
   // reservation, its file is never created or added to.
@@ -67,6 +63,27 @@ fn store_part(
     (draft, tx, own) => draft.finish_transfer(own, transfer, digest, tx.now),
   )
   digest
+}
+
+// While the project is behind on removing files, this waits for up to a minute.
+fn begin_transfer(edit connection: Connection, project: ProjectId, send: Send) -> Transfer {
+  deadline = Clock.monotonic() + 1m
+  var pause = 5ms
+  while Clock.monotonic() < deadline {
+    return state.change_for(project, (draft, tx, own) => {
+      begun = Transfer { upload: send.upload, named: send.named, file: FileId(tx.new_id()) }
+      draft.begin_transfer(own, begun, send.size, tx.now)
+      state.check_removals(tx, own)
+      begun
+    }) catch state.RemovalsBehind(_) {
+      connection.flush()
+      if tasks.sleep(pause) is not :woke { break }
+      pause = min(pause * 2, 200ms)
+      continue
+    }
+  }
+
+  fail listener.EndReason.full
 }
 
 // Runs `receive`, but stops it and fails as soon as the transfer loses its reservation. Otherwise a

@@ -1,7 +1,8 @@
 // Crashes, power failures and bad disks. Each `simulate` runs with a fault at each step in turn.
 import tasks
 import server/scenarios {
-  count_files_containing, power_loss, send_sigterm, set_disk_fault, start, wait,
+  count_files_containing, power_loss, remove_file, send_sigterm, set_disk_fault, start, stored_rows,
+  wait, write_bytes, write_file,
 }
 import ./scenes { ask, charges, log_in, open, put, receipt, send, with_server }
 
@@ -125,5 +126,38 @@ test "a shutdown waits for a part that has nearly arrived" {
       () => send_sigterm(),
     )
     expect reply == receipt("abc")
+  })
+}
+
+// Puts a folder in place of the only part's file, so that it can't be removed. Returns its path.
+fn jam_file() -> Text {
+  rest = stored_rows("parts")[0].value.cut_text(`"stored":["`).1 else panic("the part is stored")
+  path = "data/parts/{rest.cut('"').0}"
+  remove_file(path)
+  write_file("{path}/jam", "")
+  path
+}
+
+test "a project's SENDs wait while its freed files can't be removed, and no other project's do" {
+  with_server(() => {
+    log_in("a")
+    id = open("a")
+    jammed = List.filled_by(32, _ => {
+      named = put("a", id, 1, "x")
+      path = jam_file()
+      expect ask("a", "DROP {id} {named}") == "OK"
+      path
+    })
+
+    log_in("b", "science/climate")
+    _ = put("b", open("b"), 1, "theirs")
+    expect ask("a", "ANNOUNCE {id} 1 4") == "OK 1:33"
+    expect send("a", "SEND {id} 1:33 3\nabc") == "ERR wrong_size announced=4"
+    expect write_bytes("a", "SEND {id} 1:33 4\nours", 70s).bytes() == "ERR busy\n"
+
+    log_in("c")
+    expect send("c", "SEND {id} 1:33 4\nours") == ""
+    remove_file("{jammed[0]}/jam")
+    expect write_bytes("c", "", 15s).bytes() == "{receipt("ours")}\n"
   })
 }

@@ -2,6 +2,7 @@
 part of state
 
 const files_per_job = 100
+const max_waiting_jobs = 32  // for each project, before its new files have to wait
 
 data Removal { files: List<Text> }
 
@@ -32,12 +33,20 @@ fn queue_removals(before: State, after: State, edit tx: Tx) {
   }
 }
 
+pub data RemovalsBehind {}
+
+// Freed space can be reserved again at once. So a project mustn't make new files while many of its
+// old ones are still there, or it could fill the disk.
+pub fn check_removals(tx: Tx, project: ProjectId) {
+  if Removals {}.count_for(tx, "{project}") >= max_waiting_jobs { fail RemovalsBehind {} }
+}
+
 // Works through the queue until the server stops.
 pub fn remove_unused_files(files: PartFiles) {
   Removals {}.run_calls(
     database,
     :exact,
     job => files.remove(job.value.files.map(id => FileId(id))) catch e { fail e.error() },
-    jobs.Options { give_up: :not_ever, max_concurrent: 4 },
+    jobs.Options { give_up: :not_ever, waits: [1s, 10s], max_concurrent: 16 },
   )
 }

@@ -7,6 +7,8 @@ import hashlib
 import json
 import os
 import random
+import resource
+import signal
 import socket
 import subprocess
 import time
@@ -27,6 +29,10 @@ class Client:
     def __init__(self, project="lab/a"):
         self.stream = socket.create_connection(("127.0.0.1", PORT), timeout=60).makefile("rwb")
         self.ok(f"LOGIN {TOKENS[project]}")
+
+    def write(self, data):
+        self.stream.write(data)
+        self.stream.flush()
 
     def read_line(self):
         return self.stream.readline().decode().rstrip("\n")
@@ -61,13 +67,18 @@ class Client:
 
 
 @contextmanager
-def running_server():
+def running_server(max_files=None):
     """Starts the server, and kills it afterward."""
+
+    def limit_files():
+        resource.setrlimit(resource.RLIMIT_NOFILE, (max_files, max_files))
+
     tokens = ",".join(f"{project}:{token}" for project, token in TOKENS.items())
     server = subprocess.Popen(
         [os.environ["PROGRAM"], "--listen", f"127.0.0.1:{PORT}", "--limits", "limits.json"],
         env={**os.environ, "TOKENS": tokens, "DATA": "data", "STET_MEMORY": str(256 * MIB)},
         stdout=subprocess.PIPE,
+        preexec_fn=limit_files if max_files else None,
     )
     try:
         assert server.stdout.readline().startswith(b"listening"), "the server didn't start"
@@ -82,11 +93,15 @@ def in_parallel(count, work):
         return list(pool.map(work, range(count)))
 
 
-def expect_no_files():
+def expect_files(count):
     deadline = time.monotonic() + 60
-    while os.listdir("data/parts") and time.monotonic() < deadline:
+    while len(os.listdir("data/parts")) != count and time.monotonic() < deadline:
         time.sleep(0.1)
-    expect(os.listdir("data/parts"), [])
+    expect(len(os.listdir("data/parts")), count)
+
+
+def expect_no_files():
+    expect_files(0)
 
 
 def a_part_larger_than_memory():
@@ -165,6 +180,37 @@ def files_that_are_freed_as_fast_as_possible():
             expect_no_files()
 
 
+def all_the_clients_that_fit():
+    clients = []
+    while len(clients) < 1000:
+        try:
+            clients.append(Client())
+        except AssertionError as refusal:
+            assert "ERR busy" in str(refusal), refusal
+            break
+    return clients
+
+
+def parts_that_end_together_on_a_server_with_few_files():
+    receipt = f"OK {hashlib.sha256(b'xy').hexdigest()}"
+    with running_server(max_files=256) as server:
+        clients = all_the_clients_that_fit()
+        for _ in range(8):
+            upload = clients[0].ok("OPEN together")
+            for number, client in enumerate(clients, 1):
+                named = client.ok(f"ANNOUNCE {upload} {number} 2")
+                client.write(f"SEND {upload} {named} 2\nx".encode())
+            expect_files(len(clients))
+
+            server.send_signal(signal.SIGSTOP)  # so that it finds all of the last bytes at once
+            for client in clients:
+                client.write(b"y")
+            server.send_signal(signal.SIGCONT)
+            expect({client.read_line() for client in clients}, {receipt})
+            clients[0].ok(f"ABORT {upload}")
+            expect_no_files()
+
+
 def pages_of_the_longest_names_and_then_a_shutdown():
     def expect_pages(command, keys):
         first = [line.split()[0] for line in client.lines(command)]
@@ -196,6 +242,7 @@ for check in [
     the_most_parts_in_parallel_and_then_a_kill,
     a_race_for_the_departments_space,
     files_that_are_freed_as_fast_as_possible,
+    parts_that_end_together_on_a_server_with_few_files,
     pages_of_the_longest_names_and_then_a_shutdown,
 ]:
     began = time.monotonic()

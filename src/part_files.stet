@@ -24,6 +24,7 @@ pub fn PartFiles.write<E>(self, id: FileId, fill: fn(io.File) fails E) {
   file = io.create_new(path, none)
   fill(file)
   file.sync()
+  file.close()  // The next call opens the folder, and a connection has room for just one file.
   io.sync_parent(path)
 }
 

@@ -46,6 +46,7 @@ test "a download is cut short if its object is deleted, and has no wrong bytes" 
 
     received = first.bytes() + rest.bytes()
     expect rest.is_closed() and since.was_logged("cut short")
+    expect since.places_reached("report") == []
     expect received.size < 600_000 and "OK 600000\n{contents}".bytes.starts_with(received)
   })
 }

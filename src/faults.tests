@@ -1,10 +1,10 @@
 // Crashes, power failures and bad disks. Each `simulate` runs with a fault at each step in turn.
 import tasks
 import server/scenarios {
-  count_files_containing, power_loss, remove_file, send_sigterm, set_disk_fault, start, stored_rows,
-  wait, write_bytes, write_file,
+  checkpoint, count_files_containing, power_loss, remove_file, send_sigterm, set_disk_fault, start,
+  stored_rows, wait, write_bytes, write_file,
 }
-import ./scenes { ask, charges, log_in, open, put, receipt, send, with_server }
+import ./scenes { ask, charges, log_in, open, put, receipt, send, token_for, with_server }
 
 with scenarios
 
@@ -159,5 +159,31 @@ test "a project's SENDs wait while its freed files can't be removed, and no othe
     expect send("c", "SEND {id} 1:33 4\nours") == ""
     remove_file("{jammed[0]}/jam")
     expect write_bytes("c", "", 15s).bytes() == "{receipt("ours")}\n"
+  })
+}
+
+test "whatever fails, no name, contents or token reaches the log" {
+  with_server(() => {
+    since = checkpoint()
+    log_in("a")
+    id = open("a", "secret-name")
+    named = put("a", id, 1, "secret-contents")
+    if each(false, true) { _ = jam_file() }
+
+    simulate(() => {
+      for request in [
+        "OPEN secret-name\n",
+        "ANNOUNCE {id} 2 6\nSEND {id} 2:2 6\nsecret",
+        "COMPLETE {id} {named}\n",
+        "LIST secret\nGET secret-name\n",
+      ] {
+        _ = send("a", request)
+      }
+    })
+
+    log_in("b")
+    _ = send("b", "DELETE secret-name\nsecret line\n")
+    wait(5s)
+    for text in ["secret", token_for("science/genomes")] { expect since.places_reached(text) == [] }
   })
 }

@@ -141,7 +141,7 @@ pub fn send_object(
   for (file, size) in parts {
     // It's too late for an ERR, which the caller would take for some of the object's bytes.
     send_file(edit connection, files, file, size) catch io.Error(e) {
-      Log.line("a download of {name} in {project} was cut short: {e}")
+      Log.line("a download in {project} was cut short: {e}")
       fail listener.EndReason.aborted
     }
   }

@@ -26,8 +26,15 @@ def expect(actual, expected):
 
 
 class Client:
-    def __init__(self, project="lab/a"):
-        self.stream = socket.create_connection(("127.0.0.1", PORT), timeout=60).makefile("rwb")
+    def __init__(self, project="lab/a", is_slow=False):
+        connection = socket.socket()
+        if is_slow:  # These keep the system's buffers small, so that the server soon has to wait.
+            connection.setsockopt(socket.SOL_SOCKET, socket.SO_RCVBUF, 4096)
+            connection.setsockopt(socket.IPPROTO_TCP, socket.TCP_MAXSEG, 1000)
+        connection.settimeout(60)
+        connection.connect(("127.0.0.1", PORT))
+        self.stream = connection.makefile("rwb")
+        connection.close()  # once the stream is closed too
         self.ok(f"LOGIN {TOKENS[project]}")
 
     def write(self, data):
@@ -234,6 +241,31 @@ def pages_of_the_longest_names_and_then_a_shutdown():
         expect(server.wait(20), 0)
 
 
+def upload_the_most_parts(project, name):
+    def send_share(share):
+        sender = Client(project)
+        numbers = range(share * 100 + 1, share * 100 + 101)
+        return [sender.put(upload, number, [bytes(100)]) for number in numbers]
+
+    upload = Client(project).ok(f"OPEN {name}")
+    return upload, " ".join(sum(in_parallel(100, send_share), []))
+
+
+def large_replies_that_one_project_does_not_read():
+    with running_server():
+        Client().ok("COMPLETE %s %s" % upload_the_most_parts("lab/a", "stalled"))
+        upload, chosen = upload_the_most_parts("lab/b", "wanted")
+        other = Client("lab/b")
+
+        stalled = [Client(is_slow=True) for _ in range(330)]
+        for client in stalled:
+            client.write(b"GET stalled\n")
+        time.sleep(5)
+        expect(len(other.lines(f"PARTS {upload}")), 10_000)
+        other.ok(f"COMPLETE {upload} {chosen}")
+        other.expect_object("wanted", [bytes(100)] * 10_000)
+
+
 with open("limits.json", "w") as file:
     json.dump(LIMITS, file)
 
@@ -244,6 +276,7 @@ for check in [
     files_that_are_freed_as_fast_as_possible,
     parts_that_end_together_on_a_server_with_few_files,
     pages_of_the_longest_names_and_then_a_shutdown,
+    large_replies_that_one_project_does_not_read,
 ]:
     began = time.monotonic()
     check()

@@ -2,7 +2,7 @@
 """Checks that one project can't use up the built server's memory by leaving replies unread."""
 import time
 
-from harness import Client, expect, in_parallel, run_checks, running_server
+from harness import TOKENS, Client, expect, in_parallel, run_checks, running_server
 
 
 def upload_the_most_parts(project, name):
@@ -15,19 +15,56 @@ def upload_the_most_parts(project, name):
     return upload, " ".join(sum(in_parallel(100, send_share), []))
 
 
+def announce_the_most_parts(project):
+    def announce_share(share):
+        client = Client(project)
+        for number in range(share * 100 + 1, share * 100 + 101):
+            client.ok(f"ANNOUNCE {upload} {number} 10000")
+
+    upload = Client(project).ok("OPEN announced")
+    in_parallel(100, announce_share)
+    return upload
+
+
+def fill_both_listings():
+    def add_share(share):
+        client = Client()
+        for index in range(share, 1000, 20):
+            upload = client.ok(f"OPEN {index:01024}")
+            client.ok(f"COMPLETE {upload} {client.put(upload, 1, [])}")
+            client.ok(f"OPEN {index:01024}")
+
+    in_parallel(20, add_share)
+
+
 def large_replies_that_one_project_does_not_read():
     with running_server():
-        Client().ok("COMPLETE %s %s" % upload_the_most_parts("lab/a", "stalled"))
-        upload, chosen = upload_the_most_parts("lab/b", "wanted")
-        other = Client("lab/b")
+        # Each project has an object and an open upload with the most parts.
+        uploads = {}
+        for project in TOKENS:
+            upload, chosen = upload_the_most_parts(project, "large")
+            Client(project).ok(f"COMPLETE {upload} {chosen}")
+            uploads[project] = announce_the_most_parts(project)
+        fill_both_listings()
 
-        stalled = [Client(is_slow=True) for _ in range(330)]
-        for client in stalled:
-            client.write(b"GET stalled\n")
-        time.sleep(5)
-        expect(len(other.lines(f"PARTS {upload}")), 10_000)
-        other.ok(f"COMPLETE {upload} {chosen}")
-        other.expect_object("wanted", [bytes(100)] * 10_000)
+    # These are all of the requests whose replies can be large.
+    large = ["GET large", f"PARTS {uploads['lab/a']}", "UPLOADS", "LIST"]
+    for requests in [[request] for request in large] + [large]:
+        with running_server():
+            other = Client("lab/b")
+            stalled = [Client(is_slow=True) for _ in range(330)]
+            for index, client in enumerate(stalled):
+                client.write(f"{requests[index % len(requests)]}\n".encode())
+
+            time.sleep(2)
+            expect(len(other.lines(f"PARTS {uploads['lab/b']}")), 10_000)
+            expect(other.ask(f"COMPLETE {upload} {chosen}"), "OK 1000000")
+            other.expect_object("large", [bytes(100)] * 10_000)
+
+            # Nor is any of the slow callers dropped without a word.
+            for client in stalled:
+                reply = client.read_line()
+                assert reply.startswith("OK") or reply == "ERR busy", f"{requests} gave {reply!r}"
 
 
 run_checks(large_replies_that_one_project_does_not_read)

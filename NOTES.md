@@ -30,5 +30,6 @@
 - An upload's id sorts after those of the project's other open uploads, and says nothing of other projects' requests.
 - A reservation holds quota and not disk, so the operator has to keep the departments' limits within the disk's size.
 - Freed space can be reserved again at once. Its files are removed moments later. While 32 or more batches of a project's files are waiting for that, its SENDs wait too, and get `busy` after a minute.
+- While memory is short, a long listing waits for some, and gets `busy` after 30 seconds. A caller that then stops reading one is cut off within seconds.
 - A connection that's silent for 60 seconds is closed, and a shutdown gives transfers under 10 seconds to finish.
 - If an object is deleted or can't be read during a download, the connection is reset before the promised size.

@@ -85,7 +85,7 @@ The proofs take the store library's word for its tables and for making one chang
 **Downloading**
 - An object's record and its parts don't change until it's deleted, and a stored version doesn't change until it's freed.
 - A version is recorded as stored only once its own file has been written, with syncs that succeeded. That the file holds the bytes that were sent is only tested.
-- GET looks up the files of just the named versions. If it finishes, it has read each one from start to end, in the order that they were named, and sent each chunk as it was read. The size in its first line is only tested.
+- GET looks up the files of just the named versions, each when its turn comes. If it finishes, it has read each one from start to end, in the order that they were named, and sent each chunk as it was read. The size in its first line is only tested.
 
 **Keeping projects apart**
 - A connection's changes, listings and downloads are made as the project whose token it gave. Checking the token is left to the server library, and is tested.
@@ -104,4 +104,7 @@ Everything else, including that the files hold the bytes that were sent and are 
 
 src/whole_server.tests compares every reply of the real server with a plain model, in which a project knows only its own data and its department's totals. Three projects send requests about their own and each other's uploads, mixed with unfinished SENDs, expiry, and restarts with other limits and policies.
 
-test/load.py, which needs Python 3, runs the built server with a part twice the size of its memory, and with 10,000 parts over 100 connections.
+The scripts in test/ need Python 3, and run the built server:
+- load.py sends a part twice the size of its memory, and 10,000 parts over 100 connections.
+- disk.py frees files as fast as it can, and finishes parts together at the limit of connections.
+- memory.py has one project leave large replies unread, or fill memory with rows, while another works.

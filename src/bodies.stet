@@ -5,7 +5,7 @@ import io
 import sha256 { Sha256 }
 import tasks
 import server/listener { Connection }
-import ./names { ObjectName, ProjectId }
+import ./names { ObjectName, ProjectId, UploadId }
 import ./part_files { FileId, PartFiles }
 import ./protocol { Send }
 import ./quota { ByteCount }
@@ -122,29 +122,41 @@ pub fn send_object(
   project: ProjectId,
   name: ObjectName,
 ) {
-  // It sends each of the object's files once, in order.
+  // It sends the file of each of the object's versions once, in order.
   claim before send_file(_, _, file, size) {
-    last state.State.object_files(_, owner, wanted) returned parts
+    last state.State.own_object(_, owner, wanted) returned (id, object)
       and owner == project
       and wanted == name
-      and parts.get(send_file.calls.size) == some((file, size))
+      and last state.State.stored_file(_, _, upload, named) returned found
+      and upload == id
+      and object.parts.get(send_file.calls.size) == some(named)
+      and found == some((file, size))
   }
 
   claim if succeeds {
-    last state.State.object_files returned parts
-      and send_file.calls.size == parts.size
+    last state.State.own_object returned (_, object)
+      and send_file.calls.size == object.parts.size
       and send_file never failed
   }
 
-  parts = database.state().object_files(project, name)
-  connection.send("OK {parts.sum(((_, size)) => Int(size))}\n")
-  for (file, size) in parts {
-    // It's too late for an ERR, which the caller would take for some of the object's bytes.
+  (id, object) = database.state().own_object(project, name)
+  connection.send("OK {object.size}\n")
+
+  // The files are looked up one at a time, since a list of them could take more memory than a
+  // connection has.
+  for named in object.parts {
+    (file, size) =
+      database.state().stored_file(project, id, named) else cut_short(project, id, "it was deleted")
     send_file(edit connection, files, file, size) catch io.Error(e) {
-      Log.line("a download in {project} was cut short: {e}")
-      fail listener.EndReason.aborted
+      cut_short(project, id, "{e}")
     }
   }
+}
+
+// It's too late for an ERR, which the caller would take for some of the object's bytes.
+fn cut_short(project: ProjectId, id: UploadId, why: LogLine) -> never {
+  Log.line("a download of upload {id} in {project} was cut short: {why}")
+  fail listener.EndReason.aborted
 }
 
 fn send_file(edit connection: Connection, files: PartFiles, file: FileId, size: ByteCount) {

@@ -4,6 +4,7 @@ import random
 import ./limits { Limits }
 import ./names { PartVersion, ProjectId, UploadId }
 import ./part_files { FileId }
+import ./quota { ByteCount }
 import ./refusal { Refusal }
 import ./state { State, Transfer }
 
@@ -121,8 +122,9 @@ fn ModelUpload.complete(edit self, edit saved: State, picks: [Announcement]) {
 
   @stage = :completed
   @discard(version => not chosen.has(version.named))
-  expect saved.object_files(@project, "{@id}").map(((file, _)) => file)
-    == picks.map(pick => @transfer(pick.named, pick.tries).file)
+  (id, object) = saved.own_object(@project, "{@id}")
+  expect object.parts.map(named => saved.stored_file(@project, id, named))
+    == picks.map(pick => some((@transfer(pick.named, pick.tries).file, ByteCount(pick.size))))
 }
 
 fn ModelUpload.end(edit self, edit saved: State) {

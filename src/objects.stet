@@ -143,33 +143,34 @@ pub fn State.completed_size(self, project: ProjectId, id: UploadId, chosen: [Par
   if object.project == project and object.parts == chosen { object.size } else { none }
 }
 
-fn State.own_object(self, project: ProjectId, name: ObjectName) -> (UploadId, Object) {
-  @objects.find(it => it.name, (project, name)) else fail Refusal.no_object
-}
-
-// Returns the files that make up an object, in order, each with its size.
-pub fn State.object_files(self, project: ProjectId, name: ObjectName) -> List<(FileId, ByteCount)> {
+pub fn State.own_object(self, project: ProjectId, name: ObjectName) -> (UploadId, Object) {
   claim if @lacks_object(project, name) { fails :no_object } else { succeeds }
   claim every id: UploadId {
-    if succeeds
-        and @objects.row(id) is some(object)
-        and object.project == project
-        and object.name == name {
-      result.size == object.parts.size
-        and (every i, named in object.parts {
-          @parts.row(key_of(id, named)) is some(part)
-            and part.status is :stored(file, _)
-            and result[i] == (file, part.size)
-        })
+    if @objects.row(id) is some(object) and object.project == project and object.name == name {
+      succeeds and result == (id, object)
     }
   }
 
-  (id, object) = @own_object(project, name)
-  object.parts.map(named => {
-    part = @parts.get(key_of(id, named)) else panic("an object keeps its parts")
-    :stored(file, _) = part.status else panic("an object's parts are stored")
-    (file, part.size)
-  })
+  @objects.find(it => it.name, (project, name)) else fail Refusal.no_object
+}
+
+// Returns the file of one of the project's stored versions, and its size.
+pub fn State.stored_file(
+  self,
+  project: ProjectId,
+  id: UploadId,
+  named: PartVersion,
+) -> (FileId, ByteCount)? {
+  spec row = @parts.row((id, named.number, named.version))
+
+  claim (result is not none) == (@has_stored(id, named) and row?.project == project)
+  claim if result is some((file, size)) {
+    row is some(part) and part.status is :stored(own, _) and file == own and size == part.size
+  }
+
+  part = try @parts.get(key_of(id, named))
+  :stored(file, _) = part.status else return none
+  if part.project == project { (file, part.size) } else { none }
 }
 
 pub fn State.delete(edit self, project: ProjectId, name: ObjectName) {
@@ -185,4 +186,11 @@ pub fn State.list_objects(self, project: ProjectId, after: ObjectName?) -> List<
   walk = @objects.all_by(it => it.name).under(project)
   name = after else return walk.limit(page_size).values()
   walk.after((project, name)).limit(page_size).values()
+}
+
+// Returns the size of each name in that page.
+pub fn State.measure_objects(self, project: ProjectId, after: ObjectName?) -> List<Int> {
+  walk = @objects.all_by(it => it.name).under(project)
+  name = after else return walk.limit(page_size).map(row => row.value().name.size)
+  walk.after((project, name)).limit(page_size).map(row => row.value().name.size)
 }

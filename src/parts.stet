@@ -159,6 +159,11 @@ pub fn State.list_parts(self, project: ProjectId, id: UploadId) -> List<(PartVer
     .map(key => (version_of(key), @parts.get(key) else panic("this key was just found")))
 }
 
+pub fn State.count_versions(self, project: ProjectId, id: UploadId) -> Int {
+  _ = @own_upload(project, id)
+  @parts.count_under(id)
+}
+
 pub spec fn State.has_stored(self, id: UploadId, named: PartVersion) -> Bool {
   @parts.row((id, named.number, named.version)) is some(part) and part.status is :stored(_, _)
 }

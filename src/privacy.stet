@@ -1,6 +1,6 @@
 // Proves that USAGE and GET don't depend on other projects' rows. Nothing calls this. The three
 // listings have claims of their own, since a proof can't compare walks of two tables.
-import ./names { ObjectName, ProjectId }
+import ./names { ObjectName, PartVersion, ProjectId, UploadId }
 import ./requests
 import ./state { State }
 
@@ -17,8 +17,14 @@ pub proof fn downloads_are_private(one: State, other: State, project: ProjectId,
   require one.is_consistent() and other.is_consistent() and one.looks_same_to(project, other)
 
   claim one.lacks_object(project, name) == other.lacks_object(project, name)
-  claim if one.object_files(project, name) returns files
-      and other.object_files(project, name) returns other_files {
-    files == other_files
+  claim if one.own_object(project, name) returns found
+      and other.own_object(project, name) returns other_found {
+    found == other_found
+  }
+
+  claim every id: UploadId {
+    every named: PartVersion {
+      one.stored_file(project, id, named) == other.stored_file(project, id, named)
+    }
   }
 }

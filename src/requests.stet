@@ -23,6 +23,17 @@ pub fn answer(saved: State, project: ProjectId, query: Query) -> Text {
   reply
 }
 
+// Returns about how long the answer to this query is, without building it.
+pub fn answer_size(saved: State, project: ProjectId, query: Query) -> Int {
+  line_size = 100  // apart from any name
+  match query {
+    :usage => 2 * line_size
+    :uploads(after) => saved.measure_uploads(project, after).sum(size => line_size + size)
+    :parts(id) => line_size * saved.count_versions(project, id)
+    :objects(after) => saved.measure_objects(project, after).sum(size => line_size + size)
+  }
+}
+
 fn describe(part: Part) -> Text {
   match part.status {
     :announced | :arriving(_) => "{part.size} reserved"

@@ -24,11 +24,11 @@ pub const options: listener.Options = listener.Options {
 
 pub fn handle_connection(edit connection: Connection, tokens: config.Tokens, files: PartFiles) {
   // Whatever a connection reads or changes, it's as the project that it logged in as.
-  claim before state.change_for(project, _) { last log_in returned some(own) and project == own }
-  claim before requests.answer(_, project, _) { last log_in returned some(own) and project == own }
-  claim before state.State.object_files(_, project, _) {
-    last log_in returned some(own) and project == own
-  }
+  claim log_in.calls.size <= 1
+  claim before state.change_for(project, _) { log_in returned some(project) }
+  claim before requests.answer(_, project, _) { log_in returned some(project) }
+  claim before state.State.own_object(_, project, _) { log_in returned some(project) }
+  claim before state.State.stored_file(_, project, _, _) { log_in returned some(project) }
 
   project = log_in(edit connection, tokens) else return
   loop {
@@ -75,7 +75,10 @@ fn log_in(edit connection: Connection, tokens: config.Tokens) -> ProjectId? {
 
 fn respond(edit connection: Connection, files: PartFiles, project: ProjectId, request: Request) {
   reply = match request {
-    :query(query) => requests.answer(database.state(), project, query)
+    :query(query) => {
+      wait_for_memory(edit connection, requests.answer_size(database.state(), project, query))
+      requests.answer(database.state(), project, query)
+    }
     :command(command) =>
       state.change_for(project, (draft, tx, own) => requests.run(edit draft, edit tx, own, command))
     :send(send) => return bodies.receive_part(edit connection, files, project, send)
@@ -83,6 +86,12 @@ fn respond(edit connection: Connection, files: PartFiles, project: ProjectId, re
   }
 
   connection.send("{reply}\n")
+}
+
+// A reply is held twice while it's sent, and takes about five times its size to build. A short one
+// doesn't wait, so that callers can still find what to free when the server's memory is full.
+fn wait_for_memory(edit connection: Connection, reply_size: Int) {
+  if 2 * reply_size > options.memory_per_connection { connection.reserve_memory(5 * reply_size) }
 }
 
 // Tells the caller of a failure that's the server's own. The connection is closed afterward.

@@ -90,6 +90,12 @@ pub fn State.list_uploads(self, project: ProjectId, after: UploadId?) -> List<(U
   @uploads.all_with_key(it => it.project, project).after(after).limit(page_size).to_list()
 }
 
+// Returns the size of each name in that page.
+pub fn State.measure_uploads(self, project: ProjectId, after: UploadId?) -> List<Int> {
+  page = @uploads.all_with_key(it => it.project, project).after(after).limit(page_size)
+  page.map(row => row.value().name.size)
+}
+
 // Discards each upload as its time runs out, until the server stops.
 pub fn expire_uploads() {
   jobs.when_due(

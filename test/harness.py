@@ -71,16 +71,19 @@ class Client:
 
 
 @contextmanager
-def running_server(max_files=None):
+def running_server(max_files=None, memory=256 * MIB, data="data", **policy):
     """Starts the server, and kills it afterward."""
 
     def limit_files():
         resource.setrlimit(resource.RLIMIT_NOFILE, (max_files, max_files))
 
+    with open("limits.json", "w") as file:
+        json.dump({**LIMITS, "policy": policy}, file)
+
     tokens = ",".join(f"{project}:{token}" for project, token in TOKENS.items())
     server = subprocess.Popen(
         [os.environ["PROGRAM"], "--listen", f"127.0.0.1:{PORT}", "--limits", "limits.json"],
-        env={**os.environ, "TOKENS": tokens, "DATA": "data", "STET_MEMORY": str(256 * MIB)},
+        env={**os.environ, "TOKENS": tokens, "DATA": data, "STET_MEMORY": str(memory)},
         stdout=subprocess.PIPE,
         preexec_fn=limit_files if max_files else None,
     )
@@ -109,9 +112,6 @@ def expect_no_files():
 
 
 def run_checks(*checks):
-    with open("limits.json", "w") as file:
-        json.dump(LIMITS, file)
-
     for check in checks:
         began = time.monotonic()
         check()

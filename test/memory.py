@@ -1,8 +1,8 @@
 #!/usr/bin/env -S python3 -B
-"""Checks that one project can't use up the built server's memory by leaving replies unread."""
+"""Checks what one project can still do while another takes all the memory that it can."""
 import time
 
-from harness import TOKENS, Client, expect, in_parallel, run_checks, running_server
+from harness import MIB, TOKENS, Client, expect, in_parallel, run_checks, running_server
 
 
 def upload_the_most_parts(project, name):
@@ -65,6 +65,29 @@ def large_replies_that_one_project_does_not_read():
             for client in stalled:
                 reply = client.read_line()
                 assert reply.startswith("OK") or reply == "ERR busy", f"{requests} gave {reply!r}"
+                client.stream.close()
 
 
-run_checks(large_replies_that_one_project_does_not_read)
+def short_listings_when_the_rows_fill_memory():
+    def fill(_):
+        client = Client()
+        while (reply := client.ask(f"OPEN {'n' * 1024}")).startswith("OK"):
+            pass
+        return reply
+
+    with running_server(memory=64 * MIB, data="full", max_open_uploads=1_000_000):
+        other = Client("lab/b")
+        done, upload = other.ok("OPEN done"), other.ok("OPEN draft")
+        other.ok(f"COMPLETE {done} {other.put(done, 1, [b'abc'])}")
+        other.ok(f"ANNOUNCE {upload} 1 5")
+
+        expect(set(in_parallel(10, fill)), {"ERR server_full"})
+        expect(other.lines("LIST"), ["done 3"])
+        expect(len(other.lines("UPLOADS")), 1)
+        expect(other.lines(f"PARTS {upload}"), ["1:1 5 reserved"])
+        other.expect_object("done", [b"abc"])
+        other.ok("DELETE done")
+        other.ok(f"ABORT {upload}")
+
+
+run_checks(large_replies_that_one_project_does_not_read, short_listings_when_the_rows_fill_memory)

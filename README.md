@@ -77,14 +77,15 @@ The proofs take the store library's word for its tables and for making one chang
 - ANNOUNCE is refused only if the project has no such open upload, has as many parts as the policy allows, or the part doesn't fit. A refusal for space names a limit that the part doesn't fit, with that limit's owner and figures, less the reservation that it would have replaced. Which of two such limits it names is only tested.
 - An accepted announcement fitted both limits and holds the size that was asked for. It never removes a stored version.
 
-**Completing**
+**Completing and freeing**
 - COMPLETE is accepted exactly when the upload is the project's and open, each version is stored and named once, and the project has no object of that name, or else when it repeats the completion that made one of the project's objects. A refusal or a repeat changes nothing.
 - It records just the named versions, in order, and replies with the sum of their sizes. It leaves those untouched and frees all of the upload's others.
-- Storing a version leaves it as its part's only stored one, so a replaced one can't be named.
+- Storing a version leaves it as its part's only stored one, so a replaced one can't be named. It touches no other part.
+- DROP, ABORT and DELETE free no stored version but the one, the upload's or the object's that they name, and OPEN frees none. Of these and COMPLETE, only a DELETE of its name removes an object. That expiry takes only uploads whose time has run out is only tested.
 
 **Downloading**
 - An object's record and its parts don't change until it's deleted, and a stored version doesn't change until it's freed.
-- A version is recorded as stored only once its own file has been written, with syncs that succeeded. That the file holds the bytes that were sent is only tested.
+- A version is recorded as stored only once its own file has been written, with syncs that succeeded, and the file's sync comes after the loop that fills it. That the file holds the bytes that were sent is only tested.
 - GET looks up the files of just the named versions, each when its turn comes. If it finishes, it has read each one from start to end, in the order that they were named, and sent each chunk as it was read. The size in its first line is only tested.
 
 **Keeping projects apart**

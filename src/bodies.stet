@@ -41,6 +41,8 @@ fn store_part(
     any PartFiles.write(_, file, _) returned _ { file == finished.file }
   }
 
+  claim before io.File.sync(_) { until_lost returned _ }  // So the sync follows the last byte.
+
   transfer = begin_transfer(edit connection, project, send)
 
   // There's no wait between a check and the write after it. So once a transfer has lost its

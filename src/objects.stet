@@ -79,6 +79,8 @@ pub spec fn State.has_object(
   @objects.row(id) is some(object) and object.project == project and object.parts == chosen
 }
 
+pub spec fn State.object_name(self, id: UploadId) -> ObjectName? { @objects.row(id)?.name }
+
 pub spec fn State.total_size(self, id: UploadId, chosen: [PartVersion]) -> Int {
   chosen.sum(named => @parts.row((id, named.number, named.version))?.size else 0)
 }

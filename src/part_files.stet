@@ -30,6 +30,13 @@ pub fn PartFiles.write<E>(self, id: FileId, fill: fn(io.File) fails E) {
 
 // The file is open only during the call, so a slow reader can't keep a deleted one on the disk.
 pub fn PartFiles.read(self, id: FileId, at: Int, size: Int) -> List<u8> {
+  claim if succeeds {
+    last io.File.read_exact(_, from, count) returned some(bytes)
+      and from == at
+      and count == size
+      and result == bytes
+  }
+
   file = io.open(@path(id))
   file.read_exact(at, size) else fail file.error(:changed)
 }

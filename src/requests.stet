@@ -1,11 +1,16 @@
 // Carries out queries and commands, and words their replies. Nothing here waits.
 import codec
 import server/saved_state { Tx }
-import ./names { ProjectId, UploadId }
+import ./names { PartVersion, ProjectId, UploadId }
 import ./protocol { Command, Query }
 import ./state { Part, State }
 
 pub fn answer(saved: State, project: ProjectId, query: Query) -> Text {
+  // A listing is of the caller's own project.
+  claim before State.list_uploads(_, owner, _) { owner == project }
+  claim before State.list_parts(_, owner, _) { owner == project }
+  claim before State.list_objects(_, owner, _) { owner == project }
+
   lines: List<Text> = match query {
     :usage => [
       "project {project} {saved.project_quota(project)}",
@@ -79,6 +84,25 @@ pub fn run(edit draft: State, edit tx: Tx, project: ProjectId, command: Command)
     draft.has_object(project, id, chosen) and result == "OK {(old draft).total_size(id, chosen)}"
   }
 
+  // No command loses anything but what it was asked to free.
+  claim if (old draft).is_consistent() and succeeds {
+    every id: UploadId {
+      if (old draft).object_name(id) is some(name) and command != :delete(name) {
+        draft.object_name(id) == some(name)
+      }
+    }
+  }
+
+  claim if (old draft).is_consistent() and succeeds {
+    every id: UploadId {
+      every named: PartVersion {
+        if (old draft).has_stored(id, named) and not draft.has_stored(id, named) {
+          frees(command, old draft, id, named)
+        }
+      }
+    }
+  }
+
   // These free space, so they have to work when the disk is full.
   if command is :drop(_, _) | :abort(_) | :delete(_) { tx.allow_when_full() }
 
@@ -112,5 +136,16 @@ spec fn upload_in(command: Command) -> UploadId? {
   match command {
     :announce(id, _, _) | :drop(id, _) | :complete(id, _) | :abort(id) => id
     :open(_) | :delete(_) => none
+  }
+}
+
+// Whether the command gives up this stored version.
+spec fn frees(command: Command, saved: State, id: UploadId, named: PartVersion) -> Bool {
+  match command {
+    :drop(upload, dropped) => upload == id and dropped == named
+    :complete(upload, chosen) => upload == id and not chosen.has(named)
+    :abort(upload) => upload == id
+    :delete(name) => saved.object_name(id) == some(name)
+    :open(_) | :announce(_, _, _) => false
   }
 }

@@ -53,6 +53,12 @@ pub fn State.finish_transfer(
     }
   }
 
+  // No other part is touched.
+  claim every key: PartKey {
+    (key.0 == transfer.upload and key.1 == transfer.named.number)
+      or identical(@parts.row(key), (old self).parts.row(key))
+  }
+
   // It keeps the size that was announced, and the file of the try that has just finished.
   claim if succeeds {
     key = key_of(transfer.upload, transfer.named)

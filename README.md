@@ -92,8 +92,8 @@ The proofs take the store library's word for its tables and for making one chang
 - A connection's changes, listings and downloads are made as the project whose token it gave. Checking the token is left to the server library, and is tested.
 - No request, including one that's added later, adds, edits or removes another project's upload, part or object. Only expiry and setting the limits act for no one project.
 - A request to list, send to, change or complete another project's upload gets `no_upload`, just as for one that doesn't exist. GET or DELETE of a name that only another project has gets `no_object`.
-- USAGE, and the files that GET sends, depend on other projects only through the department's totals. UPLOADS, PARTS and LIST find only the project's own rows, and only its own uploads count toward `too_many_uploads`.
-- That no reply's text depends on other projects in any further way is only tested. Nothing is proved or tested about timing, `busy` or `server_full`, which do depend on what others are doing.
+- USAGE, and the object and files that GET looks up, depend on other projects only through the department's totals. UPLOADS, PARTS and LIST find only the project's own rows, and only its own uploads count toward `too_many_uploads`.
+- That no reply's text depends on other projects in any further way is only tested. Nothing is proved about timing, `busy` or `server_full`, which do depend on what others are doing.
 
 ## What's checked as it runs
 A change that breaks one of these isn't saved.
@@ -101,7 +101,7 @@ A change that breaks one of these isn't saved.
 - The charges match the parts, and objects and stored versions don't change. These are proved too.
 
 ## What's only tested
-Everything else, including that the files hold the bytes that were sent and are removed just when they're freed, that other valid requests are accepted and none panics, parsing, the wording of replies, expiry, and that confirmed writes survive crashes and power failures. Freeing space on a full disk relies on the store's reserve, and isn't tested.
+Everything else, including that the files hold the bytes that were sent and are removed just when they're freed, that other valid requests are accepted and none panics, parsing, the wording of replies, expiry, and that confirmed writes survive crashes and power failures. Freeing space on a full disk relies on the store's reserve, which is too small for the largest upload (see NOTES.md), and has no test.
 
 src/whole_server.tests compares every reply of the real server with a plain model, in which a project knows only its own data and its department's totals. Three projects send requests about their own and each other's uploads, mixed with unfinished SENDs, expiry, and restarts with other limits and policies.
 

@@ -1,5 +1,6 @@
 // Sending the bytes of announced parts.
-import server/scenarios { close, count_files_containing, wait, write_bytes }
+import tasks
+import server/scenarios { close, count_files_containing, set_disk_fault, wait, write_bytes }
 import ./scenes { ask, charges, log_in, open, put, receipt, send, with_server }
 
 with scenarios
@@ -163,5 +164,25 @@ test "a SEND that's silent for a minute is closed, and keeps its reservation" {
 
     log_in("b")
     expect charges("b") == "stored=0 reserved=3"
+  })
+}
+
+test "a part that's aborted while its file is being synced gets a refusal, and not a failure" {
+  with_server(() => {
+    for name in ["a", "b"] { log_in(name) }
+    id = open("a")
+    expect ask("a", "ANNOUNCE {id} 1 3") == "OK 1:1"
+    expect send("b", "SEND {id} 1:1 3\nab") == ""
+
+    set_disk_fault(:slow(1s))
+    replies = tasks.all(
+      () => ask("a", "ABORT {id}"),
+      () => {
+        wait(500ms)
+        send("b", "c")
+      },
+    )
+    expect replies == ("OK", "ERR no_upload")
+    expect charges("b") == "stored=0 reserved=0"
   })
 }

@@ -186,3 +186,38 @@ test "a part that's aborted while its file is being synced gets a refusal, and n
     expect charges("b") == "stored=0 reserved=0"
   })
 }
+
+test "however and whenever a SEND loses its reservation, it's refused and its connection stays" {
+  with_server(() => {
+    for name in ["a", "b"] { log_in(name) }
+    id = open("a")
+    expect put("a", id, 2, "other") == "2:1"
+    expect ask("a", "ANNOUNCE {id} 1 3") == "OK 1:2"
+    expect send("b", "SEND {id} 1:2 3\nab") == ""
+
+    (request, refusal) = each(
+      ("ABORT {id}", "ERR no_upload"),
+      ("COMPLETE {id} 2:1", "ERR no_upload"),
+      ("DROP {id} 1:2", "ERR missing_part 1:2"),
+      ("ANNOUNCE {id} 1 3", "ERR replaced_part 1:2 by 1:3"),
+      ("SEND {id} 1:2 3", "ERR taken_over 1:2"),
+    )
+
+    // The request is saved a second after it comes: once the part is synced, during either of its
+    // syncs, or before its last byte.
+    last_byte = 2s + each(-1500ms, -500ms, 500ms, 1500ms)
+    set_disk_fault(:slow(1s))
+    (_, reply) = tasks.all(
+      () => {
+        wait(2s)
+        ask("a", request)
+      },
+      () => {
+        wait(last_byte)
+        send("b", "c")
+      },
+    )
+    expect reply == refusal
+    expect ask("b", "LIST").starts_with("OK")
+  })
+}

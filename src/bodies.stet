@@ -41,15 +41,35 @@ fn store_part(
     any PartFiles.write(_, file, _) returned _ { file == finished.file }
   }
 
-  claim before io.File.sync(_) { until_lost returned _ }  // So the sync follows the last byte.
-
   transfer = begin_transfer(edit connection, project, send)
+  digest = write_part(edit connection, edit unread, files, project, transfer) catch e {
+    // Losing the reservation ends a read and removes the file, so it may be why this failed.
+    database.state().check_transfer(project, transfer)
+    fail e
+  }
+
+  state.change_for(
+    project,
+    (draft, tx, own) => draft.finish_transfer(own, transfer, digest, tx.now),
+  )
+  digest
+}
+
+// Copies the bytes to the transfer's file, and returns their hash.
+fn write_part(
+  edit connection: Connection,
+  edit unread: Int,
+  files: PartFiles,
+  project: ProjectId,
+  transfer: Transfer,
+) -> [u8; 32] {
+  claim before io.File.sync(_) { until_lost returned _ }  // So the sync follows the last byte.
 
   // There's no wait between a check and the write after it. So once a transfer has lost its
   // reservation, its file is never created or added to.
   database.state().check_transfer(project, transfer)
   var hash = Sha256(), renewed = Clock.monotonic()
-  files.write(transfer.file, file => until_lost(project, transfer, () => {
+  files.write(transfer.file, file => until_lost(transfer, () => {
     while unread > 0 {
       chunk = read_chunk(edit connection, edit unread)
       database.state().check_transfer(project, transfer)
@@ -59,12 +79,7 @@ fn store_part(
     }
   }))
 
-  digest = hash.digest()
-  state.change_for(
-    project,
-    (draft, tx, own) => draft.finish_transfer(own, transfer, digest, tx.now),
-  )
-  digest
+  hash.digest()
 }
 
 // While the project is behind on removing files, this waits for up to a minute.
@@ -88,13 +103,10 @@ fn begin_transfer(edit connection: Connection, project: ProjectId, send: Send) -
   fail listener.EndReason.full
 }
 
-// Runs `receive`, but stops it and fails as soon as the transfer loses its reservation. Otherwise a
-// silent sender would keep its file open, and an open file takes space even after it's removed.
-fn until_lost<E>(project: ProjectId, transfer: Transfer, receive: fn() fails E) {
-  tasks.cancel_when(receive, () => wait_for_loss(transfer)) catch e {
-    database.state().check_transfer(project, transfer)
-    fail e
-  }
+// Runs `receive`, but cancels it as soon as the transfer loses its reservation. Otherwise a silent
+// sender would keep its file open, and an open file takes space even after it's removed.
+fn until_lost<E>(transfer: Transfer, receive: fn() fails E) {
+  tasks.cancel_when(receive, () => wait_for_loss(transfer))
 }
 
 fn wait_for_loss(transfer: Transfer) {

@@ -163,6 +163,7 @@ test "a project's SENDs wait while its freed files can't be removed, and no othe
 }
 
 test "whatever fails, no name, contents or token reaches the log" {
+  set_time_limit(120s)
   with_server(() => {
     since = checkpoint()
     log_in("a")

@@ -1,7 +1,9 @@
 // Helpers for the tests that run the real main on a simulated network, disk and clock.
 import codec
+import json
 import sha256
 import server/scenarios { write_bytes }
+import ./limits { Limits }
 import ./main
 
 // The limits of science's two projects add up to more than its own.
@@ -12,12 +14,27 @@ pub const limits_file = `
   }, "policy": {"expire_after_seconds": 3600, "max_open_uploads": 3, "max_parts": 8}}
   `
 
-const projects = ["science/genomes", "science/climate", "arts/film"]
+// A limits file with one department, d. Each argument is some fields of a JSON object.
+pub fn limits_of_d(policy: Str = "", projects: Str = `"a": 100, "b": 100`) -> Text {
+  `{"departments": {"d": {"limit": 1000, "projects": {PROJECTS}}}, "policy": {POLICY}}`
+    .replace("PROJECTS", projects)
+    .replace("POLICY", policy)
+}
 
 pub fn token_for(project: Str) -> Text { "the-test-token-of-{project.replace("/", "-")}" }
 
+// The setting that gives a token to each project in a limits file.
+fn tokens_setting(limits: Str) -> Text {
+  var projects = List<Text>()
+  for department, entry in json.decode<Limits>(limits).departments {
+    for name, _ in entry.projects { projects.push("{department}/{name}") }
+  }
+
+  "TOKENS=" + projects.map(project => "{project}:{token_for(project)}").join(",")
+}
+
 pub fn with_server(limits: Str = limits_file, scene: fn()) {
-  tokens = "TOKENS=" + projects.map(project => "{project}:{token_for(project)}").join(",")
+  tokens = tokens_setting(limits)
   settings: List<Str> = [tokens, "--listen", "127.0.0.1:8090", "--limits", "limits.json"]
   scenarios.run(main.main, settings: settings, files: [("limits.json", limits)], scene)
 }
@@ -55,4 +72,11 @@ pub fn put(connection: Str, id: Str, number: Int, contents: Str) -> Text {
   named = reply.trim_prefix("OK ")
   expect send(connection, "SEND {id} {named} {contents.size}\n{contents}") == receipt(contents)
   named
+}
+
+// Makes an object of these parts.
+pub fn store_object(connection: Str, name: Str, parts: [Text]) {
+  id = open(connection, name)
+  chosen = List.filled_by(parts.size, i => put(connection, id, i + 1, parts[i]))
+  expect ask(connection, "COMPLETE {id} {chosen.join(" ")}") == "OK {parts.join("").size}"
 }

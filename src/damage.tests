@@ -1,5 +1,7 @@
 // Downloading objects whose files have been damaged.
-import server/scenarios { checkpoint, main_host, write_bytes, write_file }
+import random
+import server/scenarios { checkpoint, main_host, write_bytes, write_bytes_until, write_file }
+import ./bodies { chunk_size }
 import ./scenes { ask, charges, limits_of_d, log_in, store_object, with_server }
 
 with scenarios
@@ -12,12 +14,12 @@ fn file_of(contents: Str) -> Text {
 }
 
 // The download has to end short of its size, and the log has to say which file is to blame.
-fn expect_damage(name: Str, size: Int, file: Str) {
+fn expect_damage(name: Str, size: Int, file: Str, project: Str = "d/a") {
   since = checkpoint()
-  log_in("reader", "d/a")
+  log_in("reader", project)
   reply = write_bytes("reader", "GET {name}\n", 1s)
   expect reply.is_closed() and reply.bytes().size < "OK {size}\n".size + size
-  expect since.log_lines().any(line => ["d/a", file, "damaged"].all(word => line.contains(word)))
+  expect since.log_lines().any(line => [project, file, "damaged"].all(word => line.contains(word)))
 }
 
 test "a damaged object can't be downloaded, but is listed and charged until it's deleted" {
@@ -48,5 +50,50 @@ test "damage is caught when only an empty part follows it, and a mended file dow
 
     write_file(file, "world")
     expect ask("a", "GET g") == "OK 11\nhello world"
+  })
+}
+
+type Damage = first_byte | last_byte | any_byte | shortened
+
+test "no damage to any part of any object lets its download finish" (seed: u64, damage: Damage) {
+  var rng = random.new(seed)
+  sizes = [0, 0, 1, 7, chunk_size - 1, chunk_size, chunk_size + 1, 2 * chunk_size]
+  var parts = List.filled_by(rng.below(3), _ => "o".repeat(sizes[rng.below(sizes.size)]))
+  original = "x".repeat(sizes[2 + rng.below(sizes.size - 2)])
+  parts.insert(rng.below(parts.size + 1), original)
+
+  var damaged = copy original.bytes
+  match damage {
+    :first_byte => damaged[0] = 'y'
+    :last_byte => damaged[original.size - 1] = 'y'
+    :any_byte => damaged[rng.below(original.size)] = 'y'
+    :shortened => damaged.truncate(rng.below(original.size))
+  }
+
+  with_server(() => {
+    log_in("a", "arts/film")
+    store_object("a", "g", parts)
+    file = file_of(original)
+    write_file(file, damaged)
+    whole = parts.join("")
+    expect_damage("g", whole.size, file, "arts/film")
+
+    write_file(file, original)
+    expect ask("a", "GET g") == "OK {whole.size}\n{whole}"
+  })
+}
+
+test "damage that comes after a download has begun is caught too" {
+  with_server(() => {
+    log_in("a", "arts/film")
+    contents = "x".repeat(600_000)
+    store_object("a", "g", [contents])
+
+    since = checkpoint()
+    first = write_bytes_until("a", "GET g\n", 0s, _ => true)
+    write_file(file_of(contents), "{contents[1..]}y")
+    rest = write_bytes("a", "", 1s)
+    expect rest.is_closed() and since.was_logged("damaged")
+    expect first.bytes().size + rest.bytes().size < 600_000
   })
 }

@@ -68,6 +68,8 @@ A request is one line of words with single spaces between them. The reply is `OK
 
 After `failed` or no reply, a request may or may not have taken effect. ANNOUNCE, SEND and COMPLETE are safe to repeat.
 
+A download is good only if it reaches its promised size, so discard one that ends short. The server checks each part against its SHA-256 hash as it sends it. If the object is deleted meanwhile, or a file is damaged or can't be read, it resets the connection before that size, and logs the project, the reason and any file that's to blame.
+
 ## What's proved
 The proofs take the store library's word for its tables and for making one change at a time. They're about requests that don't panic, on data that began empty and was saved by code that keeps these rules. Nothing checks older data when it's loaded.
 
@@ -87,6 +89,7 @@ The proofs take the store library's word for its tables and for making one chang
 - An object's record and its parts don't change until it's deleted, and a stored version doesn't change until it's freed.
 - A version is recorded as stored only once its own file has been written, with syncs that succeeded, and the file's sync comes after the loop that fills it. That the file holds the bytes that were sent is only tested.
 - GET looks up the files of just the named versions, each when its turn comes. If it finishes, it has read each one from start to end, in the order that they were named, and sent each chunk as it was read. The size in its first line is only tested.
+- The last chunk of a part under 2^60 bytes is sent only if all that was read of it has the SHA-256 hash that's recorded for that version. That this is the hash of the bytes that SEND was given, that a sound object isn't taken for a damaged one, and what's logged are only tested.
 
 **Keeping projects apart**
 - A connection's changes, listings and downloads are made as the project whose token it gave. Checking the token is left to the server library, and is tested.

@@ -6,9 +6,8 @@ import sha256 { Sha256 }
 import tasks
 import server/listener { Connection }
 import ./names { ObjectName, ProjectId, UploadId }
-import ./part_files { FileId, PartFiles }
+import ./part_files { Damaged, FileId, PartFiles, StoredFile }
 import ./protocol { Send }
-import ./quota { ByteCount }
 import ./refusal { Refusal }
 import ./state { Transfer, database }
 
@@ -137,14 +136,14 @@ pub fn send_object(
   name: ObjectName,
 ) {
   // It sends the file of each of the object's versions once, in order.
-  claim before send_file(_, _, file, size) {
+  claim before send_file(_, _, file) {
     last state.State.own_object(_, owner, wanted) returned (id, object)
       and owner == project
       and wanted == name
       and last state.State.stored_file(_, _, upload, named) returned found
       and upload == id
       and object.parts.get(send_file.calls.size) == some(named)
-      and found == some((file, size))
+      and found == some(file)
   }
 
   claim if succeeds {
@@ -159,10 +158,14 @@ pub fn send_object(
   // The files are looked up one at a time, since a list of them could take more memory than a
   // connection has.
   for named in object.parts {
-    (file, size) =
+    file =
       database.state().stored_file(project, id, named) else cut_short(project, id, "it was deleted")
-    send_file(edit connection, files, file, size) catch io.Error(e) {
-      cut_short(project, id, "{e}")
+    send_file(edit connection, files, file) catch e {
+      match e {
+        io.Error(failure) => cut_short(project, id, "{failure}")
+        Damaged(damage) => cut_short(project, id, "{damage}")
+        listener.EndReason(reason) => fail reason
+      }
     }
   }
 }
@@ -173,12 +176,12 @@ fn cut_short(project: ProjectId, id: UploadId, why: LogLine) -> never {
   fail listener.EndReason.aborted
 }
 
-fn send_file(edit connection: Connection, files: PartFiles, file: FileId, size: ByteCount) {
+fn send_file(edit connection: Connection, files: PartFiles, file: StoredFile) {
   // It reads the file from start to end, and sends each chunk as it was read.
   claim before PartFiles.read(_, id, at, wanted) {
-    id == file
+    id == file.id
       and at == chunk_size * Connection.send.calls.size
-      and wanted == min(size - at, chunk_size)
+      and wanted == min(file.size - at, chunk_size)
   }
 
   claim before Connection.send(_, bytes) {
@@ -187,18 +190,43 @@ fn send_file(edit connection: Connection, files: PartFiles, file: FileId, size: 
       and PartFiles.read.calls.size == Connection.send.calls.size + 1
   }
 
+  // Its last chunk is only sent if all that was read has the hash that was stored. The library
+  // defines a hash for anything under 2^60 bytes.
+  claim before Connection.send(_, _) {
+    if PartFiles.read.calls.size == file.size.ceil_div(chunk_size) and file.size < 1 << 60 {
+      sha256.sha256_of(bytes_read()) == file.sha256
+    }
+  }
+
   claim if succeeds {
-    Connection.send.calls.size == size.ceil_div(chunk_size)
+    Connection.send.calls.size == file.size.ceil_div(chunk_size)
       and PartFiles.read never failed
       and Connection.send never failed
   }
 
-  for done in 0..size.ceil_div(chunk_size) {
+  var hash = Sha256()
+  chunks = file.size.ceil_div(chunk_size)
+  for done in 0..chunks {
+    invariant PartFiles.read.calls.size == done
+    invariant bytes_read().size == min(done * chunk_size, file.size)
+    invariant if file.size < 1 << 60 { hash.has_input(bytes_read()) }
+
     at = done * chunk_size
-    chunk = files.read(file, at, min(size - at, chunk_size))
+    spec (earlier, earlier_bytes) = (hash, bytes_read())
+    chunk = files.read(file.id, at, min(file.size - at, chunk_size))
+    hash.add(chunk)
+    proof if file.size < 1 << 60 {
+      hash.add_appends_input(earlier, earlier_bytes, chunk)
+      hash.digest_matches_spec(earlier_bytes + chunk)
+    }
+
+    // The check comes before the last chunk is sent, since that may end the download.
+    if done == chunks - 1 and hash.digest() != file.sha256 { fail files.damage(file.id) }
     connection.send(chunk)
 
     // A send to a fast reader never waits, and other callers need their turn.
     if not tasks.yield_now() { fail listener.EndReason.aborted }
   }
 }
+
+spec fn bytes_read() -> [u8] { PartFiles.read.calls.flat_map(call => call.result else []) }

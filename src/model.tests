@@ -3,8 +3,7 @@ import json
 import random
 import ./limits { Limits }
 import ./names { PartVersion, ProjectId, UploadId }
-import ./part_files { FileId }
-import ./quota { ByteCount }
+import ./part_files { FileId, StoredFile }
 import ./refusal { Refusal }
 import ./state { State, Transfer }
 
@@ -124,7 +123,11 @@ fn ModelUpload.complete(edit self, edit saved: State, picks: [Announcement]) {
   @discard(version => not chosen.has(version.named))
   (id, object) = saved.own_object(@project, "{@id}")
   expect object.parts.map(named => saved.stored_file(@project, id, named))
-    == picks.map(pick => some((@transfer(pick.named, pick.tries).file, ByteCount(pick.size))))
+    == picks.map(pick => some(StoredFile {
+      id: @transfer(pick.named, pick.tries).file,
+      size: pick.size,
+      sha256: [0; 32],
+    }))
 }
 
 fn ModelUpload.end(edit self, edit saved: State) {

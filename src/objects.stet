@@ -156,23 +156,23 @@ pub fn State.own_object(self, project: ProjectId, name: ObjectName) -> (UploadId
   @objects.find(it => it.name, (project, name)) else fail Refusal.no_object
 }
 
-// Returns the file of one of the project's stored versions, and its size.
+// Returns the file of one of the project's stored versions.
 pub fn State.stored_file(
   self,
   project: ProjectId,
   id: UploadId,
   named: PartVersion,
-) -> (FileId, ByteCount)? {
+) -> StoredFile? {
   spec row = @parts.row((id, named.number, named.version))
 
   claim (result is not none) == (@has_stored(id, named) and row?.project == project)
-  claim if result is some((file, size)) {
-    row is some(part) and part.status is :stored(own, _) and file == own and size == part.size
+  claim if result is some(file) {
+    row is some(part) and part.status == :stored(file.id, file.sha256) and file.size == part.size
   }
 
   part = try @parts.get(key_of(id, named))
-  :stored(file, _) = part.status else return none
-  if part.project == project { (file, part.size) } else { none }
+  :stored(file, sha256) = part.status else return none
+  if part.project == project { StoredFile { id: file, size: part.size, sha256 } } else { none }
 }
 
 pub fn State.delete(edit self, project: ProjectId, name: ObjectName) {

@@ -2,8 +2,19 @@
 // Its id is saved in a row before it's created, so a crash can't leave a file that nothing knows
 // of.
 import io
+import ./quota { ByteCount }
 
 pub type FileId = distinct Text
+
+// A file, and what it held when it was stored.
+pub data StoredFile { id: FileId, size: ByteCount, sha256: [u8; 32] }
+
+// A file no longer holds the bytes that were stored in it.
+pub data Damaged { path: Text }
+
+pub Damaged is Shown {
+  fn text(self) -> LogLine { "the file {@path} is damaged" }
+}
 
 pub type PartFiles { folder: Path }
 
@@ -14,6 +25,8 @@ pub fn PartFiles.open(data: Path) -> PartFiles {
 }
 
 fn PartFiles.path(self, id: FileId) -> Path { "{@folder}/{Text(id)}" }
+
+pub fn PartFiles.damage(self, id: FileId) -> Damaged { Damaged { path: "{@path(id)}" } }
 
 // Creates a file before its first wait, and lets `fill` write to it. If this succeeds, the file
 // will survive a power failure.
@@ -38,7 +51,7 @@ pub fn PartFiles.read(self, id: FileId, at: Int, size: Int) -> List<u8> {
   }
 
   file = io.open(@path(id))
-  file.read_exact(at, size) else fail file.error(:changed)
+  file.read_exact(at, size) else fail @damage(id)
 }
 
 // A file that's already gone, or was never created, is skipped.

@@ -10,7 +10,7 @@ import server/saved_state { Tx }
 import server/store
 import ./limits { DepartmentLimits, Limits, Policy }
 import ./names { Name, ObjectName, PartNumber, PartVersion, ProjectId, UploadId, Version }
-import ./part_files { FileId, PartFiles }
+import ./part_files { FileId, PartFiles, StoredFile }
 import ./quota { ByteCount, Quota }
 import ./refusal { Refusal }
 

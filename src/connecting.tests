@@ -1,6 +1,11 @@
 // The limit on each project's logged-in connections.
-import server/scenarios { checkpoint, close, start, write_bytes, write_file }
-import ./scenes { ask, charges, limits_of_d, log_in, open, send, token_for, with_server }
+import tasks
+import server/scenarios {
+  checkpoint, close, set_disk_fault, start, wait, write_bytes, write_bytes_until, write_file,
+}
+import ./scenes {
+  ask, charges, limits_of_d, log_in, open, send, store_object, token_for, with_server,
+}
 
 with scenarios
 
@@ -40,5 +45,96 @@ test "the server doesn't start with a policy that allows no connections" {
     write_file("limits.json", limits_of_d(`"max_connections": 0`))
     start([])
     expect since.exit_codes() == [2] and since.was_logged("max_connections")
+  })
+}
+
+test "when LOGINs race, each project gets just as many as the policy allows" {
+  limit = each(1, 3)
+  with_server(limits: limits_of_d("\"max_connections\": {limit}"), () => {
+    // Neither of these has logged in, so they take no place.
+    expect send("unfinished", "LOGIN {token_for("d/a")}") == ""
+    expect ask("stranger", "LOGIN guess") == "ERR bad_token"
+
+    projects = ["d/a", "d/b"]
+    replies = simulate(only: [], () => {
+      tasks.map_index(8, i => ask("{i}", "LOGIN {token_for(projects[i % 2])}"))
+    })
+
+    for project in projects {
+      expect replies.count(reply => reply == "OK {project}") == limit
+    }
+
+    expect replies.count(reply => reply == "ERR too_many_connections limit={limit}")
+      == 8 - 2 * limit
+  })
+}
+
+type Ending =
+  | hang_up
+  | hang_up_in_a_line
+  | hang_up_in_a_send
+  | hang_up_in_a_refused_send
+  | hang_up_in_a_download
+  | bad_request
+  | long_line
+  | failed_request
+  | download_cut_short
+  | silence
+  | unread_download
+
+// Ends the connection "leaving", while "staying" stays open.
+fn end_connection(ending: Ending, id: Str) {
+  match ending {
+    :hang_up => close("leaving")
+    :hang_up_in_a_line => hang_up_after("USA")
+    :hang_up_in_a_send => hang_up_after("SEND {id} 1:1 3\nx")
+    :hang_up_in_a_refused_send => hang_up_after("SEND {id} 1:1 4\nx")
+    :hang_up_in_a_download => hang_up_after("GET large\n")
+    :bad_request => expect ask("leaving", "HELLO") == "ERR bad_request"
+    :long_line => expect ask("leaving", "x".repeat(320_010)) == "ERR bad_request"
+    :failed_request => {
+      set_disk_fault(:full)
+      expect ask("leaving", "OPEN more") == "ERR server_full"
+      set_disk_fault(:ok)
+    }
+    :download_cut_short => {
+      begin("GET large\n")
+      expect ask("staying", "DELETE large") == "OK"
+      expect write_bytes("leaving", "", 1s).is_closed()
+    }
+    :silence => outlast_timeouts()
+    :unread_download => {
+      begin("GET large\n")
+      outlast_timeouts()
+    }
+  }
+}
+
+fn begin(request: Str) { _ = write_bytes_until("leaving", request, 1s, _ => true) }
+
+fn hang_up_after(request: Str) {
+  begin(request)
+  close("leaving")
+}
+
+fn outlast_timeouts() {
+  for _ in 0..2 {
+    wait(35s)
+    _ = charges("staying")
+  }
+}
+
+test "however a connection ends, it gives back its own place and no other" {
+  limits = scenes.limits_file.replace(`"max_parts": 8`, `"max_connections": 2`)
+  with_server(limits: limits, () => {
+    for name in ["staying", "leaving"] { log_in(name, "arts/film") }
+    store_object("staying", "large", ["x".repeat(600_000)])
+    id = open("staying")
+    expect ask("staying", "ANNOUNCE {id} 1 3") == "OK 1:1"
+    expect_refused_login("arts/film", 2)
+
+    end_connection(each(Ending.all), id)
+    log_in("new", "arts/film")
+    expect_refused_login("arts/film", 2)
   })
 }

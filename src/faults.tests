@@ -138,16 +138,21 @@ fn jam_file() -> Text {
   path
 }
 
+// Leaves the project behind on removing files, so that its SENDs wait. Returns their paths.
+fn jam_removals(connection: Str, id: Str) -> List<Text> {
+  List.filled_by(32, _ => {
+    named = put(connection, id, 1, "x")
+    path = jam_file()
+    expect ask(connection, "DROP {id} {named}") == "OK"
+    path
+  })
+}
+
 test "a project's SENDs wait while its freed files can't be removed, and no other project's do" {
   with_server(() => {
     log_in("a")
     id = open("a")
-    jammed = List.filled_by(32, _ => {
-      named = put("a", id, 1, "x")
-      path = jam_file()
-      expect ask("a", "DROP {id} {named}") == "OK"
-      path
-    })
+    jammed = jam_removals("a", id)
 
     log_in("b", "science/climate")
     _ = put("b", open("b"), 1, "theirs")
@@ -159,6 +164,20 @@ test "a project's SENDs wait while its freed files can't be removed, and no othe
     expect send("c", "SEND {id} 1:33 4\nours") == ""
     remove_file("{jammed[0]}/jam")
     expect write_bytes("c", "", 15s).bytes() == "{receipt("ours")}\n"
+  })
+}
+
+test "a connection that hangs up while its SEND is waiting gives its place back" {
+  limits = scenes.limits_file.replace(`"max_parts": 8`, `"max_connections": 1`)
+  with_server(limits: limits, () => {
+    log_in("a")
+    id = open("a")
+    _ = jam_removals("a", id)
+    expect ask("a", "ANNOUNCE {id} 1 4") == "OK 1:33"
+    expect send("a", "SEND {id} 1:33 4\nou") == ""
+    close("a")
+    wait(1s)
+    log_in("b")
   })
 }
 

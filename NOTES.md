@@ -6,7 +6,7 @@
 - **Should completing an upload replace an object of the same name?** It's refused, so that nothing is lost by accident. The upload stays open, and can be completed once the old object is deleted.
 - **May a project see its department's totals?** USAGE and a refusal show them, since a refusal has to explain its limit. In a department of two projects, that tells each how much space the other uses, though nothing more about its uploads.
 - **Should an upload that ran out of time while the server was down count against new limits?** It does, since it's only discarded once the server is up. So lowering a limit can take a start with the old limits first. The alternative is to discard such uploads before the limits are compared, even in a start that's then refused.
-- **Should each project have a share of the connections and the memory?** They have none. One project can hold every connection, so that the others get `busy`. Its rows can also take over 100 MB under the default policy without using any space, and once rows fill memory everyone gets `server_full`. For now the operator has to give the server enough memory for the policy's counts.
+- **Should each project have a share of the memory?** They have none. A project's rows can take over 100 MB under the default policy without using any space, and once rows fill memory everyone gets `server_full`. For now the operator has to give the server enough memory for the policy's counts.
 - **Does the largest upload have to be abortable on a disk that's completely full?** Freeing is one change, which has to fit in the store's reserve of about 1.3 MB. Deleting an object of 10,000 parts fits, but aborting or expiring an upload of 20,000 versions doesn't. Its versions can still be dropped one at a time. The alternative is to free it in batches, which others could see half done.
 
 ## Rules that must always hold
@@ -18,6 +18,7 @@
 6. A part that fits isn't refused for space, and a refusal names the limit that it didn't fit.
 7. No other project can see or change my uploads and objects.
 8. A download that reaches its promised size is exactly the bytes that I stored.
+9. A project never has more logged-in connections than the policy allows, and gets `too_many_connections` only when it has that many.
 
 ## Other rules
 - If a part fits neither limit, the refusal names the one with less room, and the project's in a tie.
@@ -35,4 +36,5 @@
 - Freed space can be reserved again at once. Its files are removed moments later. While 32 or more batches of a project's files are waiting for that, its SENDs wait too, and get `busy` after a minute.
 - While memory is short, a long listing waits for some, and gets `busy` after 30 seconds. A caller that then stops reading one is cut off within seconds.
 - A connection that's silent for 60 seconds is closed, and a shutdown gives transfers under 10 seconds to finish.
+- A connection counts for its project until the server sees it end. That can take a minute if the caller vanishes without closing it, or hangs up on a waiting SEND after sending all of its bytes or 64 KiB of them.
 - Only a download looks for damage. A damaged object stays listed and charged, can be deleted, and downloads again once its file is put right.

@@ -33,7 +33,14 @@ head -c 11 <&3                # hello world
 
 - `TOKENS` is a list of `department/project:token`, with commas between them. Nothing is encrypted, so use a trusted network or a TLS tunnel.
 - `DATA` names the folder for its data, which is ./data by default. To back it up, stop the server and copy all of it, including parts/.
-- The limits file is read at startup. It may also have `"policy": {"expire_after_seconds": 86400, "max_open_uploads": 10000, "max_parts": 100000}`, which are the defaults. The two counts are for each project, and `max_parts` includes the parts of its objects.
+- The limits file is read at startup. It may also have `"policy": {"expire_after_seconds": 86400, "max_open_uploads": 10000, "max_parts": 100000, "max_connections": 128}`, which are the defaults. The three counts are for each project, and `max_parts` includes the parts of its objects.
+
+### Choosing `max_connections`
+It's how many logged-in connections each project may have at once, and is at least 1. Make it as many as a project needs for its parallel parts, but keep `projects × max_connections` well below what the whole server can hold, or some projects together can still make the others get `busy`.
+
+The server logs that number when it starts. It's about 7/16 of its limit on open files (`ulimit -n`), or one for each 768 KiB of its memory if that's fewer. So 1,024 files give 448 connections, which suits three projects at the default.
+
+Connections that haven't logged in aren't counted against any project, but they do take the server's, so leave room for them.
 
 ## The protocol
 A request is one line of words with single spaces between them. The reply is `OK …` or `ERR reason …`, and a listing is `OK n` followed by n lines. Any of a project's connections can work on any of its uploads.
@@ -58,6 +65,7 @@ A request is one line of words with single spaces between them. The reply is `OK
 |-|-|
 | `over_limit project\|department name limit=… stored=… reserved=… requested=…` | The part doesn't fit under that limit. |
 | `too_many_uploads limit=…`, `too_many_parts limit=…` | The project has as many as the policy allows. |
+| `too_many_connections limit=…` | The token is good, but its project has as many connections as the policy allows. The connection is then closed. |
 | `no_upload`, `no_object` | The project has no such open upload, or no such object. |
 | `missing_part n:v` | That version isn't held, or for COMPLETE, hasn't arrived. |
 | `replaced_part n:v by n:w` | That version isn't held, and a later one is. |
@@ -98,6 +106,9 @@ The proofs take the store library's word for its tables and for making one chang
 - USAGE, and the object and files that GET looks up, depend on other projects only through the department's totals. UPLOADS, PARTS and LIST find only the project's own rows, and only its own uploads count toward `too_many_uploads`.
 - That no reply's text depends on other projects in any further way is only tested. Nothing is proved about timing, `busy` or `server_full`, which do depend on what others are doing.
 
+**Connections**
+- A connection's requests are carried out only after it has been given one of its project's places. A project never holds more places than the limit, and is refused one only when it holds that many. That the limit is the policy's, and that a connection keeps its place until it ends and then gives it back, are only tested.
+
 ## What's checked as it runs
 A change that breaks one of these isn't saved.
 - No two versions share a file, and a new upload's id isn't in use. These ids are partly random, so each is checked when it's first used. It's proved that no later change makes two versions share a file.
@@ -109,6 +120,6 @@ Everything else, including that the files hold the bytes that were sent and are 
 src/whole_server.tests compares every reply of the real server with a plain model, in which a project knows only its own data and its department's totals. Three projects send requests about their own and each other's uploads, mixed with unfinished SENDs, expiry, and restarts with other limits and policies.
 
 The scripts in test/ need Python 3, and run the built server:
-- load.py sends a part twice the size of its memory, and 10,000 parts over 100 connections.
+- load.py sends a part twice the size of its memory, and 10,000 parts over 100 connections, and has one project try to take every connection.
 - disk.py frees files as fast as it can, and finishes parts together at the limit of connections.
 - memory.py has one project leave large replies unread, or fill memory with rows, while another works.

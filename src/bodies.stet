@@ -12,6 +12,7 @@ import ./refusal { Refusal }
 import ./state { Transfer, database }
 
 pub const chunk_size = 128 << 10
+const read_ahead = 64 << 10  // the most input that Connection.wait_for reads
 
 // Reads the bytes that follow a SEND, and replies to it.
 pub fn receive_part(edit connection: Connection, files: PartFiles, project: ProjectId, send: Send) {
@@ -94,12 +95,22 @@ fn begin_transfer(edit connection: Connection, project: ProjectId, send: Send) -
     }) catch state.RemovalsBehind(_) {
       connection.flush()
       if tasks.sleep(pause) is not :woke { break }
+      check_sender(edit connection, send.size)
       pause = min(pause * 2, 200ms)
       continue
     }
   }
 
   fail listener.EndReason.full
+}
+
+// Fails if the caller has hung up short of `size` bytes, so that a SEND that's waiting doesn't keep
+// its place. One that has only closed its sending side, after the last byte, is owed a reply.
+fn check_sender(edit connection: Connection, size: Int) {
+  has_closed = connection.wait_for(tasks.Notify.new(), 0s, () => false) is :peer_closed
+  if has_closed and connection.buffered_size() < min(size, read_ahead) {
+    fail listener.EndReason.closed
+  }
 }
 
 // Runs `receive`, but cancels it as soon as the transfer loses its reservation. Otherwise a silent

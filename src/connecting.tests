@@ -1,7 +1,8 @@
 // The limit on each project's logged-in connections.
 import tasks
 import server/scenarios {
-  checkpoint, close, set_disk_fault, start, wait, write_bytes, write_bytes_until, write_file,
+  checkpoint, close, send_sigterm, set_disk_fault, start, wait, write_bytes, write_bytes_until,
+  write_file,
 }
 import ./scenes {
   ask, charges, limits_of_d, log_in, open, send, store_object, token_for, with_server,
@@ -41,6 +42,7 @@ test "a project at its limit is refused until one of its connections ends, and n
 
 test "the server doesn't start with a policy that allows no connections" {
   with_server(limits: limits_of_d(`"max_connections": 1`), () => {
+    send_sigterm()
     since = checkpoint()
     write_file("limits.json", limits_of_d(`"max_connections": 0`))
     start([])
@@ -110,7 +112,11 @@ fn end_connection(ending: Ending, id: Str) {
   }
 }
 
-fn begin(request: Str) { _ = write_bytes_until("leaving", request, 1s, _ => true) }
+// Sends a request, and leaves a long reply unread.
+fn begin(request: Str) {
+  _ = write_bytes_until("leaving", request, 0s, _ => true)
+  wait(1s)
+}
 
 fn hang_up_after(request: Str) {
   begin(request)

@@ -1,8 +1,8 @@
 // Crashes, power failures and bad disks. Each `simulate` runs with a fault at each step in turn.
 import tasks
 import server/scenarios {
-  checkpoint, count_files_containing, power_loss, remove_file, send_sigterm, set_disk_fault, start,
-  stored_rows, wait, write_bytes, write_file,
+  checkpoint, close, count_files_containing, power_loss, remove_file, send_sigterm, set_disk_fault,
+  start, stored_rows, wait, write_bytes, write_file,
 }
 import ./scenes { ask, charges, log_in, open, put, receipt, send, token_for, with_server }
 

@@ -7,12 +7,14 @@ import ./quota { ByteCount }
 pub data DepartmentLimits { limit: ByteCount, projects: Map<Name, ByteCount> }
 
 pub type Lifetime = Int where 1 <= it <= 1_000_000_000  // In seconds, up to about 30 years.
+pub type ConnectionLimit = Int where it >= 1
 
 // An empty upload or part is charged no space, so each project also has a limit on their number.
 pub data Policy {
   expire_after_seconds: Lifetime = 86_400,
   max_open_uploads: Size = 10_000,
   max_parts: Size = 100_000,
+  max_connections: ConnectionLimit = 128,  // that are logged in, for each project
 }
 
 pub Policy is Json

@@ -13,6 +13,7 @@ import server/saved_state
 import ./limits { Limits }
 import ./names { ProjectId }
 import ./part_files { PartFiles }
+import ./places { Occupancy, Places }
 import ./privacy
 import ./state { LimitTooLow, database }
 import ./talk
@@ -81,7 +82,9 @@ fn main() {
   with saved_state.Store = database.open_in(data) {
     database.upkeep().run(() => {
       apply_limits(space_limits)
-      serve(options.listen, tokens, PartFiles.open(data))
+      with Places = Occupancy(space_limits.policy.max_connections) {
+        serve(options.listen, tokens, PartFiles.open(data))
+      }
     })
   }
 }

@@ -9,6 +9,7 @@ import server/listener { Connection }
 import ./bodies
 import ./names { ProjectId }
 import ./part_files { PartFiles }
+import ./places { Places }
 import ./protocol { Request }
 import ./refusal { Refusal }
 import ./requests
@@ -24,13 +25,22 @@ pub const options: listener.Options = listener.Options {
 
 pub fn handle_connection(edit connection: Connection, tokens: config.Tokens, files: PartFiles) {
   // Whatever a connection reads or changes, it's as the project that it logged in as.
-  claim log_in.calls.size <= 1
-  claim before state.change_for(project, _) { log_in returned some(project) }
-  claim before requests.answer(_, project, _) { log_in returned some(project) }
-  claim before state.State.own_object(_, project, _) { log_in returned some(project) }
-  claim before state.State.stored_file(_, project, _, _) { log_in returned some(project) }
+  claim read_login.calls.size <= 1
+  claim before state.change_for(project, _) { read_login returned some(project) }
+  claim before requests.answer(_, project, _) { read_login returned some(project) }
+  claim before state.State.own_object(_, project, _) { read_login returned some(project) }
+  claim before state.State.stored_file(_, project, _, _) { read_login returned some(project) }
 
-  project = log_in(edit connection, tokens) else return
+  // No request is carried out unless the connection was given one of its project's places.
+  claim before respond(_, _, project, _) { Places.occupy(project) returned some(_) }
+
+  project = read_login(edit connection, tokens) else return
+  _place = Places.occupy(project) else {
+    limit = database.state().policy.max_connections
+    return connection.send("ERR too_many_connections limit={limit}\n")
+  }
+
+  connection.send("OK {project}\n")
   loop {
     connection.mark_idle()
 
@@ -48,7 +58,8 @@ pub fn handle_connection(edit connection: Connection, tokens: config.Tokens, fil
   }
 }
 
-fn log_in(edit connection: Connection, tokens: config.Tokens) -> ProjectId? {
+// Returns the project whose token is in the first line, or else tells the caller what was wrong.
+fn read_login(edit connection: Connection, tokens: config.Tokens) -> ProjectId? {
   claim if succeeds and result is some(project) {
     last auth_throttle.verify_token_text returned :valid(name)
       and ProjectId.parse(name) == some(project)
@@ -62,10 +73,7 @@ fn log_in(edit connection: Connection, tokens: config.Tokens) -> ProjectId? {
   }
 
   match auth_throttle.verify_token_text(connection.socket, token, tokens) {
-    :valid(name) => {
-      connection.send("OK {name}\n")
-      return ProjectId.parse(name) else panic("main checks each token's project")
-    }
+    :valid(name) => return ProjectId.parse(name) else panic("main checks each token's project")
     :invalid => connection.send("ERR bad_token\n")
     :try_later => connection.send("ERR busy\n")
   }

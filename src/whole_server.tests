@@ -8,7 +8,7 @@ import server/scenarios {
 }
 import ./limits { Limits, Policy }
 import ./plain_project { Project, Refused, Surroundings, Try, Usage }
-import ./scenes { ask, limits_file, log_in, with_server }
+import ./scenes { ask, limits_file, log_in, token_for, with_server }
 
 with scenarios
 
@@ -40,6 +40,7 @@ fn draw_limits(edit rng: random.Rng) -> Limits {
     expire_after_seconds: 1800 + 3600 * rng.below(3),  // so that no expiry is close to an hour
     max_open_uploads: 1 + rng.below(3),
     max_parts: 2 + rng.below(8),
+    max_connections: [2, 3, 128][rng.below(3)],
   }
 
   drawn
@@ -78,10 +79,20 @@ fn send_briefly(connection: Str, text: Str) -> Text {
   write_bytes(connection, text, 500ms).bytes().utf8_lossy().trim_suffix("\n")
 }
 
+// A project has one connection for its requests, and one for each of its unfinished SENDs.
+fn Run.log_in_sender(self, caller: Int, connection: Str) -> Bool {
+  (name, most) = (@projects[caller].name, @limits.policy.max_connections)
+  has_room = 1 + @unfinished.count(begun => begun.caller == caller) < most
+  expected = if has_room { "OK {name}" } else { "ERR too_many_connections limit={most}" }
+  expect ask(connection, "LOGIN {token_for(name)}") == expected
+  has_room
+}
+
 fn Run.begin_send(edit self, caller: Int, id: Str, named: Str, size: Int) {
   contents = "<part {@step.zero_pad(3)}>".pad_end(size).first_bytes(size)
   sent = Try { connection: "sender {@step}", id, named, contents }
-  log_in(sent.connection, @projects[caller].name)
+  if not @log_in_sender(caller, sent.connection) { return close(sent.connection) }
+
   reply = send_briefly(sent.connection, "SEND {id} {named} {size}\n{contents[..max(size - 1, 0)]}")
   @projects[caller].begin(sent, @surroundings(caller)) catch e {
     expect reply == e.reply

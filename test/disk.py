@@ -54,7 +54,7 @@ def all_the_clients_that_fit():
 
 def parts_that_end_together_on_a_server_with_few_files():
     receipt = f"OK {hashlib.sha256(b'xy').hexdigest()}"
-    with running_server(max_files=256) as server:
+    with running_server(max_files=256, max_connections=1000) as server:
         clients = all_the_clients_that_fit()
         for _ in range(8):
             upload = clients[0].ok("OPEN together")

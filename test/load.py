@@ -52,6 +52,21 @@ def a_race_for_the_departments_space():
             client.ok(f"ABORT {upload}")
 
 
+def one_project_that_tries_to_take_every_connection():
+    def log_in(_):
+        try:
+            return Client()
+        except AssertionError as refusal:
+            assert "ERR too_many_connections limit=128" in str(refusal), refusal
+
+    with running_server(max_files=1024):
+        clients = [client for _ in range(10) for client in in_parallel(60, log_in) if client]
+        expect(len(clients), 128)
+        others = [Client("lab/b") for _ in range(128)]
+        for client in clients + others:
+            expect(len(client.lines("USAGE")), 2)
+
+
 def pages_of_the_longest_names_and_then_a_shutdown():
     def expect_pages(command, keys):
         first = [line.split()[0] for line in client.lines(command)]
@@ -79,5 +94,6 @@ run_checks(
     a_part_larger_than_memory,
     the_most_parts_in_parallel_and_then_a_kill,
     a_race_for_the_departments_space,
+    one_project_that_tries_to_take_every_connection,
     pages_of_the_longest_names_and_then_a_shutdown,
 )

@@ -50,7 +50,7 @@ def large_replies_that_one_project_does_not_read():
     # These are all of the requests whose replies can be large.
     large = ["GET large", f"PARTS {uploads['lab/a']}", "UPLOADS", "LIST"]
     for requests in [[request] for request in large] + [large]:
-        with running_server():
+        with running_server(max_connections=330):
             other = Client("lab/b")
             stalled = [Client(is_slow=True) for _ in range(330)]
             for index, client in enumerate(stalled):

@@ -2,7 +2,7 @@
 import codec
 import json
 import sha256
-import server/scenarios { write_bytes }
+import server/scenarios { checkpoint, start, write_bytes, write_file }
 import ./limits { Limits }
 import ./main
 
@@ -37,6 +37,14 @@ pub fn with_server(limits: Str = limits_file, scene: fn()) {
   tokens = tokens_setting(limits)
   settings: List<Str> = [tokens, "--listen", "127.0.0.1:8090", "--limits", "limits.json"]
   scenarios.run(main.main, settings: settings, files: [("limits.json", limits)], scene)
+}
+
+// Starts a server that's stopped, with these limits. Returns its exit code, unless it's running.
+pub fn start_with(limits: Str) -> Int? {
+  since = checkpoint()
+  write_file("limits.json", limits)
+  start([tokens_setting(limits)])
+  since.exit_codes().last()
 }
 
 // Sends text on the named connection. Returns the reply, which is empty if there wasn't one.

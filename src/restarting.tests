@@ -1,6 +1,12 @@
 // Starting with other limits than the data was saved under.
-import server/scenarios { checkpoint, send_sigterm, wait }
-import ./scenes { ask, limits_of_d, log_in, open, start_with, store_object, with_server }
+import json
+import random
+import server/scenarios { checkpoint, kill, move_clock, send_sigterm, wait }
+import ./limits { Limits }
+import ./names { ProjectId }
+import ./scenes {
+  ask, charges, limits_file, limits_of_d, log_in, open, start_with, store_object, with_server,
+}
 
 with scenarios
 
@@ -36,5 +42,81 @@ test "a start that's refused leaves expired uploads out of what it says is neede
     expect start_with(limits_of_d(short_lived, `"a": 60, "b": 100`)) is none
     log_in("b", "d/a")
     expect ask("b", "GET g") == "OK 60\n{contents}"
+  })
+}
+
+// The sizes of a project's object and of its two uploads, each of which it may lack.
+data Held { project: ProjectId, object: Int?, expired: Int?, live: Int? }
+
+fn Held.draw(name: Str, edit rng: random.Rng) -> Held {
+  sizes: List<Int?> = [none, none, 0, 10]
+  Held {
+    project: ProjectId.parse(name) else panic("the test's names are valid"),
+    object: sizes[rng.below(4)],
+    expired: sizes[1 + rng.below(3)],
+    live: sizes[rng.below(4)],
+  }
+}
+
+fn Held.needs(self) -> Int { (@object else 0) + (@live else 0) }
+
+// Leaves the server stopped, with this data. An upload lasts for an hour.
+fn save_and_stop(all: [Held]) {
+  for held in all {
+    log_in("{held.project}", "{held.project}")
+    if held.object is some(size) { store_object("{held.project}", "g", ["x".repeat(size)]) }
+    reserve("{held.project}", "expired", held.expired)
+  }
+
+  move_clock(40m)
+  for held in all { reserve("{held.project}", "live", held.live) }
+  kill()
+  move_clock(40m)
+}
+
+fn reserve(connection: Str, name: Str, wanted: Int?) {
+  size = wanted else return
+  expect ask(connection, "ANNOUNCE {open(connection, name)} 1 {size}") == "OK 1:1"
+}
+
+fn Held.expect_all_but_expired(self) {
+  name = "{@project} again"
+  log_in(name, "{@project}")
+  expect ask(name, "GET g").lines()[0] == (@object.map(size => "OK {size}") else "ERR no_object")
+  uploads = ask(name, "UPLOADS")
+  expect not uploads.contains("expired") and uploads.contains("live") == (@live is not none)
+  expect charges(name) == "stored={@object else 0} reserved={@live else 0}"
+}
+
+// Returns limits that are just what's in use, or now and then a byte less, and whether they fit.
+fn draw_tight_limits(all: [Held], edit rng: random.Rng) -> (Limits, Bool) {
+  var drawn = json.decode<Limits>(limits_file), fits = true
+  for _, edit department in drawn.departments { department.limit = 0 }
+  for held in all {
+    edit department = drawn.departments[held.project.department]
+    shortage = if held.needs() > 0 { rng.below(8) } else { -1 }
+    department.limit += held.needs() - if shortage == 0 { 1 } else { 0 }
+    department.projects[held.project.name] = held.needs() - if shortage == 1 { 1 } else { 0 }
+    if shortage is 0 | 1 { fits = false }
+  }
+
+  (drawn, fits)
+}
+
+test "a start is refused just if what's unexpired doesn't fit, and discards just the rest" (
+  seed: u64,
+) {
+  var rng = random.new(seed)
+  all = ["science/genomes", "science/climate", "arts/film"].map(name => Held.draw(name, edit rng))
+  (wanted, fits) = draw_tight_limits(all, edit rng)
+  with_server(() => {
+    save_and_stop(all)
+    expect start_with(json.encode(wanted)) == if fits { none } else { some(2) }
+    if fits { kill() }
+
+    // The clock is set back, so only that start can have discarded what had expired.
+    move_clock(-40m)
+    expect start_with(limits_file) is none
+    for held in all { held.expect_all_but_expired() }
   })
 }

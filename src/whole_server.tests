@@ -146,6 +146,8 @@ fn Run.restart(edit self) {
   for project in @projects { close(project.name) }
   @unfinished.clear()
 
+  if @rng.below(3) == 0 { @pass_an_hour() }
+
   wanted = draw_limits(edit @rng)
   fits = wanted.departments.all((name, department) => {
     members = @projects.filter(project => project.department() == name)
@@ -153,15 +155,10 @@ fn Run.restart(edit self) {
       and members.all(project => charged(project) <= limit_in(wanted, project))
   })
 
-  // An upload whose time runs out now still counts, since it's only discarded once the server is
-  // up.
-  if @rng.below(3) == 0 { @pass_an_hour() }
-
   since = checkpoint()
   start_with(wanted)
   expect since.exit_codes() == if fits { List<Int>() } else { [2] }
   if fits { @limits = wanted } else { start_with(@limits) }
-  wait(3s)
   @connect()
 }
 

@@ -5,7 +5,6 @@
 - **What if the operator lowers a limit below what's in use, or removes a project that uses space?** The server refuses to start and says which, since it would otherwise have to break the limit or delete data. A project with only empty objects can be removed, and a later one of the same name gets them.
 - **Should completing an upload replace an object of the same name?** It's refused, so that nothing is lost by accident. The upload stays open, and can be completed once the old object is deleted.
 - **May a project see its department's totals?** USAGE and a refusal show them, since a refusal has to explain its limit. In a department of two projects, that tells each how much space the other uses, though nothing more about its uploads.
-- **Should an upload that ran out of time while the server was down count against new limits?** It does, since it's only discarded once the server is up. So lowering a limit can take a start with the old limits first. The alternative is to discard such uploads before the limits are compared, even in a start that's then refused.
 - **Should each project have a share of the memory?** They have none. A project's rows can take over 100 MB under the default policy without using any space, and once rows fill memory everyone gets `server_full`. For now the operator has to give the server enough memory for the policy's counts.
 - **Does the largest upload have to be abortable on a disk that's completely full?** Freeing is one change, which has to fit in the store's reserve of about 1.3 MB. Deleting an object of 10,000 parts fits, but aborting or expiring an upload of 20,000 versions doesn't. Its versions can still be dropped one at a time. The alternative is to free it in batches, which others could see half done.
 
@@ -30,6 +29,7 @@
 - A part may be empty. A completion names at least one, and their numbers may be in any order and have gaps.
 - Sizes and limits go up to 2^60 bytes.
 - An upload's time to expiry starts again at each accepted ANNOUNCE or SEND, and each tenth of that time while bytes are arriving. It keeps running while the server is down.
+- Uploads whose time has run out are discarded before the limits are compared, even in a start that's then refused. A refused start changes nothing else, so their files stay until the server next runs. One that can't be discarded, as on a full disk, is logged and still counts.
 - A new policy removes nothing that's over its counts, and its time to expiry applies from each upload's next renewal.
 - An upload's id sorts after those of the project's other open uploads, and says nothing of other projects' requests.
 - A reservation holds quota and not disk, so the operator has to keep the departments' limits within the disk's size.

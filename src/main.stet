@@ -22,6 +22,7 @@ import ./talk
 claim never uses saved_state.Database.change except [
   state.change_for,
   apply_limits,
+  state.discard_expired_uploads,
   state.expire_uploads,
   state.remove_unused_files,
 ]
@@ -81,6 +82,7 @@ fn main() {
   data: Path = settings.path("DATA") else "data"
   with saved_state.Store = database.open_in(data) {
     database.upkeep().run(() => {
+      state.discard_expired_uploads()
       apply_limits(space_limits)
       with Places = Occupancy(space_limits.policy.max_connections) {
         serve(options.listen, tokens, PartFiles.open(data))

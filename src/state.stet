@@ -4,6 +4,7 @@ part space, uploads, parts, transfers, objects, removals, balance, ownership, is
 
 import codec
 import json { Json }
+import tasks
 import server/jobs
 import server/rules
 import server/saved_state { Tx }

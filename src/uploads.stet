@@ -101,10 +101,25 @@ pub fn expire_uploads() {
   jobs.when_due(
     database,
     saved => saved.uploads.times(it => it.expires),
-    (draft, tx, id) => {
-      tx.allow_when_full()
-      draft.discard_upload(id)
-      tx.log_after_commit("upload {id} expired")
-    },
+    (draft, tx, id) => draft.expire(edit tx, id),
   )
+}
+
+// Discards the uploads whose time has already run out, before anything else is running. A failure
+// is only logged, since a server on a full disk has to start for anyone to free space.
+pub fn discard_expired_uploads() {
+  expired = database.state().uploads.all_by(it => it.expires.index).through(Clock.now()).keys()
+
+  // Changes that are made together share a sync.
+  _ = tasks.map(expired, max_tasks: 64, id => {
+    database.change(rules.no_caller(), (draft, tx) => draft.expire(edit tx, id)) catch e {
+      Log.line("upload {id} has expired, but couldn't be discarded: {e.detail()}")
+    }
+  })
+}
+
+fn State.expire(edit self, edit tx: Tx, id: UploadId) {
+  tx.allow_when_full()
+  @discard_upload(id)
+  tx.log_after_commit("upload {id} expired")
 }

@@ -45,6 +45,48 @@ test "a start that's refused leaves expired uploads out of what it says is neede
   })
 }
 
+fn expect_refused_start(limits: Str, project: Str) {
+  since = checkpoint()
+  expect start_with(limits) == 2 and since.was_logged(project)
+}
+
+// A project that an earlier build let the operator leave out has a saved limit of 0, like this one.
+test "a project can't be left out while it has an object, even an empty one under a limit of 0" {
+  (with_b, without_b) =
+    (limits_of_d(projects: `"a": 100, "b": 0`), limits_of_d(projects: `"a": 100`))
+  with_server(limits: with_b, () => {
+    log_in("a", "d/b")
+    store_object("a", "e", [""])
+    send_sigterm()
+    expect_refused_start(without_b, "d/b")
+
+    expect start_with(with_b) is none
+    log_in("b", "d/b")
+    expect ask("b", "LIST") == "OK 1\ne 0"
+    expect ask("b", "DELETE e") == "OK"
+    send_sigterm()
+    expect start_with(without_b) is none
+  })
+}
+
+test "a project can't be left out until its upload has expired" {
+  policy = `"expire_after_seconds": 5`
+  (with_b, without_b) = (limits_of_d(policy), limits_of_d(policy, `"a": 100`))
+  with_server(limits: with_b, () => {
+    log_in("a", "d/b")
+    _ = open("a")
+    send_sigterm()
+    expect_refused_start(without_b, "d/b")
+    wait(6s)
+    expect start_with(without_b) is none
+
+    send_sigterm()
+    expect start_with(with_b) is none
+    log_in("b", "d/b")
+    expect ask("b", "UPLOADS") == "OK 0"
+  })
+}
+
 // The sizes of a project's object and of its two uploads, each of which it may lack.
 data Held { project: ProjectId, object: Int?, expired: Int?, live: Int? }
 

@@ -100,7 +100,7 @@ test "the server doesn't start with a limit that's below what's in use" {
   })
 }
 
-test "a project can be removed only while it uses no space" {
+test "a project with an open upload can't be removed, whether or not it uses space" {
   with_server(() => {
     log_in("a")
     size = each(0, 1)
@@ -110,7 +110,6 @@ test "a project can be removed only while it uses no space" {
     since = checkpoint()
     write_file("limits.json", limits_file.replace(`"genomes": 60,`, ""))
     start(["TOKENS=arts/film:{scenes.token_for("arts/film")}"])
-    expected: List<Int> = if size == 0 { [] } else { [2] }
-    expect since.exit_codes() == expected
+    expect since.exit_codes() == [2]
   })
 }

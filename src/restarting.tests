@@ -87,6 +87,8 @@ test "a project can't be left out until its upload has expired" {
   })
 }
 
+const projects = ["science/genomes", "science/climate", "arts/film"]
+
 // The sizes of a project's object and of its two uploads, each of which it may lack.
 data Held { project: ProjectId, object: Int?, expired: Int?, live: Int? }
 
@@ -121,6 +123,13 @@ fn reserve(connection: Str, name: Str, wanted: Int?) {
   expect ask(connection, "ANNOUNCE {open(connection, name)} 1 {size}") == "OK 1:1"
 }
 
+// The clock is set back, so only an earlier start can have discarded what had expired.
+fn expect_only_expired_were_lost(all: [Held]) {
+  move_clock(-40m)
+  expect start_with(limits_file) is none
+  for held in all { held.expect_all_but_expired() }
+}
+
 fn Held.expect_all_but_expired(self) {
   name = "{@project} again"
   log_in(name, "{@project}")
@@ -149,16 +158,40 @@ test "a start is refused just if what's unexpired doesn't fit, and discards just
   seed: u64,
 ) {
   var rng = random.new(seed)
-  all = ["science/genomes", "science/climate", "arts/film"].map(name => Held.draw(name, edit rng))
+  all = projects.map(name => Held.draw(name, edit rng))
   (wanted, fits) = draw_tight_limits(all, edit rng)
   with_server(() => {
     save_and_stop(all)
     expect start_with(json.encode(wanted)) == if fits { none } else { some(2) }
     if fits { kill() }
+    expect_only_expired_were_lost(all)
+  })
+}
 
-    // The clock is set back, so only that start can have discarded what had expired.
-    move_clock(-40m)
-    expect start_with(limits_file) is none
-    for held in all { held.expect_all_but_expired() }
+test "a start is refused just if it leaves out projects with data, and names each" (seed: u64) {
+  var rng = random.new(seed)
+  all = projects.map(name => Held.draw(name, edit rng))
+  left_out = all.filter(_ => rng.below(2) == 0)
+
+  var wanted = json.decode<Limits>(limits_file)
+  for held in left_out {
+    _ = wanted.departments[held.project.department].projects.swap_remove(held.project.name)
+  }
+
+  if rng.below(2) == 0 {
+    wanted.departments.retain((_, entry) => not entry.projects.is_empty())
+  }
+
+  owners = left_out.filter(held => held.object is not none or held.live is not none)
+  with_server(() => {
+    save_and_stop(all)
+    since = checkpoint()
+    expect start_with(json.encode(wanted)) == if owners.is_empty() { none } else { some(2) }
+    for held in all {
+      expect since.was_logged("{held.project}") == owners.has(held)
+    }
+
+    if owners.is_empty() { kill() }
+    expect_only_expired_were_lost(all)
   })
 }

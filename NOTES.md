@@ -2,7 +2,7 @@
 
 ## Open questions
 - **May a department's projects be given more between them than the department has?** SPEC.md says that its limit is "divided" among them, but also that the quotas are nested and that a refusal names its limit. With a strict division a department's limit could never refuse anything. So the server allows both, and enforces both limits.
-- **What if the operator lowers a limit below what's in use, or removes a project that uses space?** The server refuses to start and says which, since it would otherwise have to break the limit or delete data. A project with only empty objects can be removed, and a later one of the same name gets them.
+- **What if the operator lowers a limit below what's in use?** The server refuses to start and says which, since it would otherwise have to break the limit or delete data.
 - **Should completing an upload replace an object of the same name?** It's refused, so that nothing is lost by accident. The upload stays open, and can be completed once the old object is deleted.
 - **May a project see its department's totals?** USAGE and a refusal show them, since a refusal has to explain its limit. In a department of two projects, that tells each how much space the other uses, though nothing more about its uploads.
 - **Should each project have a share of the memory?** They have none. A project's rows can take over 100 MB under the default policy without using any space, and once rows fill memory everyone gets `server_full`. For now the operator has to give the server enough memory for the policy's counts.
@@ -18,6 +18,7 @@
 7. No other project can see or change my uploads and objects.
 8. A download that reaches its promised size is exactly the bytes that I stored.
 9. A project never has more logged-in connections than the policy allows, and gets `too_many_connections` only when it has that many.
+10. While the server runs, every object and upload belongs to a project in its limits file.
 
 ## Other rules
 - If a part fits neither limit, the refusal names the one with less room, and the project's in a tie.

@@ -34,6 +34,7 @@ head -c 11 <&3                # hello world
 - `TOKENS` is a list of `department/project:token`, with commas between them. Nothing is encrypted, so use a trusted network or a TLS tunnel.
 - `DATA` names the folder for its data, which is ./data by default. To back it up, stop the server and copy all of it, including parts/.
 - The limits file is read at startup. It may also have `"policy": {"expire_after_seconds": 86400, "max_open_uploads": 10000, "max_parts": 100000, "max_connections": 128}`, which are the defaults. The three counts are for each project, and `max_parts` includes the parts of its objects.
+- To remove a project, empty it first. The server exits with code 2, and names the project, if the limits file leaves out one that still has any object or unexpired upload. List it again, and have it delete and abort those.
 
 ### Choosing `max_connections`
 It's how many logged-in connections each project may have at once, and is at least 1. Make it as many as a project needs for its parallel parts, but keep `projects × max_connections` well below what the whole server can hold, or some projects together can still make the others get `busy`.
@@ -83,7 +84,7 @@ The proofs take the store library's word for its tables and for making one chang
 
 **Space**
 - Each project and department is charged exactly the sizes of its stored parts plus its open reservations, after every change. Those never add up to more than its saved limit, in whatever order the changes come.
-- Setting the limits saves the policy and each limit that the file lists, and no request changes them. Reading the file at startup, and what happens to a project that it leaves out, are only tested.
+- Setting the limits saves the policy and each limit that the file lists, and no request changes them. Reading the file at startup is only tested.
 - ANNOUNCE is refused only if the project has no such open upload, has as many parts as the policy allows, or the part doesn't fit. A refusal for space names a limit that the part doesn't fit, with that limit's owner and figures, less the reservation that it would have replaced. Which of two such limits it names is only tested.
 - An accepted announcement fitted both limits and holds the size that was asked for. It never removes a stored version.
 
@@ -102,6 +103,7 @@ The proofs take the store library's word for its tables and for making one chang
 **Keeping projects apart**
 - A connection's changes, listings and downloads are made as the project whose token it gave. Checking the token is left to the server library, and is tested.
 - No request, including one that's added later, adds, edits or removes another project's upload, part or object. Only expiry and setting the limits act for no one project.
+- The server only starts serving after a check that fails unless every upload and object belongs to a listed project. That it's given the saved data and the file's limits, that it refuses no other start, and that each token's project is listed are only tested.
 - A request to list, send to, change or complete another project's upload gets `no_upload`, just as for one that doesn't exist. GET or DELETE of a name that only another project has gets `no_object`.
 - USAGE, and the object and files that GET looks up, depend on other projects only through the department's totals. UPLOADS, PARTS and LIST find only the project's own rows, and only its own uploads count toward `too_many_uploads`.
 - That no reply's text depends on other projects in any further way is only tested. Nothing is proved about timing, `busy` or `server_full`, which do depend on what others are doing.

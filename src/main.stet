@@ -11,11 +11,11 @@ import server/listener
 import server/rules
 import server/saved_state
 import ./limits { Limits }
-import ./names { ProjectId }
+import ./names { ProjectId, UploadId }
 import ./part_files { PartFiles }
 import ./places { Occupancy, Places }
 import ./privacy
-import ./state { LimitTooLow, database }
+import ./state { LimitTooLow, State, database }
 import ./talk
 
 // Only the operator's limits and expiry can change the State without being held to one project.
@@ -26,6 +26,8 @@ claim never uses saved_state.Database.change except [
   state.expire_uploads,
   state.remove_unused_files,
 ]
+
+claim before serve(_, _, _) { check_owners returned _ }
 
 data Options is cli.Cli {
   listen: net.Address,  // where callers connect
@@ -41,6 +43,24 @@ fn read_tokens(space_limits: Limits) -> config.Tokens {
   }
 
   tokens
+}
+
+// What a removed project left behind would pass to the next one that's given its name.
+fn check_owners(saved: State, space_limits: Limits) {
+  claim if succeeds {
+    every id: UploadId {
+      if saved.owner_of(id) is some(owner) { space_limits.has_project(owner) }
+    }
+  }
+
+  unlisted = saved.unlisted_owners(space_limits)
+  if unlisted.is_empty() { return }
+
+  owners = unlisted.map(project => "{project}").join(", ")
+  fail settings.invalid(
+    "--limits",
+    "it has to list {owners}, whose objects or uploads are still here",
+  )
 }
 
 fn apply_limits(space_limits: Limits) {
@@ -83,6 +103,7 @@ fn main() {
   with saved_state.Store = database.open_in(data) {
     database.upkeep().run(() => {
       state.discard_expired_uploads()
+      check_owners(database.state(), space_limits)
       apply_limits(space_limits)
       with Places = Occupancy(space_limits.policy.max_connections) {
         serve(options.listen, tokens, PartFiles.open(data))

@@ -30,6 +30,7 @@ fn tokens_setting(limits: Str) -> Text {
     for name, _ in entry.projects { projects.push("{department}/{name}") }
   }
 
+  if projects.is_empty() { return `TOKENS={}` }
   "TOKENS=" + projects.map(project => "{project}:{token_for(project)}").join(",")
 }
 

@@ -10,6 +10,38 @@ pub LimitTooLow is Shown {
   }
 }
 
+// Returns the projects that have an upload or an object, but aren't in the limits file. Their
+// quotas can't show that, since either may be empty.
+pub fn State.unlisted_owners(self, wanted: Limits) -> Set<ProjectId> {
+  claim every id: UploadId {
+    if @owner_of(id) is some(owner) { wanted.has_project(owner) or result.has(owner) }
+  }
+
+  var unlisted = Set<ProjectId>()
+  for row in @uploads.all() {
+    invariant every id: UploadId {
+      if @uploads.row(id) is some(upload) and _rest.rows_left().get(id) is none {
+        wanted.has_project(upload.project) or unlisted.has(upload.project)
+      }
+    }
+
+    if not wanted.has_project(row.value().project) { _ = unlisted.add(row.value().project) }
+  }
+
+  for row in @objects.all() {
+    invariant every id: UploadId {
+      if @owner_of(id) is some(owner)
+          and (@uploads.row(id) is not none or _rest.rows_left().get(id) is none) {
+        wanted.has_project(owner) or unlisted.has(owner)
+      }
+    }
+
+    if not wanted.has_project(row.value().project) { _ = unlisted.add(row.value().project) }
+  }
+
+  unlisted
+}
+
 // Makes the saved quotas match the limits file. What the file no longer lists gets a limit of 0.
 pub fn State.set_limits(edit self, wanted: Limits) {
   claim if succeeds { @follows(wanted) }

@@ -93,6 +93,7 @@ The proofs take the store library's word for its tables and for making one chang
 - It records just the named versions, in order, and replies with the sum of their sizes. It leaves those untouched and frees all of the upload's others.
 - Storing a version leaves it as its part's only stored one, so a replaced one can't be named. It touches no other part.
 - DROP, ABORT and DELETE free no stored version but the one, the upload's or the object's that they name, and OPEN frees none. Of these and COMPLETE, only a DELETE of its name removes an object. That expiry takes only uploads whose time has run out is only tested.
+- DROP, ABORT, DELETE and expiry each ask the store to save them even on a full disk. That it then does is only tested, for small uploads.
 
 **Downloading**
 - An object's record and its parts don't change until it's deleted, and a stored version doesn't change until it's freed.
@@ -117,7 +118,7 @@ A change that breaks one of these isn't saved.
 - The charges match the parts, and objects and stored versions don't change. These are proved too.
 
 ## What's only tested
-Everything else, including that the files hold the bytes that were sent and are removed just when they're freed, that other valid requests are accepted and none panics, parsing, the wording of replies, expiry, and that confirmed writes survive crashes and power failures. Freeing space on a full disk relies on the store's reserve, which is too small for the largest upload (see NOTES.md), and has no test.
+Everything else, including that the files hold the bytes that were sent and are removed just when they're freed, that other valid requests are accepted and none panics, parsing, the wording of replies, expiry, and that confirmed writes survive crashes and power failures.
 
 src/whole_server.tests compares every reply of the real server with a plain model, in which a project knows only its own data and its department's totals. Three projects send requests about their own and each other's uploads, mixed with unfinished SENDs, expiry, and restarts with other limits and policies.
 

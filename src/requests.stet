@@ -104,6 +104,10 @@ pub fn run(edit draft: State, edit tx: Tx, project: ProjectId, command: Command)
   }
 
   // These free space, so they have to work when the disk is full.
+  claim if succeeds and command is :drop(_, _) | :abort(_) | :delete(_) {
+    Tx.allow_when_full called
+  }
+
   if command is :drop(_, _) | :abort(_) | :delete(_) { tx.allow_when_full() }
 
   match command {

@@ -119,6 +119,8 @@ pub fn discard_expired_uploads() {
 }
 
 fn State.expire(edit self, edit tx: Tx, id: UploadId) {
+  claim Tx.allow_when_full called  // It frees space, so it has to work when the disk is full.
+
   tx.allow_when_full()
   @discard_upload(id)
   tx.log_after_commit("upload {id} expired")

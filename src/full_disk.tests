@@ -1,0 +1,67 @@
+// Freeing space on a disk that has no room left but the store's reserve.
+import server/scenarios {
+  checkpoint, count_files_containing, main_host, move_clock, send_sigterm, set_disk_fault, wait,
+}
+import ./scenes {
+  ask, charges, limits_of_d, log_in, open, put, start_with, store_object, with_server,
+}
+
+with scenarios
+
+// This also takes any room that has been freed since the last call.
+fn fill_disk() {
+  wait(1s)
+  main_host().edit_disk(disk => disk.free_bytes = 0)
+}
+
+test "DROP, ABORT, DELETE and expiry each free space on a full disk" {
+  with_server(limits: limits_of_d(), () => {
+    log_in("a", "d/a")
+    store_object("a", "g", ["ten bytes."])
+    ids = [open("a"), open("a"), open("a")]
+    for id in ids { expect put("a", id, 1, "ten bytes.") == "1:1" }
+    fill_disk()
+    log_in("b", "d/a")
+    expect ask("b", "OPEN more") == "ERR server_full"
+
+    for request in ["DROP {ids[0]} 1:1", "ABORT {ids[1]}", "DELETE g"] {
+      expect (request, ask("a", request)) == (request, "OK")
+      fill_disk()
+    }
+
+    expect charges("a") == "stored=10 reserved=0"
+    move_clock(24h)
+    wait(30s)
+    expect charges("a") == "stored=0 reserved=0"
+    expect count_files_containing("ten bytes.") == 0
+  })
+}
+
+test "a start on a full disk discards an expired upload, and takes up a lower limit" {
+  with_server(limits: limits_of_d(), () => {
+    log_in("a", "d/a")
+    expect ask("a", "ANNOUNCE {open("a")} 1 80") == "OK 1:1"
+    send_sigterm()
+    fill_disk()
+    move_clock(24h)
+
+    expect start_with(limits_of_d(projects: `"a": 50, "b": 100`)) is none
+    log_in("b", "d/a")
+    expect ask("b", "USAGE").contains("project d/a limit=50 stored=0 reserved=0")
+  })
+}
+
+test "an expired upload that can't be discarded doesn't keep the server from starting" {
+  with_server(limits: limits_of_d(), () => {
+    log_in("a", "d/a")
+    expect ask("a", "ANNOUNCE {open("a")} 1 80") == "OK 1:1"
+    send_sigterm()
+    set_disk_fault(:full)  // which fails even the writes to the reserve
+    move_clock(25h)
+
+    since = checkpoint()
+    expect start_with(limits_of_d()) is none and since.was_logged("couldn't be discarded")
+    log_in("b", "d/a")
+    expect charges("b") == "stored=0 reserved=80"
+  })
+}

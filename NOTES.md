@@ -1,12 +1,7 @@
 # Notes
 
 ## Open questions
-- **May a department's projects be given more between them than the department has?** SPEC.md says that its limit is "divided" among them, but also that the quotas are nested and that a refusal names its limit. With a strict division a department's limit could never refuse anything. So the server allows both, and enforces both limits.
-- **What if the operator lowers a limit below what's in use?** The server refuses to start and says which, since it would otherwise have to break the limit or delete data.
-- **Should completing an upload replace an object of the same name?** It's refused, so that nothing is lost by accident. The upload stays open, and can be completed once the old object is deleted.
-- **May a project see its department's totals?** USAGE and a refusal show them, since a refusal has to explain its limit. In a department of two projects, that tells each how much space the other uses, though nothing more about its uploads.
-- **Should each project have a share of the memory?** They have none. A project's rows can take over 100 MB under the default policy without using any space, and once rows fill memory everyone gets `server_full`. For now the operator has to give the server enough memory for the policy's counts.
-- **Does the largest upload have to be abortable on a disk that's completely full?** Freeing is one change, which has to fit in the store's reserve of about 1.3 MB. Deleting an object of 10,000 parts fits, but aborting or expiring an upload of 20,000 versions doesn't. Its versions can still be dropped one at a time. The alternative is to free it in batches, which others could see half done.
+None.
 
 ## Rules that must always hold
 1. No project or department ever exceeds its limit, even when parts race each other.
@@ -21,6 +16,12 @@
 10. While the server runs, every object and upload belongs to a project in its limits file.
 
 ## Other rules
+- Projects' limits may add up to more than their department's. Both limits are enforced.
+- The server doesn't start with a limit below what's in use. It exits with code 2, and says which limit and how much it needs.
+- COMPLETE onto a taken name is refused. The upload stays open, and can be completed once the old object is deleted.
+- A project sees its department's totals, in USAGE and in a refusal, even where that shows what a lone sibling uses.
+- Projects get no share of memory.
+- Freeing an upload is one change, so nobody sees it half done, though the largest can't be aborted or expired on a completely full disk.
 - If a part fits neither limit, the refusal names the one with less room, and the project's in a tie.
 - Replacing a stored part needs room for both versions until the new one has arrived. DROP the old one first to avoid that.
 - A stored version can still be named in a completion while its replacement hasn't arrived.

@@ -39,9 +39,23 @@ head -c 11 <&3                # hello world
 ### Choosing `max_connections`
 It's how many logged-in connections each project may have at once, and is at least 1. Make it as many as a project needs for its parallel parts, but keep `projects × max_connections` well below what the whole server can hold, or some projects together can still make the others get `busy`.
 
-The server logs that number when it starts. It's about 7/16 of its limit on open files (`ulimit -n`), or one for each 768 KiB of its memory if that's fewer. So 1,024 files give 448 connections, which suits three projects at the default.
+The server holds a little under half as many connections as its limit on open files (`ulimit -n`), or one for each 768 KiB of its memory if that's fewer. So 1,024 files give 448 connections, which suits three projects at the default.
 
 Connections that haven't logged in aren't counted against any project, but they do take the server's, so leave room for them.
+
+### Choosing its memory
+The server uses the machine's memory, or as many bytes as `STET_MEMORY` says. Projects get no share of it: once three quarters is in use, everyone's requests that add data get `server_full`. So give it enough for every project to reach the policy's counts, which takes no space if the parts are empty.
+
+| For each of a project's | Allow | At the default |
+|-|-|-|
+| `max_open_uploads` | 2 KB | 20 MB |
+| `max_parts` | 2 KB | 200 MB |
+| `max_connections` | 400 KB | 50 MB |
+
+Add those up for all of the projects, and add a third more. That's 360 MB for each project under the default policy. The rows were measured at their largest, when each part is an object of its own and each name has 1,024 bytes. With names of 32 bytes, an upload took 0.8 KB and such an object 0.5 KB.
+
+### If the disk fills
+Requests that add data get `server_full`. DROP, ABORT, DELETE and expiry still work, by using the store's reserve of about 1.3 MB. Each is one change, which has to fit in what's left of that. Deleting an object of 10,000 parts fits, and so does freeing an upload of 12,000 versions. The largest upload, of 20,000 versions, can't be aborted and doesn't expire on a completely full disk. DROP its versions one at a time, until ABORT works.
 
 ## The protocol
 A request is one line of words with single spaces between them. The reply is `OK …` or `ERR reason …`, and a listing is `OK n` followed by n lines. Any of a project's connections can work on any of its uploads.
@@ -120,7 +134,7 @@ A change that breaks one of these isn't saved.
 ## What's only tested
 Everything else, including that the files hold the bytes that were sent and are removed just when they're freed, that other valid requests are accepted and none panics, parsing, the wording of replies, expiry, and that confirmed writes survive crashes and power failures.
 
-src/whole_server.tests compares every reply of the real server with a plain model, in which a project knows only its own data and its department's totals. Three projects send requests about their own and each other's uploads, mixed with unfinished SENDs, expiry, and restarts with other limits and policies.
+src/whole_server.tests compares every reply of the real server with a plain model, in which a project knows only its own data and its department's totals. Three projects send requests about their own and each other's uploads, mixed with unfinished SENDs, expiry, and restarts with other limits and policies. src/damage.tests damages the files of drawn objects, src/connecting.tests ends connections in each way, and src/restarting.tests starts on drawn data with tight limits or with projects left out.
 
 The scripts in test/ need Python 3, and run the built server:
 - load.py sends a part twice the size of its memory, and 10,000 parts over 100 connections, and has one project try to take every connection.

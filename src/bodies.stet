@@ -226,6 +226,7 @@ fn send_file(edit connection: Connection, files: PartFiles, file: StoredFile) {
     spec (earlier, earlier_bytes) = (hash, bytes_read())
     chunk = files.read(file.id, at, min(file.size - at, chunk_size))
     hash.add(chunk)
+    prove bytes_read() == earlier_bytes + chunk  // This saves a long search.
     proof if file.size < 1 << 60 {
       hash.add_appends_input(earlier, earlier_bytes, chunk)
       hash.digest_matches_spec(earlier_bytes + chunk)

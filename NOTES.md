@@ -4,7 +4,7 @@
 None.
 
 ## Rules that must always hold
-1. No project or department ever exceeds its limit, even when parts race each other.
+1. No project or department ever exceeds its limit, even when parts race each other or a change of limits.
 2. Charged space always equals stored bytes plus open reservations.
 3. A completion that names a missing or replaced part changes nothing.
 4. What I download is exactly the versions that I named, in the order that I named them.
@@ -12,12 +12,17 @@ None.
 6. A part that fits isn't refused for space, and a refusal names the limit that it didn't fit.
 7. No other project can see or change my uploads and objects.
 8. A download that reaches its promised size is exactly the bytes that I stored.
-9. A project never has more logged-in connections than the policy allows, and gets `too_many_connections` only when it has that many.
+9. A project or a manager never has more logged-in connections than the policy allows, and gets `too_many_connections` only when it has that many.
 10. While the server runs, every object and upload belongs to a project in its limits file.
+11. A manager sees and changes only its own department. It never learns the name or contents of an upload or an object, and never changes or removes an object.
+12. A project's limit changes only by its manager's accepted SETLIMITS, or by a successful start whose file changes that project's entry.
 
 ## Other rules
 - Projects' limits may add up to more than their department's. Both limits are enforced.
-- The server doesn't start with a limit below what's in use. It exits with code 2, and says which limit and how much it needs.
+- The server doesn't start if a limit that would apply is below what's in use. It exits with code 2, and says which limit and how much it needs.
+- A start is successful once it has its port and has saved its limits. One that fails before that, for any reason, changes no limit and forgets none of a manager's.
+- In a manager's request, a word that couldn't be a project's name (such as `d/a`) or an upload's id is a `bad_request`, as is a SETLIMITS of over 1,000 projects. A malformed line is a `bad_request` whoever sends it.
+- SETLIMITS frees nothing, so it gets `server_full` when the disk or memory is full.
 - COMPLETE onto a taken name is refused. The upload stays open, and can be completed once the old object is deleted.
 - A project sees its department's totals, in USAGE and in a refusal, even where that shows what a lone sibling uses.
 - Projects get no share of memory.

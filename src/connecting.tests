@@ -1,4 +1,4 @@
-// The limit on each project's logged-in connections.
+// The limit on each project's and each manager's logged-in connections.
 import tasks
 import server/scenarios {
   checkpoint, close, send_sigterm, set_disk_fault, start, wait, write_bytes, write_bytes_until,
@@ -37,6 +37,17 @@ test "a project at its limit is refused until one of its connections ends, and n
     close("a1")
     log_in("a3", "d/a")
     expect_refused_login("d/a", 2)
+  })
+}
+
+test "a manager has connections of its own, apart from its projects'" {
+  limits = scenes.two_departments().replace(`"policy": {}`, `"policy": {"max_connections": 1}`)
+  with_server(limits: limits, () => {
+    for caller in ["d/a", "d/b", "d", "e"] { log_in(caller, caller) }
+    expect_refused_login("d", 1)
+    close("d")
+    expect_refused_login("d/a", 1)
+    log_in("again", "d")
   })
 }
 

@@ -1,6 +1,6 @@
 // The limits that the operator sets.
 import json { Json }
-import ./names { Name, ProjectId }
+import ./names { Caller, Name, ProjectId }
 import ./quota { ByteCount }
 
 // The projects' limits may add up to more than their department's.
@@ -28,4 +28,11 @@ pub Limits is Json
 
 pub fn Limits.has_project(self, project: ProjectId) -> Bool {
   @departments.get(project.department) is some(department) and department.projects.has(project.name)
+}
+
+pub fn Limits.has_caller(self, caller: Caller) -> Bool {
+  match caller {
+    :project(project) => @has_project(project)
+    :manager(department) => @departments.has(department)
+  }
 }

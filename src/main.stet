@@ -1,4 +1,4 @@
-// TOKENS=department/project:token,… uploads --listen HOST:PORT --limits FILE
+// TOKENS=department/project:token,department:token,… uploads --listen HOST:PORT --limits FILE
 //
 // A server for multipart uploads under nested quotas. README.md describes its protocol.
 import cli
@@ -11,7 +11,7 @@ import server/listener
 import server/rules
 import server/saved_state
 import ./limits { Limits }
-import ./names { ProjectId, UploadId }
+import ./names { Caller, UploadId }
 import ./part_files { PartFiles }
 import ./places { Occupancy, Places }
 import ./privacy
@@ -37,8 +37,11 @@ data Options is cli.Cli {
 fn read_tokens(space_limits: Limits) -> config.Tokens {
   tokens = config.tokens_from_env("TOKENS")
   for name in tokens.names() {
-    if not (ProjectId.parse(name) is some(project) and space_limits.has_project(project)) {
-      fail settings.invalid("TOKENS", "{name} isn't a department/project in the limits file")
+    if not (Caller.parse(name) is some(caller) and space_limits.has_caller(caller)) {
+      fail settings.invalid(
+        "TOKENS",
+        "{name} isn't a department or a department/project in the limits file",
+      )
     }
   }
 

@@ -182,7 +182,7 @@ test "refusals, objects and charges agree with the model" (seed: u64) {
 
     for project in projects {
       own = saved.project_quota(project)
-      department = saved.department_quota(project)
+      department = saved.department_quota(project.department)
       expect own.stored == total(uploads, :stored, other => other == project)
       expect own.reserved == total(uploads, :reserved, other => other == project)
       expect department.stored == total(uploads, :stored, it => it.department == project.department)

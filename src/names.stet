@@ -23,6 +23,22 @@ pub fn ProjectId.parse(text: Str) -> ProjectId? {
   ProjectId { department: try Name.of(department), name: try Name.of(try name) }
 }
 
+// Whom a token belongs to. A manager is written as its department's name.
+pub type Caller = project(ProjectId) | manager(department: Name)
+
+pub Caller is Shown {
+  fn text(self) -> Text {
+    match self {
+      :project(project) => "{project}"
+      :manager(department) => department
+    }
+  }
+}
+
+pub fn Caller.parse(text: Str) -> Caller? {
+  if text.has('/') { :project(try ProjectId.parse(text)) } else { :manager(try Name.of(text)) }
+}
+
 // The name of a completed upload. It's never used as a path.
 pub type ObjectName = Text where is_object_name(it)
 

@@ -1,7 +1,14 @@
 // Parses a line into a request. README.md lists the commands.
-import ./names { ObjectName, PartNumber, PartVersion, UploadId }
+import ./names { Caller, Name, ObjectName, PartNumber, PartVersion, ProjectId, UploadId }
 import ./quota { ByteCount }
 
+// A request, with a caller who may send it.
+pub type Call = project(ProjectId, Request) | manager(department: Name, request: ManagerRequest)
+
+// Why a line isn't a Call. Its name is what follows ERR in the reply.
+pub type Rejection = bad_request | forbidden
+
+// What a project may send.
 pub type Request = query(Query) | command(Command) | send(Send) | get(ObjectName)
 
 // `size` bytes follow this request's line.
@@ -19,8 +26,25 @@ pub type Command =
   | abort(UploadId)
   | delete(ObjectName)
 
-// Returns none if the line isn't a well-formed request.
-pub fn parse(line: [u8]) -> Request? {
+// What a department's manager may send.
+pub type ManagerRequest = query(ManagerQuery)
+
+pub type ManagerQuery = | usage
+
+pub fn parse_call(caller: Caller, line: [u8]) -> Call {
+  match caller {
+    :project(project) => :project(project, parse(line) else fail explain_rejection(line))
+    :manager(department) =>
+      :manager(department, parse_for_manager(line) else fail explain_rejection(line))
+  }
+}
+
+fn explain_rejection(line: [u8]) -> Rejection {
+  if parse(line) is none and parse_for_manager(line) is none { :bad_request } else { :forbidden }
+}
+
+// Returns none if the line isn't a well-formed request of a project's.
+fn parse(line: [u8]) -> Request? {
   words = (try line.utf8()).split(' ').list()
   match words[..] {
     ["USAGE"] => :query(:usage)
@@ -43,6 +67,14 @@ pub fn parse(line: [u8]) -> Request? {
     ["ABORT", id] => :command(:abort(try UploadId.of(id)))
     ["GET", name] => :get(try ObjectName.of(name))
     ["DELETE", name] => :command(:delete(try ObjectName.of(name)))
+    else => none
+  }
+}
+
+fn parse_for_manager(line: [u8]) -> ManagerRequest? {
+  words = (try line.utf8()).split(' ').list()
+  match words[..] {
+    ["USAGE"] => :query(:usage)
     else => none
   }
 }

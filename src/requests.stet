@@ -1,7 +1,7 @@
 // Carries out queries and commands, and words their replies. Nothing here waits.
 import codec
 import server/saved_state { Tx }
-import ./names { PartVersion, ProjectId, UploadId }
+import ./names { Name, PartVersion, ProjectId, UploadId }
 import ./protocol { Command, Query }
 import ./state { Part, State }
 
@@ -12,10 +12,7 @@ pub fn answer(saved: State, project: ProjectId, query: Query) -> Text {
   claim before State.list_objects(_, owner, _) { owner == project }
 
   lines: List<Text> = match query {
-    :usage => [
-      "project {project} {saved.project_quota(project)}",
-      "department {project.department} {saved.department_quota(project)}",
-    ]
+    :usage => [project_line(saved, project), department_line(saved, project.department)]
     :uploads(after) => saved.list_uploads(project, after)
       .map(((id, upload)) => "{id} {upload.name} {upload.expires}")
     :parts(id) => saved.list_parts(project, id).map(((named, part)) => "{named} {describe(part)}")
@@ -23,6 +20,18 @@ pub fn answer(saved: State, project: ProjectId, query: Query) -> Text {
       saved.list_objects(project, after).map(object => "{object.name} {object.size}")
   }
 
+  listing(lines)
+}
+
+pub fn project_line(saved: State, project: ProjectId) -> Text {
+  "project {project} {saved.project_quota(project)}"
+}
+
+pub fn department_line(saved: State, department: Name) -> Text {
+  "department {department} {saved.department_quota(department)}"
+}
+
+pub fn listing(lines: [Text]) -> Text {
   var reply = "OK {lines.size}"
   for line in lines { reply.add("\n{line}") }
   reply

@@ -21,17 +21,28 @@ pub fn limits_of_d(policy: Str = "", projects: Str = `"a": 100, "b": 100`) -> Te
     .replace("POLICY", policy)
 }
 
+// A limits file in which both d and e have a project named a. The argument is d's projects.
+pub fn two_departments(projects: Str = `"a": 60, "b": 60`) -> Text {
+  `
+    {"departments": {
+      "d": {"limit": 100, "projects": {PROJECTS}},
+      "e": {"limit": 100, "projects": {"a": 50, "c": 50}}
+    }, "policy": {}}
+    `.replace("PROJECTS", projects)
+}
+
 pub fn token_for(project: Str) -> Text { "the-test-token-of-{project.replace("/", "-")}" }
 
-// The setting that gives a token to each project in a limits file.
+// The setting that gives a token to each project and each manager in a limits file.
 fn tokens_setting(limits: Str) -> Text {
-  var projects = List<Text>()
+  var callers = List<Text>()
   for department, entry in json.decode<Limits>(limits).departments {
-    for name, _ in entry.projects { projects.push("{department}/{name}") }
+    callers.push(department)
+    for name, _ in entry.projects { callers.push("{department}/{name}") }
   }
 
-  if projects.is_empty() { return `TOKENS={}` }
-  "TOKENS=" + projects.map(project => "{project}:{token_for(project)}").join(",")
+  if callers.is_empty() { return `TOKENS={}` }
+  "TOKENS=" + callers.map(caller => "{caller}:{token_for(caller)}").join(",")
 }
 
 pub fn with_server(limits: Str = limits_file, scene: fn()) {
@@ -58,6 +69,14 @@ pub fn ask(connection: Str, request: Str) -> Text { send(connection, "{request}\
 // Opens a new connection under this name.
 pub fn log_in(connection: Str, project: Str = "science/genomes") {
   expect ask(connection, "LOGIN {token_for(project)}") == "OK {project}"
+}
+
+// Runs a scene on two_departments, with a connection named after each caller.
+pub fn with_managers(scene: fn()) {
+  with_server(limits: two_departments(), () => {
+    for caller in ["d", "d/a", "d/b", "e", "e/a"] { log_in(caller, caller) }
+    scene()
+  })
 }
 
 // Returns the new upload's id.

@@ -145,12 +145,12 @@ pub fn State.project_quota(self, project: ProjectId) -> Quota {
   @projects.get(project) else panic("a token's project has a quota")
 }
 
-pub fn State.department_quota(self, project: ProjectId) -> Quota {
-  @departments.get(project.department) else panic("a project's department has a quota")
+pub fn State.department_quota(self, department: Name) -> Quota {
+  @departments.get(department) else panic("a caller's department has a quota")
 }
 
 fn State.reserve(edit self, project: ProjectId, size: ByteCount) {
-  var own = @project_quota(project), department = @department_quota(project)
+  var own = @project_quota(project), department = @department_quota(project.department)
   match quota.refusing_level(own, department, size) {
     some(:project) => fail Refusal.over_project_limit(project, own, size)
     some(:department) => fail Refusal.over_department_limit(project.department, department, size)
@@ -169,7 +169,7 @@ fn State.release(edit self, part: Part) {
 
 // Makes the same edit to a project's quota and to its department's.
 fn State.edit_quotas(edit self, project: ProjectId, make_edit: fn(edit Quota)) {
-  var own = @project_quota(project), department = @department_quota(project)
+  var own = @project_quota(project), department = @department_quota(project.department)
   make_edit(edit own)
   make_edit(edit department)
   @projects.put(project, own)

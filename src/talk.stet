@@ -7,10 +7,11 @@ import server/auth_throttle
 import server/config
 import server/listener { Connection }
 import ./bodies
-import ./names { ProjectId }
+import ./managing
+import ./names { Caller, Name, ProjectId }
 import ./part_files { PartFiles }
 import ./places { Places }
-import ./protocol { Request }
+import ./protocol { Call, ManagerRequest, Request }
 import ./refusal { Refusal }
 import ./requests
 import ./state { database }
@@ -26,28 +27,41 @@ pub const options: listener.Options = listener.Options {
 pub fn handle_connection(edit connection: Connection, tokens: config.Tokens, files: PartFiles) {
   // Whatever a connection reads or changes, it's as the project that it logged in as.
   claim read_login.calls.size <= 1
-  claim before state.change_for(project, _) { read_login returned some(project) }
-  claim before requests.answer(_, project, _) { read_login returned some(project) }
-  claim before state.State.own_object(_, project, _) { read_login returned some(project) }
-  claim before state.State.stored_file(_, project, _, _) { read_login returned some(project) }
+  claim before state.change_for(project, _) { read_login returned some(:project(project)) }
+  claim before requests.answer(_, project, _) { read_login returned some(:project(project)) }
+  claim before state.State.own_object(_, project, _) { read_login returned some(:project(project)) }
+  claim before state.State.stored_file(_, project, _, _) {
+    read_login returned some(:project(project))
+  }
 
-  // No request is carried out unless the connection was given one of its project's places.
-  claim before respond(_, _, project, _) { Places.occupy(project) returned some(_) }
+  // No request is carried out unless the connection was given one of its caller's places.
+  claim before respond_to_project(_, _, project, _) {
+    any Places.occupy(holder) returned some(_) { holder == :project(project) }
+  }
 
-  project = read_login(edit connection, tokens) else return
-  _place = Places.occupy(project) else {
+  claim before respond_to_manager(department: own) {
+    any Places.occupy(holder) returned some(_) { holder == :manager(own) }
+  }
+
+  caller = read_login(edit connection, tokens) else return
+  _place = Places.occupy(caller) else {
     limit = database.state().policy.max_connections
     return connection.send("ERR too_many_connections limit={limit}\n")
   }
 
-  connection.send("OK {project}\n")
+  connection.send("OK {caller}\n")
   loop {
     connection.mark_idle()
 
     // What follows a bad line may be a file's contents, which mustn't be run as commands.
-    request = protocol.parse(connection.read_line(max_line_size))
-      else return connection.send("ERR bad_request\n")
-    respond(edit connection, files, project, request) catch e {
+    call = protocol.parse_call(
+      caller,
+      connection.read_line(max_line_size),
+    ) catch protocol.Rejection(reason) {
+      return connection.send("ERR {reason.name}\n")
+    }
+
+    respond(edit connection, files, call) catch e {
       match e {
         Refusal(reason) => connection.send("ERR {reason}\n")
         error.Error(failure) => return report_failure(edit connection, failure)
@@ -58,11 +72,11 @@ pub fn handle_connection(edit connection: Connection, tokens: config.Tokens, fil
   }
 }
 
-// Returns the project whose token is in the first line, or else tells the caller what was wrong.
-fn read_login(edit connection: Connection, tokens: config.Tokens) -> ProjectId? {
-  claim if succeeds and result is some(project) {
+// Returns the caller whose token is in the first line, or else tells it what was wrong.
+fn read_login(edit connection: Connection, tokens: config.Tokens) -> Caller? {
+  claim if succeeds and result is some(caller) {
     last auth_throttle.verify_token_text returned :valid(name)
-      and ProjectId.parse(name) == some(project)
+      and Caller.parse(name) == some(caller)
   }
 
   connection.mark_idle()
@@ -73,7 +87,7 @@ fn read_login(edit connection: Connection, tokens: config.Tokens) -> ProjectId? 
   }
 
   match auth_throttle.verify_token_text(connection.socket, token, tokens) {
-    :valid(name) => return ProjectId.parse(name) else panic("main checks each token's project")
+    :valid(name) => return Caller.parse(name) else panic("main checks each token's name")
     :invalid => connection.send("ERR bad_token\n")
     :try_later => connection.send("ERR busy\n")
   }
@@ -81,7 +95,19 @@ fn read_login(edit connection: Connection, tokens: config.Tokens) -> ProjectId? 
   none
 }
 
-fn respond(edit connection: Connection, files: PartFiles, project: ProjectId, request: Request) {
+fn respond(edit connection: Connection, files: PartFiles, call: Call) {
+  match call {
+    :project(project, request) => respond_to_project(edit connection, files, project, request)
+    :manager(department, request) => respond_to_manager(edit connection, department, request)
+  }
+}
+
+fn respond_to_project(
+  edit connection: Connection,
+  files: PartFiles,
+  project: ProjectId,
+  request: Request,
+) {
   reply = match request {
     :query(query) => {
       wait_for_memory(edit connection, requests.answer_size(database.state(), project, query))
@@ -91,6 +117,14 @@ fn respond(edit connection: Connection, files: PartFiles, project: ProjectId, re
       state.change_for(project, (draft, tx, own) => requests.run(edit draft, edit tx, own, command))
     :send(send) => return bodies.receive_part(edit connection, files, project, send)
     :get(name) => return bodies.send_object(edit connection, files, project, name)
+  }
+
+  connection.send("{reply}\n")
+}
+
+fn respond_to_manager(edit connection: Connection, department: Name, request: ManagerRequest) {
+  reply = match request {
+    :query(query) => managing.answer(database.state(), department, query)
   }
 
   connection.send("{reply}\n")

@@ -27,7 +27,7 @@ claim never uses saved_state.Database.change except [
   state.remove_unused_files,
 ]
 
-claim before serve(_, _, _) { check_owners returned _ }
+claim before serve(_, _, _, _) { check_owners returned _ }
 
 data Options is cli.Cli {
   listen: net.Address,  // where callers connect
@@ -78,13 +78,13 @@ fn apply_limits(space_limits: Limits) {
   }
 }
 
-fn serve(address: net.Address, tokens: config.Tokens, files: PartFiles) {
+fn serve(address: net.Address, tokens: config.Tokens, space_limits: Limits, files: PartFiles) {
   has_listened = listener.serve(
     address.host,
     address.port,
     talk.options,
     port => Console.line("listening on {address.line_with_port(port)}"),
-    connection => talk.handle_connection(edit connection, tokens, files),
+    connection => talk.handle_connection(edit connection, tokens, space_limits, files),
     talk.send_goodbye,
     background: () => {
       _ = tasks.all(state.expire_uploads, () => state.remove_unused_files(files))
@@ -109,7 +109,7 @@ fn main() {
       check_owners(database.state(), space_limits)
       apply_limits(space_limits)
       with Places = Occupancy(space_limits.policy.max_connections) {
-        serve(options.listen, tokens, PartFiles.open(data))
+        serve(options.listen, tokens, space_limits, PartFiles.open(data))
       }
     })
   }

@@ -4,6 +4,8 @@ import server/store
 // The name of a department, or of a project within one.
 pub type Name = Text where is_name(it), "must be 1 to 64 lower-case letters, digits, - or _"
 
+pub const first_name: Name = "-"  // No name sorts before it.
+
 fn is_name(text: Str) -> Bool {
   1 <= text.size <= 64 and text.bytes.all(c => c is 'a'..='z' | '0'..='9' | '-' | '_')
 }

@@ -26,10 +26,10 @@ pub type Command =
   | abort(UploadId)
   | delete(ObjectName)
 
-// What a department's manager may send.
+// What a department's manager may send. It can't name another department, since it names none.
 pub type ManagerRequest = query(ManagerQuery)
 
-pub type ManagerQuery = | usage
+pub type ManagerQuery = usage | projects(after: Name?) | held(project: Name, after: UploadId?)
 
 pub fn parse_call(caller: Caller, line: [u8]) -> Call {
   match caller {
@@ -75,6 +75,10 @@ fn parse_for_manager(line: [u8]) -> ManagerRequest? {
   words = (try line.utf8()).split(' ').list()
   match words[..] {
     ["USAGE"] => :query(:usage)
+    ["PROJECTS"] => :query(:projects(none))
+    ["PROJECTS", after] => :query(:projects(try Name.of(after)))
+    ["HELD", project] => :query(:held(try Name.of(project), none))
+    ["HELD", project, after] => :query(:held(try Name.of(project), try UploadId.of(after)))
     else => none
   }
 }

@@ -7,6 +7,7 @@ pub type Refusal =
   | over_department_limit(department: Name, quota: Quota, requested: ByteCount)
   | too_many_uploads(limit: Int)
   | too_many_parts(limit: Int)
+  | no_project(Name)
   | no_upload
   | no_object
   | name_taken
@@ -27,6 +28,7 @@ pub Refusal is Shown {
         "over_limit department {department} {held} requested={requested}"
       :too_many_uploads(limit) => "too_many_uploads limit={limit}"
       :too_many_parts(limit) => "too_many_parts limit={limit}"
+      :no_project(name) => "no_project {name}"
       :no_upload => "no_upload"
       :no_object => "no_object"
       :name_taken => "name_taken"

@@ -1,6 +1,16 @@
 // What the server saves, and the rules that every change has to follow. A change edits a draft,
 // which is discarded if it fails.
-part space, uploads, parts, transfers, objects, removals, balance, ownership, isolation, refusing
+part space
+part uploads
+part parts
+part transfers
+part objects
+part removals
+part oversight
+part balance
+part ownership
+part isolation
+part refusing
 
 import codec
 import json { Json }
@@ -15,7 +25,7 @@ import ./part_files { FileId, PartFiles, StoredFile }
 import ./quota { ByteCount, Quota }
 import ./refusal { Refusal }
 
-const page_size = 1000
+pub const page_size = 1000
 
 pub type State {
   pub readonly policy: Policy = Policy {},

@@ -7,6 +7,7 @@ import server/auth_throttle
 import server/config
 import server/listener { Connection }
 import ./bodies
+import ./limits { Limits }
 import ./managing
 import ./names { Caller, Name, ProjectId }
 import ./part_files { PartFiles }
@@ -24,7 +25,12 @@ pub const options: listener.Options = listener.Options {
   memory_per_connection: 3 * bodies.chunk_size,
 }
 
-pub fn handle_connection(edit connection: Connection, tokens: config.Tokens, files: PartFiles) {
+pub fn handle_connection(
+  edit connection: Connection,
+  tokens: config.Tokens,
+  listed: Limits,
+  files: PartFiles,
+) {
   // Whatever a connection reads or changes, it's as the project that it logged in as.
   claim read_login.calls.size <= 1
   claim before state.change_for(project, _) { read_login returned some(:project(project)) }
@@ -61,7 +67,7 @@ pub fn handle_connection(edit connection: Connection, tokens: config.Tokens, fil
       return connection.send("ERR {reason.name}\n")
     }
 
-    respond(edit connection, files, call) catch e {
+    respond(edit connection, listed, files, call) catch e {
       match e {
         Refusal(reason) => connection.send("ERR {reason}\n")
         error.Error(failure) => return report_failure(edit connection, failure)
@@ -95,10 +101,11 @@ fn read_login(edit connection: Connection, tokens: config.Tokens) -> Caller? {
   none
 }
 
-fn respond(edit connection: Connection, files: PartFiles, call: Call) {
+fn respond(edit connection: Connection, listed: Limits, files: PartFiles, call: Call) {
   match call {
     :project(project, request) => respond_to_project(edit connection, files, project, request)
-    :manager(department, request) => respond_to_manager(edit connection, department, request)
+    :manager(department, request) =>
+      respond_to_manager(edit connection, listed, department, request)
   }
 }
 
@@ -122,9 +129,20 @@ fn respond_to_project(
   connection.send("{reply}\n")
 }
 
-fn respond_to_manager(edit connection: Connection, department: Name, request: ManagerRequest) {
+fn respond_to_manager(
+  edit connection: Connection,
+  listed: Limits,
+  department: Name,
+  request: ManagerRequest,
+) {
   reply = match request {
-    :query(query) => managing.answer(database.state(), department, query)
+    :query(query) => {
+      wait_for_memory(
+        edit connection,
+        managing.answer_size(database.state(), listed, department, query),
+      )
+      managing.answer(database.state(), listed, department, query)
+    }
   }
 
   connection.send("{reply}\n")

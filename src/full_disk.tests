@@ -14,11 +14,11 @@ fn fill_disk() {
   main_host().edit_disk(disk => disk.free_bytes = 0)
 }
 
-test "DROP, ABORT, DELETE and expiry each free space on a full disk" {
+test "DROP, ABORT, DELETE, CANCEL and expiry each free space on a full disk" {
   with_server(limits: limits_of_d(), () => {
     log_in("a", "d/a")
     store_object("a", "g", ["ten bytes."])
-    ids = [open("a"), open("a"), open("a")]
+    ids = [open("a"), open("a"), open("a"), open("a")]
     for id in ids { expect put("a", id, 1, "ten bytes.") == "1:1" }
     fill_disk()
     log_in("b", "d/a")
@@ -28,6 +28,10 @@ test "DROP, ABORT, DELETE and expiry each free space on a full disk" {
       expect (request, ask("a", request)) == (request, "OK")
       fill_disk()
     }
+
+    log_in("d", "d")
+    expect ask("d", "CANCEL a {ids[2]}") == "OK"
+    fill_disk()
 
     expect charges("a") == "stored=10 reserved=0"
     move_clock(24h)

@@ -18,9 +18,11 @@ import ./privacy
 import ./state { LimitTooLow, State, database }
 import ./talk
 
-// Only the operator's limits and expiry can change the State without being held to one project.
+// Only the operator's limits and expiry can change the State without being held to one project
+// or department.
 claim never uses saved_state.Database.change except [
   state.change_for,
+  state.change_for_manager,
   apply_limits,
   state.discard_expired_uploads,
   state.expire_uploads,

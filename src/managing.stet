@@ -1,7 +1,8 @@
 // Carries out a manager's requests, and words their replies. Nothing here waits.
+import server/saved_state { Tx }
 import ./limits { Limits }
 import ./names { Name, ProjectId }
-import ./protocol { ManagerQuery }
+import ./protocol { ManagerCommand, ManagerQuery }
 import ./refusal { Refusal }
 import ./requests
 import ./state { State }
@@ -27,6 +28,25 @@ pub fn answer_size(saved: State, listed: Limits, department: Name, query: Manage
       .sum(project => line_size + department.size + project.name.size)
     :held(_, _) => line_size * state.page_size
   }
+}
+
+pub fn run(
+  edit draft: State,
+  edit tx: Tx,
+  listed: Limits,
+  department: Name,
+  command: ManagerCommand,
+) -> Text {
+  match command {
+    :cancel(name, id) => {
+      project = own_project(listed, department, name)
+      tx.allow_when_full()
+      draft.abort(project, id)
+      tx.log_after_commit("upload {id} in {project} was cancelled by its manager")
+    }
+  }
+
+  "OK"
 }
 
 // This goes by the limits file, since a project that was removed from it still has a saved quota.

@@ -77,14 +77,18 @@ test "a manager may not send a project's requests" {
 
 test "a project may not send a manager's requests" {
   with_managers(() => {
-    for request in ["PROJECTS", "HELD a"] { expect_rejected("d/a", request, "forbidden") }
+    for request in ["PROJECTS", "HELD a", "CANCEL a {open("d/a")}"] {
+      expect_rejected("d/a", request, "forbidden")
+    }
   })
 }
 
 test "a manager's request that's malformed is a bad one, whoever sends it" {
   with_managers(() => {
     caller = each("d", "d/a")
-    for request in ["PROJECTS a b", "PROJECTS ", "HELD", "HELD e/a", "HELD a short"] {
+    for request in [
+      "PROJECTS a b", "PROJECTS ", "HELD", "HELD e/a", "HELD a short", "CANCEL a", "CANCEL a short",
+    ] {
       expect_rejected(caller, request, "bad_request")
     }
   })

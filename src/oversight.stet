@@ -1,4 +1,4 @@
-// What a department's manager can see.
+// What a department's manager can see and change.
 part of state
 
 // The space that an open upload holds. It leaves out the name, which a manager mustn't learn.
@@ -37,4 +37,12 @@ fn State.holding(self, id: UploadId) -> Holding {
   }
 
   Holding { id, stored, reserved, expires: upload.expires }
+}
+
+// Makes a change that a manager asked for, as change_for does for a project.
+pub inline fn change_for_manager<T: Copy + Owned, E: Copy + Owned>(
+  department: Name,
+  make_change: fn(edit State, edit Tx, Name) -> T fails E,
+) -> T {
+  database.change(rules.no_caller(), (draft, tx) => make_change(edit draft, edit tx, department))
 }

@@ -27,9 +27,11 @@ pub type Command =
   | delete(ObjectName)
 
 // What a department's manager may send. It can't name another department, since it names none.
-pub type ManagerRequest = query(ManagerQuery)
+pub type ManagerRequest = query(ManagerQuery) | command(ManagerCommand)
 
 pub type ManagerQuery = usage | projects(after: Name?) | held(project: Name, after: UploadId?)
+
+pub type ManagerCommand = cancel(project: Name, id: UploadId)
 
 pub fn parse_call(caller: Caller, line: [u8]) -> Call {
   match caller {
@@ -79,6 +81,7 @@ fn parse_for_manager(line: [u8]) -> ManagerRequest? {
     ["PROJECTS", after] => :query(:projects(try Name.of(after)))
     ["HELD", project] => :query(:held(try Name.of(project), none))
     ["HELD", project, after] => :query(:held(try Name.of(project), try UploadId.of(after)))
+    ["CANCEL", project, id] => :command(:cancel(try Name.of(project), try UploadId.of(id)))
     else => none
   }
 }

@@ -143,6 +143,10 @@ fn respond_to_manager(
       )
       managing.answer(database.state(), listed, department, query)
     }
+    :command(command) => state.change_for_manager(
+      department,
+      (draft, tx, own) => managing.run(edit draft, edit tx, listed, own, command),
+    )
   }
 
   connection.send("{reply}\n")

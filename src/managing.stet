@@ -44,6 +44,11 @@ pub fn run(
       draft.abort(project, id)
       tx.log_after_commit("upload {id} in {project} was cancelled by its manager")
     }
+    :set_limits(wanted) => {
+      for name, limit in wanted {
+        draft.override_limit(own_project(listed, department, name), limit)
+      }
+    }
   }
 
   "OK"

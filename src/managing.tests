@@ -77,7 +77,7 @@ test "a manager may not send a project's requests" {
 
 test "a project may not send a manager's requests" {
   with_managers(() => {
-    for request in ["PROJECTS", "HELD a", "CANCEL a {open("d/a")}"] {
+    for request in ["PROJECTS", "HELD a", "SETLIMITS a 99", "CANCEL a {open("d/a")}"] {
       expect_rejected("d/a", request, "forbidden")
     }
   })
@@ -88,6 +88,7 @@ test "a manager's request that's malformed is a bad one, whoever sends it" {
     caller = each("d", "d/a")
     for request in [
       "PROJECTS a b", "PROJECTS ", "HELD", "HELD e/a", "HELD a short", "CANCEL a", "CANCEL a short",
+      "SETLIMITS", "SETLIMITS a", "SETLIMITS a 1 a 2", "SETLIMITS a 1 b", "SETLIMITS a -1",
     ] {
       expect_rejected(caller, request, "bad_request")
     }

@@ -39,6 +39,13 @@ fn State.holding(self, id: UploadId) -> Holding {
   Holding { id, stored, reserved, expires: upload.expires }
 }
 
+// Gives a project its manager's limit in place of the file's.
+pub fn State.override_limit(edit self, project: ProjectId, limit: ByteCount) {
+  held = @project_quota(project)
+  changed = held.with_limit(limit) else fail Refusal.below_use(project, held, limit)
+  @projects.put(project, changed)
+}
+
 // Makes a change that a manager asked for, as change_for does for a project.
 pub inline fn change_for_manager<T: Copy + Owned, E: Copy + Owned>(
   department: Name,

@@ -2,6 +2,8 @@
 import ./names { Caller, Name, ObjectName, PartNumber, PartVersion, ProjectId, UploadId }
 import ./quota { ByteCount }
 
+const max_limits_set = 1000  // by one SETLIMITS
+
 // A request, with a caller who may send it.
 pub type Call = project(ProjectId, Request) | manager(department: Name, request: ManagerRequest)
 
@@ -31,7 +33,9 @@ pub type ManagerRequest = query(ManagerQuery) | command(ManagerCommand)
 
 pub type ManagerQuery = usage | projects(after: Name?) | held(project: Name, after: UploadId?)
 
-pub type ManagerCommand = cancel(project: Name, id: UploadId)
+pub type ManagerCommand =
+  | cancel(project: Name, id: UploadId)
+  | set_limits(Map<Name, ByteCount>)  // in the order that they were named
 
 pub fn parse_call(caller: Caller, line: [u8]) -> Call {
   match caller {
@@ -82,6 +86,7 @@ fn parse_for_manager(line: [u8]) -> ManagerRequest? {
     ["HELD", project] => :query(:held(try Name.of(project), none))
     ["HELD", project, after] => :query(:held(try Name.of(project), try UploadId.of(after)))
     ["CANCEL", project, id] => :command(:cancel(try Name.of(project), try UploadId.of(id)))
+    ["SETLIMITS", _, ..] => :command(:set_limits(try parse_limits(words[1..])))
     else => none
   }
 }
@@ -93,6 +98,20 @@ fn parse_chosen(words: [Str]) -> List<PartVersion>? {
   var chosen = List<PartVersion>()
   for word in words { chosen.push(try PartVersion.parse(word)) }
   chosen
+}
+
+fn parse_limits(words: [Str]) -> Map<Name, ByteCount>? {
+  if words.size > 2 * max_limits_set { return none }
+
+  var wanted = Map<Name, ByteCount>()
+  for pair in words.chunks(2) {
+    [project, limit] = pair else return none
+    name = try Name.of(project)
+    if wanted.has(name) { return none }
+    wanted[name] = try parse_size(limit)
+  }
+
+  wanted
 }
 
 // Returns the token in a connection's first line.

@@ -41,3 +41,11 @@ test "a completion's versions keep their order" (first: PartVersion, rest: List<
   words = chosen.map(named => "{named}").join(" ")
   expect parse("COMPLETE {id} {words}") == some(:command(:complete(id, chosen)))
 }
+
+test "SETLIMITS takes up to 1,000 projects, and limits up to 2^60" {
+  pairs = List.filled_by(1000, i => "p{i} {i}").join(" ")
+  expect parse_for_manager("SETLIMITS {pairs}") is not none
+  expect parse_for_manager("SETLIMITS {pairs} more 1") is none
+  expect parse_for_manager("SETLIMITS a 1152921504606846976") is not none
+  expect parse_for_manager("SETLIMITS a 1152921504606846977") is none
+}

@@ -5,6 +5,7 @@ import ./quota { ByteCount, Quota }
 pub type Refusal =
   | over_project_limit(project: ProjectId, quota: Quota, requested: ByteCount)
   | over_department_limit(department: Name, quota: Quota, requested: ByteCount)
+  | below_use(project: ProjectId, quota: Quota, requested: ByteCount)
   | too_many_uploads(limit: Int)
   | too_many_parts(limit: Int)
   | no_project(Name)
@@ -26,6 +27,8 @@ pub Refusal is Shown {
         "over_limit project {project} {held} requested={requested}"
       :over_department_limit(department, held, requested) =>
         "over_limit department {department} {held} requested={requested}"
+      :below_use(project, held, requested) =>
+        "below_use project {project} {held} requested={requested}"
       :too_many_uploads(limit) => "too_many_uploads limit={limit}"
       :too_many_parts(limit) => "too_many_parts limit={limit}"
       :no_project(name) => "no_project {name}"

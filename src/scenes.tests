@@ -91,6 +91,14 @@ pub fn charges(connection: Str) -> Text {
   ask(connection, "USAGE").lines()[1].words().list()[3..].join(" ")
 }
 
+// Returns the limits of a manager's projects, as in "d/a limit=1, d/b limit=2".
+pub fn project_limits(connection: Str) -> Text {
+  ask(connection, "PROJECTS")
+    .lines()[1..]
+    .map(line => line.words().list()[1..3].join(" "))
+    .join(", ")
+}
+
 // The reply to a SEND that stored these contents.
 pub fn receipt(contents: Str) -> Text { "OK {codec.hex(sha256.sha256(contents))}" }
 

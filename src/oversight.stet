@@ -4,6 +4,9 @@ part of state
 // The space that an open upload holds. It leaves out the name, which a manager mustn't learn.
 pub data Holding { id: UploadId, stored: Int, reserved: Int, expires: Moment }
 
+// A project has one of these while its limit is its manager's, and not the file's.
+data Override { file_limit: ByteCount }
+
 // Returns a page of the department's listed projects, in the order of their names.
 pub fn State.list_projects(
   self,
@@ -43,6 +46,7 @@ fn State.holding(self, id: UploadId) -> Holding {
 pub fn State.override_limit(edit self, project: ProjectId, limit: ByteCount) {
   held = @project_quota(project)
   changed = held.with_limit(limit) else fail Refusal.below_use(project, held, limit)
+  if not @overrides.has(project) { @overrides.put(project, Override { file_limit: held.limit }) }
   @projects.put(project, changed)
 }
 

@@ -42,7 +42,13 @@ pub fn State.unlisted_owners(self, wanted: Limits) -> Set<ProjectId> {
   unlisted
 }
 
-// Makes the saved quotas match the limits file. What the file no longer lists gets a limit of 0.
+// Returns the project's number in the limits file at the last successful start.
+fn State.file_limit(self, project: ProjectId) -> ByteCount? {
+  @overrides.get(project)?.file_limit else @projects.get(project)?.limit
+}
+
+// Makes the saved quotas match the limits file, except that a project keeps its manager's limit
+// until its number in the file changes. What the file no longer lists gets a limit of 0.
 pub fn State.set_limits(edit self, wanted: Limits) {
   claim if succeeds { @follows(wanted) }
   claim if (old self).is_balanced() { @is_balanced() }
@@ -66,9 +72,7 @@ pub fn State.set_limits(edit self, wanted: Limits) {
 
 fn State.set_project_limits(edit self, department: Name, wanted: Map<Name, ByteCount>) {
   claim if succeeds {
-    every name, limit in wanted {
-      @projects.row(ProjectId { department, name })?.limit == limit
-    }
+    every name, limit in wanted { @file_limit(ProjectId { department, name }) == limit }
   }
 
   claim every other: ProjectId {
@@ -78,7 +82,10 @@ fn State.set_project_limits(edit self, department: Name, wanted: Map<Name, ByteC
 
   claim if (old self).is_balanced() { @is_balanced() }
 
-  for name, limit in wanted { @set_project_limit(ProjectId { department, name }, limit) }
+  for name, limit in wanted {
+    project = ProjectId { department, name }
+    if @file_limit(project) != limit { @set_project_limit(project, limit) }
+  }
 }
 
 // Returns whether set_limits would change nothing.
@@ -90,13 +97,14 @@ pub fn State.has_limits(self, wanted: Limits) -> Bool {
   }
 
   for project, held in @projects.all().to_map() {
-    if not wanted.has_project(project) and held.limit != 0 { return false }
+    is_cleared = held.limit == 0 and not @overrides.has(project)
+    if not wanted.has_project(project) and not is_cleared { return false }
   }
 
   for department, entry in wanted.departments {
     if @departments.get(department)?.limit != entry.limit { return false }
     for name, limit in entry.projects {
-      if @projects.get(ProjectId { department, name })?.limit != limit { return false }
+      if @file_limit(ProjectId { department, name }) != limit { return false }
     }
   }
 
@@ -112,7 +120,7 @@ spec fn State.follows(self, wanted: Limits) -> Bool {
 spec fn State.follows_entry(self, department: Name, entry: DepartmentLimits) -> Bool {
   @departments.row(department)?.limit == entry.limit
     and (every name, limit in entry.projects {
-      @projects.row(ProjectId { department, name })?.limit == limit
+      @file_limit(ProjectId { department, name }) == limit
     })
 }
 
@@ -134,6 +142,7 @@ fn State.set_project_limit(edit self, project: ProjectId, limit: ByteCount) {
   claim if (old self).is_balanced() { @is_balanced() }
 
   @projects.put(project, with_limit("{project}", @projects.get(project), limit))
+  @overrides.remove(project)
 }
 
 fn with_limit(owner: Str, saved: Quota?, limit: ByteCount) -> Quota {

@@ -31,6 +31,7 @@ pub type State {
   pub readonly policy: Policy = Policy {},
   departments: store.Table<Name, Quota> = store.Table(),
   projects: store.Table<ProjectId, Quota> = store.Table(),
+  overrides: store.Table<ProjectId, Override> = store.Table(),
   uploads: store.Table<UploadId, Upload, store.InMemory, UploadIndexes> = store.Table(),
   parts: store.Table<PartKey, Part, store.InMemory, PartIndexes> = store.Table(),
   objects: store.Table<UploadId, Object, store.InMemory, ObjectIndexes> = store.Table(),

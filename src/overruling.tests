@@ -1,0 +1,78 @@
+// How the limits file and a manager's limits meet at a start.
+import server/scenarios { checkpoint, close, kill, power_loss, program_is_running, start }
+import ./scenes {
+  ask, log_in, project_limits, start_with, store_object, two_departments, with_managers,
+}
+
+with scenarios
+
+const first_file = `"a": 60, "b": 60`
+
+// Restarts with these projects in d. Returns their limits, and leaves d's manager logged in.
+fn limits_after_start(projects: Str) -> Text {
+  if program_is_running() { kill() }
+  close("d")
+  expect start_with(two_departments(projects)) is none
+  log_in("d", "d")
+  project_limits("d")
+}
+
+test "a manager's limit lasts until a successful start changes that project's number" {
+  with_managers(() => {
+    expect ask("d", "SETLIMITS a 90 b 10") == "OK"
+    store_object("d/a", "g", ["x".repeat(80)])
+    expect limits_after_start(first_file) == "d/a limit=90, d/b limit=10"
+
+    kill()
+    since = checkpoint()
+    expect start_with(two_departments(`"a": 70, "b": 30`)) == 2
+    expect since.was_logged("d/a") and since.was_logged("needs a limit of at least the 80 bytes")
+
+    expect limits_after_start(first_file) == "d/a limit=90, d/b limit=10"
+    expect limits_after_start(`"a": 60, "b": 30`) == "d/a limit=90, d/b limit=30"
+    expect limits_after_start(first_file) == "d/a limit=90, d/b limit=60"
+  })
+}
+
+test "the file is compared with its own last number, and never with a manager's" {
+  with_managers(() => {
+    for limit in [20, 90] { expect ask("d", "SETLIMITS a {limit}") == "OK" }
+    expect limits_after_start(first_file) == "d/a limit=90, d/b limit=60"
+
+    // This start changes no limit, but its number is the one that the next is compared with.
+    expect limits_after_start(`"a": 90, "b": 60`) == "d/a limit=90, d/b limit=60"
+    expect limits_after_start(first_file) == "d/a limit=60, d/b limit=60"
+
+    expect ask("d", "SETLIMITS a 5") == "OK"
+    expect limits_after_start(first_file) == "d/a limit=5, d/b limit=60"
+  })
+}
+
+test "a project that's removed and listed again begins with the file's number" {
+  with_managers(() => {
+    // A removed project's saved limit is 0, so either of these could be mistaken for it.
+    (listed, set) = each((60, 10), (60, 0), (0, 10))
+    with_b = "\"a\": 60, \"b\": {listed}"
+    _ = limits_after_start(with_b)
+    expect ask("d", "SETLIMITS b {set}") == "OK"
+
+    expect limits_after_start(`"a": 60`) == "d/a limit=60"
+    expect ask("d", "PROJECTS") == "OK 1\nproject d/a limit=60 stored=0 reserved=0"
+    for request in ["SETLIMITS b 5", "HELD b", "CANCEL b {"0".repeat(32)}"] {
+      expect ask("d", request) == "ERR no_project b"
+    }
+
+    expect limits_after_start(with_b) == "d/a limit=60, d/b limit={listed}"
+  })
+}
+
+test "whatever fails, SETLIMITS sets all of its limits or none, and all if it said OK" {
+  with_managers(() => {
+    reply = simulate(() => ask("d", "SETLIMITS a 90 b 10"))
+    power_loss()
+    start([])
+    limits = limits_after_start(first_file)
+    expect limits == "d/a limit=90, d/b limit=10"
+      or (limits == "d/a limit=60, d/b limit=60" and reply != "OK")
+  })
+}

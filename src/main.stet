@@ -68,6 +68,15 @@ fn check_owners(saved: State, space_limits: Limits) {
   )
 }
 
+// Fails if a limit that would apply is below what's in use. It saves nothing.
+fn check_limits(saved: State, space_limits: Limits) {
+  var trial = copy saved
+
+  // allow(lost-edit): this is a dry run
+  trial.set_limits(space_limits) catch LimitTooLow(e) { fail settings.invalid("--limits", "{e}") }
+}
+
+// This waits until the server has its port, since a start that fails mustn't overrule a manager.
 fn apply_limits(space_limits: Limits) {
   // An ordinary restart makes no change, so it works on a disk that's full.
   if database.state().has_limits(space_limits) { return }
@@ -75,8 +84,9 @@ fn apply_limits(space_limits: Limits) {
   database.change(rules.no_caller(), (draft, tx) => {
     tx.allow_when_full()
     draft.set_limits(space_limits)
-  }) catch LimitTooLow(e) {
-    fail settings.invalid("--limits", "{e}")
+  }) catch e {
+    Log.line("the limits couldn't be saved: {e}")
+    tasks.quit(1)
   }
 }
 
@@ -85,7 +95,10 @@ fn serve(address: net.Address, tokens: config.Tokens, space_limits: Limits, file
     address.host,
     address.port,
     talk.options,
-    port => Console.line("listening on {address.line_with_port(port)}"),
+    port => {
+      apply_limits(space_limits)  // No connection is accepted until this closure returns.
+      Console.line("listening on {address.line_with_port(port)}")
+    },
     connection => talk.handle_connection(edit connection, tokens, space_limits, files),
     talk.send_goodbye,
     background: () => {
@@ -109,7 +122,7 @@ fn main() {
     database.upkeep().run(() => {
       state.discard_expired_uploads()
       check_owners(database.state(), space_limits)
-      apply_limits(space_limits)
+      check_limits(database.state(), space_limits)
       with Places = Occupancy(space_limits.policy.max_connections) {
         serve(options.listen, tokens, space_limits, PartFiles.open(data))
       }

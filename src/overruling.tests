@@ -1,7 +1,10 @@
 // How the limits file and a manager's limits meet at a start.
-import server/scenarios { checkpoint, close, kill, power_loss, program_is_running, start }
+import server/scenarios {
+  checkpoint, close, kill, listen_at, power_loss, program_is_running, send_sigterm, set_disk_fault,
+  start,
+}
 import ./scenes {
-  ask, log_in, project_limits, start_with, store_object, two_departments, with_managers,
+  ask, log_in, project_limits, start_with, store_object, token_for, two_departments, with_managers,
 }
 
 with scenarios
@@ -63,6 +66,46 @@ test "a project that's removed and listed again begins with the file's number" {
     }
 
     expect limits_after_start(with_b) == "d/a limit=60, d/b limit={listed}"
+  })
+}
+
+test "a start that can't have its port forgets no manager's limit" {
+  with_managers(() => {
+    expect ask("d", "SETLIMITS a 90 b 10") == "OK"
+    kill()
+    listen_at("squatter", 8090)
+    expect start_with(two_departments(`"a": 70`)) == 1
+    close("squatter")
+    expect limits_after_start(first_file) == "d/a limit=90, d/b limit=10"
+  })
+}
+
+test "a start that can't save its limits serves nobody, and forgets no manager's limit" {
+  with_managers(() => {
+    expect ask("d", "SETLIMITS a 90 b 10") == "OK"
+    send_sigterm()
+    set_disk_fault(:full)  // which fails even the writes to the store's reserve
+    since = checkpoint()
+    expect start_with(two_departments(`"a": 70`)) == 1 and not since.output().contains("listening")
+    set_disk_fault(:ok)
+    expect limits_after_start(first_file) == "d/a limit=90, d/b limit=10"
+  })
+}
+
+test "a caller who connects while the limits are being saved sees only the new ones" {
+  with_managers(() => {
+    send_sigterm()
+    close("d")
+    set_disk_fault(:slow(500ms))
+    since = checkpoint()
+    expect start_with(two_departments(`"a": 70, "z": 5`)) is none
+    expect not since.output().contains("listening")
+    expect ask("d", "LOGIN {token_for("d")}\nPROJECTS") == """
+      OK d
+      OK 2
+      project d/a limit=70 stored=0 reserved=0
+      project d/z limit=5 stored=0 reserved=0
+      """
   })
 }
 

@@ -6,7 +6,7 @@ import ./scenes { receipt }
 pub data Usage { limit: Int, stored: Int, reserved: Int }
 
 pub fn Usage.room(self) -> Int { @limit - @stored - @reserved }
-fn Usage.words(self) -> Text { "limit={@limit} stored={@stored} reserved={@reserved}" }
+pub fn Usage.words(self) -> Text { "limit={@limit} stored={@stored} reserved={@reserved}" }
 
 pub data Surroundings { department: Usage, policy: Policy, now: Moment }
 
@@ -33,32 +33,42 @@ pub type Project {
 
 pub fn Project.new(name: Str) -> Project { Project { name } }
 pub fn Project.department(self) -> Str { @name.cut('/').0 }
+pub fn Project.short_name(self) -> Str { @name.trim_prefix("{@department()}/") }
 pub fn Project.stored_contents(self) -> List<Text> { @parts.filter_map(part => part.bytes) }
 
 pub fn Project.usage(self) -> Usage {
-  Usage {
-    limit: @limit,
-    stored: @parts.filter(part => part.bytes is not none).sum(part => part.size),
-    reserved: @parts.filter(part => part.bytes is none).sum(part => part.size),
-  }
+  Usage { limit: @limit, stored: stored_in(@parts), reserved: reserved_in(@parts) }
 }
 
-fn refuse(reason: Str) -> never { fail Refused { reply: "ERR {reason}" } }
+fn stored_in(parts: [Part]) -> Int { parts.sum(part => part.size) - reserved_in(parts) }
 
-fn number_in(word: Str) -> Int {
+fn reserved_in(parts: [Part]) -> Int {
+  parts.filter(part => part.bytes is none).sum(part => part.size)
+}
+
+pub fn Project.usage_line(self) -> Text { "project {@name} {@usage().words()}" }
+
+// What its manager is told of its open uploads.
+pub fn Project.holdings(self, after: Str) -> List<Text> {
+  @uploads.keys().filter(id => id > after).map(id => {
+    parts = @parts.filter(part => part.id == id)
+    "{id} stored={stored_in(parts)} reserved={reserved_in(parts)} {@uploads[id].expires}"
+  })
+}
+
+pub fn refuse(reason: Str) -> never { fail Refused { reply: "ERR {reason}" } }
+
+pub fn number_in(word: Str) -> Int {
   word.to_int() else panic("the test only sends valid requests")
 }
 
-fn listing(lines: [Text]) -> Text { (["OK {lines.size}"] + lines).join("\n") }
+pub fn listing(lines: [Text]) -> Text { (["OK {lines.size}"] + lines).join("\n") }
 
 // Carries out any request but SEND. `new_id` is the id that an OPEN is to get.
 pub fn Project.reply(edit self, line: Str, new_id: Str, around: Surroundings) -> Text {
   words = line.words().list()
   match words[..] {
-    ["USAGE"] => listing([
-      "project {@name} {@usage().words()}",
-      "department {@department()} {around.department.words()}",
-    ])
+    ["USAGE"] => listing([@usage_line(), "department {@department()} {around.department.words()}"])
     ["UPLOADS", ..] => {
       later = @uploads.keys().filter(id => id > (words.get(1) else ""))
       listing(later.map(id => "{id} {@uploads[id].name} {@uploads[id].expires}"))

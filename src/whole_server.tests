@@ -1,5 +1,6 @@
-// Compares the real main's every reply with plain_project.tests. Three projects send any request
-// about anyone's upload, while the clock moves and the server restarts with other limits.
+// Compares the real main's every reply with plain_project.tests and plain_manager.tests. Three
+// projects and their two managers send any request about anyone's upload, while the clock moves and
+// the server restarts with other limits.
 import json
 import random
 import server/scenarios {
@@ -7,10 +8,13 @@ import server/scenarios {
   write_file,
 }
 import ./limits { Limits, Policy }
+import ./plain_manager
 import ./plain_project { Project, Refused, Surroundings, Try, Usage }
 import ./scenes { ask, limits_file, log_in, token_for, with_server }
 
 with scenarios
+
+const departments = ["science", "arts"]
 
 // What a caller may refer to, even once it's gone. Each version comes with its size.
 data Opened { id: Text, owner: Int, versions: List<(Text, Int)> = [] }
@@ -20,8 +24,8 @@ data Unfinished { caller: Int, sent: Try, began: Int }
 
 data Run {
   rng: random.Rng,
-  limits: Limits,
-  now: Moment,  // which moves by whole hours, and leaves out the minutes that requests take
+  limits: Limits,  // the file at the last successful start
+  now: Moment,     // which moves by whole hours, and leaves out the minutes that requests take
   projects: List<Project>,
   step: Int = 0,
   opened: List<Opened> = [],
@@ -63,13 +67,33 @@ fn Run.ask_both(edit self, caller: Int, line: Str) -> Text {
   reply = ask(@projects[caller].name, line)
   around = @surroundings(caller)
   expected = @projects[caller].reply(line, reply.trim_prefix("OK "), around) catch e { e.reply }
-  if line.starts_with("UPLOADS") {
+  expect_same(line, reply, expected)
+  reply
+}
+
+// Does the same as the manager of this project's department.
+fn Run.ask_both_managers(edit self, member: Int, line: Str) {
+  department = Text(@projects[member].department())
+  reply = ask(department, line)
+  var own = @projects.filter(project => project.department() == department)
+  expected = plain_manager.reply(edit own, line, @surroundings(member)) catch e {
+    return expect_same(line, reply, e.reply)
+  }
+
+  expect_same(line, reply, expected)
+  for edit project in @projects {
+    if own.first_where(changed => changed.name == project.name) is some(changed) {
+      project = copy changed
+    }
+  }
+}
+
+fn expect_same(line: Str, reply: Str, expected: Str) {
+  if line.starts_with("UPLOADS") or line.starts_with("HELD") {
     expect to_the_hour(reply) == to_the_hour(expected)
   } else {
     expect (line, reply) == (line, expected.trim_suffix("\n"))
   }
-
-  reply
 }
 
 fn to_the_hour(listing: Str) -> List<Str> { listing.lines().map(line => line.cut(':').0) }
@@ -144,29 +168,47 @@ fn Run.restart(edit self) {
   if @rng.below(2) == 0 { kill() } else { power_loss() }
   for begun in @unfinished { close(begun.sent.connection) }
   for project in @projects { close(project.name) }
+  for department in departments { close(department) }
   @unfinished.clear()
 
   if @rng.below(3) == 0 { @pass_an_hour() }
 
-  wanted = draw_limits(edit @rng)
+  var wanted = draw_limits(edit @rng)
+  for project in @projects {
+    if @rng.below(2) == 0 {
+      wanted.departments[project.department()].projects[project.short_name()] =
+        limit_in(@limits, project)
+    }
+  }
+
   fits = wanted.departments.all((name, department) => {
     members = @projects.filter(project => project.department() == name)
     members.sum(charged) <= department.limit
-      and members.all(project => charged(project) <= limit_in(wanted, project))
+      and members.all(project => charged(project) <= @limit_under(wanted, project))
   })
 
   since = checkpoint()
   start_with(wanted)
   expect since.exit_codes() == if fits { List<Int>() } else { [2] }
-  if fits { @limits = wanted } else { start_with(@limits) }
+  if fits {
+    for i in 0..@projects.size { @projects[i].limit = @limit_under(wanted, @projects[i]) }
+    @limits = wanted
+  } else {
+    start_with(@limits)
+  }
+
   @connect()
+}
+
+fn Run.limit_under(self, wanted: Limits, project: Project) -> Int {
+  number = limit_in(wanted, project)
+  if number == limit_in(@limits, project) { project.limit } else { number }
 }
 
 fn charged(project: Project) -> Int { project.usage().stored + project.usage().reserved }
 
 fn limit_in(limits: Limits, project: Project) -> Int {
-  names = project.name.split('/').list()
-  limits.departments[names[0]].projects[names[1]]
+  limits.departments[project.department()].projects[project.short_name()]
 }
 
 fn start_with(limits: Limits) {
@@ -174,11 +216,9 @@ fn start_with(limits: Limits) {
   start([])
 }
 
-fn Run.connect(edit self) {
-  for edit project in @projects {
-    project.limit = limit_in(@limits, project)
-    log_in(project.name, project.name)
-  }
+fn Run.connect(self) {
+  for project in @projects { log_in(project.name, project.name) }
+  for department in departments { log_in(department, department) }
 }
 
 // Picks one of the last few positions, since older uploads and versions are mostly gone.
@@ -214,10 +254,34 @@ fn Run.act_on_an_upload(edit self) {
   }
 }
 
+// Mostly the right manager asks, and names the right project.
+fn Run.act_as_a_manager(edit self) {
+  Opened { id, owner, .. } = @opened[@recent(@opened.size)]
+  member = if @rng.below(5) == 0 { @rng.below(3) } else { owner }
+  named = if @rng.below(5) == 0 { @rng.below(3) } else { owner }
+  name = Text(@projects[named].short_name())
+  line = match @rng.below(10) {
+    0 => "USAGE"
+    1 => "PROJECTS {name}"
+    2 => "HELD {name} {id}"
+    3..=4 => "CANCEL {name} {id}"
+    5..=7 => "SETLIMITS {@draw_pair(named)}"
+    else => "SETLIMITS {@draw_pair(named)} {@draw_pair((named + 1 + @rng.below(2)) % 3)}"
+  }
+
+  @ask_both_managers(member, line)
+}
+
+// Returns a project's name, and a limit that may be just what it uses, or a byte less.
+fn Run.draw_pair(edit self, named: Int) -> Text {
+  limit = charged(@projects[named]) + [-1, -1, 0, 20, 40, 70][@rng.below(6)]
+  "{@projects[named].short_name()} {max(limit, 0)}"
+}
+
 fn Run.take_step(edit self) {
   caller = @rng.below(3)
   name = ["left", "right"][@rng.below(2)]  // Every project uses the same names.
-  match if @opened.is_empty() { 0 } else { @rng.below(50) } {
+  match if @opened.is_empty() { 0 } else { @rng.below(55) } {
     0..=3 => if @ask_both(caller, "OPEN {name}").strip_prefix("OK ") is some(id) {
       expect @opened.all(earlier => earlier.id != id)
       @opened.push(Opened { id, owner: caller })
@@ -231,6 +295,7 @@ fn Run.take_step(edit self) {
     9 => @restart()
     10..=13 if not @unfinished.is_empty() =>
       @finish_send(@unfinished.remove(@rng.below(@unfinished.size)))
+    50..=54 => @act_as_a_manager()
     else => @act_on_an_upload()
   }
 
@@ -249,17 +314,21 @@ fn Run.compare_project(edit self, caller: Int) {
   }
 
   for line in ["LIST", "GET left", "GET right"] { _ = @ask_both(caller, line) }
+  for line in ["PROJECTS", "HELD {@projects[caller].short_name()}"] {
+    @ask_both_managers(caller, line)
+  }
 }
 
-test "every reply agrees with a model that keeps each project apart" (seed: u64) {
+test "every reply agrees with a model that keeps each project and department apart" (seed: u64) {
   set_time_limit(120s)
   var rng = random.new(seed)
   limits = draw_limits(edit rng)
   with_server(limits: json.encode(limits), () => {
     projects = ["science/genomes", "science/climate", "arts/film"].map(name => Project(name))
     var run = Run { rng, limits, now: Clock.now(), projects }
+    for edit project in run.projects { project.limit = limit_in(limits, project) }
     run.connect()
-    for step in 0..200 {
+    for step in 0..220 {
       run.step = step
       run.take_step()
       for caller in 0..3 { _ = run.ask_both(caller, "USAGE") }

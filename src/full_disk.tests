@@ -3,7 +3,8 @@ import server/scenarios {
   checkpoint, count_files_containing, main_host, move_clock, send_sigterm, set_disk_fault, wait,
 }
 import ./scenes {
-  ask, charges, limits_of_d, log_in, open, put, start_with, store_object, with_server,
+  ask, charges, limits_of_d, log_in, open, project_limits, put, start_with, store_object,
+  with_server,
 }
 
 with scenarios
@@ -38,6 +39,21 @@ test "DROP, ABORT, DELETE, CANCEL and expiry each free space on a full disk" {
     wait(30s)
     expect charges("a") == "stored=0 reserved=0"
     expect count_files_containing("ten bytes.") == 0
+  })
+}
+
+test "on a full disk SETLIMITS is refused, but a start keeps or overrules a manager's limits" {
+  with_server(limits: limits_of_d(), () => {
+    for name in ["first", "second"] { log_in(name, "d") }
+    expect ask("first", "SETLIMITS a 90 b 10") == "OK"
+    fill_disk()
+    expect ask("second", "SETLIMITS a 80") == "ERR server_full"
+    send_sigterm()
+    fill_disk()
+
+    expect start_with(limits_of_d(projects: `"a": 100, "b": 30`)) is none
+    log_in("third", "d")
+    expect project_limits("third") == "d/a limit=90, d/b limit=30"
   })
 }
 

@@ -16,6 +16,7 @@ MIB = 1 << 20
 PORT = int(os.environ["PORT"])
 LIMITS = {"departments": {"lab": {"limit": 600 * MIB, "projects": {"a": 512 * MIB, "b": 512 * MIB}}}}
 TOKENS = {project: os.urandom(16).hex() for project in ["lab/a", "lab/b"]}
+ALL_TOKENS = {**TOKENS, "lab": os.urandom(16).hex()}  # with the manager's
 
 
 def expect(actual, expected):
@@ -23,7 +24,7 @@ def expect(actual, expected):
 
 
 class Client:
-    def __init__(self, project="lab/a", is_slow=False):
+    def __init__(self, caller="lab/a", is_slow=False):
         connection = socket.socket()
         if is_slow:  # These keep the system's buffers small, so that the server soon has to wait.
             connection.setsockopt(socket.SOL_SOCKET, socket.SO_RCVBUF, 4096)
@@ -32,7 +33,7 @@ class Client:
         connection.connect(("127.0.0.1", PORT))
         self.stream = connection.makefile("rwb")
         connection.close()  # once the stream is closed too
-        self.ok(f"LOGIN {TOKENS[project]}")
+        self.ok(f"LOGIN {ALL_TOKENS[caller]}")
 
     def write(self, data):
         self.stream.write(data)
@@ -71,20 +72,21 @@ class Client:
 
 
 @contextmanager
-def running_server(max_files=None, memory=256 * MIB, data="data", **policy):
+def running_server(max_files=None, memory=256 * MIB, data="data", limits=LIMITS, log=None, **policy):
     """Starts the server, and kills it afterward."""
 
     def limit_files():
         resource.setrlimit(resource.RLIMIT_NOFILE, (max_files, max_files))
 
     with open("limits.json", "w") as file:
-        json.dump({**LIMITS, "policy": policy}, file)
+        json.dump({**limits, "policy": policy}, file)
 
-    tokens = ",".join(f"{project}:{token}" for project, token in TOKENS.items())
+    tokens = ",".join(f"{caller}:{token}" for caller, token in ALL_TOKENS.items())
     server = subprocess.Popen(
         [os.environ["PROGRAM"], "--listen", f"127.0.0.1:{PORT}", "--limits", "limits.json"],
         env={**os.environ, "TOKENS": tokens, "DATA": data, "STET_MEMORY": str(memory)},
         stdout=subprocess.PIPE,
+        stderr=log,
         preexec_fn=limit_files if max_files else None,
     )
     try:

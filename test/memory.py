@@ -47,7 +47,7 @@ def large_replies_that_one_project_does_not_read():
             uploads[project] = announce_the_most_parts(project)
         fill_both_listings()
 
-    # These are all of the requests whose replies can be large.
+    # These are all of a project's requests whose replies can be large.
     large = ["GET large", f"PARTS {uploads['lab/a']}", "UPLOADS", "LIST"]
     for requests in [[request] for request in large] + [large]:
         with running_server(max_connections=330):

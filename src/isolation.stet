@@ -47,9 +47,7 @@ spec fn are_own(project: ProjectId, owner: ProjectId?, earlier_owner: ProjectId?
 
 spec fn State.has_same_limits(self, before: State) -> Bool {
   @policy == before.policy
-    and (every project: ProjectId {
-      @projects.row(project)?.limit == before.projects.row(project)?.limit
-    })
+    and (every project: ProjectId { @has_same_limit(project, before) })
     and (every name: Name {
       @departments.row(name)?.limit == before.departments.row(name)?.limit
     })

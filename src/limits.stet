@@ -30,6 +30,10 @@ pub fn Limits.has_project(self, project: ProjectId) -> Bool {
   @departments.get(project.department) is some(department) and department.projects.has(project.name)
 }
 
+pub spec fn Limits.number_for(self, project: ProjectId) -> ByteCount? {
+  (try @departments.get(project.department)).projects.get(project.name)
+}
+
 pub fn Limits.has_caller(self, caller: Caller) -> Bool {
   match caller {
     :project(project) => @has_project(project)

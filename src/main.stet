@@ -31,6 +31,9 @@ claim never uses saved_state.Database.change except [
 
 claim before serve(_, _, _, _) { check_owners returned _ }
 
+// A start that's refused for its limits file changes no limit.
+claim before apply_limits(_) { check_owners returned _ and check_limits returned _ }
+
 data Options is cli.Cli {
   listen: net.Address,  // where callers connect
   limits: cli.File,     // a JSON file of the departments, their projects and their limits

@@ -50,7 +50,7 @@ fn State.file_limit(self, project: ProjectId) -> ByteCount? {
 // Makes the saved quotas match the limits file, except that a project keeps its manager's limit
 // until its number in the file changes. What the file no longer lists gets a limit of 0.
 pub fn State.set_limits(edit self, wanted: Limits) {
-  claim if succeeds { @follows(wanted) }
+  claim if succeeds { @follows(wanted, old self) }
   claim if (old self).is_balanced() { @is_balanced() }
 
   @policy = wanted.policy
@@ -58,31 +58,71 @@ pub fn State.set_limits(edit self, wanted: Limits) {
     if not wanted.departments.has(name) { @set_department_limit(name, 0) }
   }
 
-  for project in @projects.all().keys() {
-    if not wanted.has_project(project) { @set_project_limit(project, 0) }
-  }
-
+  @clear_unlisted_projects(wanted)
   for department, entry in wanted.departments {
-    invariant every done, its in wanted.departments { _rest.has(done) or @follows_entry(done, its) }
+    invariant every done, its in wanted.departments {
+      _rest.has(done) or @departments.row(done)?.limit == its.limit
+    }
+
+    invariant every project: ProjectId {
+      if _rest.has(project.department) and wanted.has_project(project) {
+        @has_same_limit(project, old self)
+      } else {
+        @follows_number(project, wanted.number_for(project), old self)
+      }
+    }
 
     @set_department_limit(department, entry.limit)
     @set_project_limits(department, entry.projects)
   }
 }
 
-fn State.set_project_limits(edit self, department: Name, wanted: Map<Name, ByteCount>) {
+fn State.clear_unlisted_projects(edit self, wanted: Limits) {
   claim if succeeds {
-    every name, limit in wanted { @file_limit(ProjectId { department, name }) == limit }
+    every project: ProjectId {
+      if wanted.has_project(project) {
+        @has_same_limit(project, old self)
+      } else {
+        @is_cleared(project)
+      }
+    }
   }
 
-  claim every other: ProjectId {
-    other.department == department
-      or identical(@projects.row(other), (old self).projects.row(other))
+  claim if (old self).is_balanced() { @is_balanced() }
+
+  projects = @projects.all().keys()
+  for done, project in projects {
+    invariant every i in 0..done { wanted.has_project(projects[i]) or @is_cleared(projects[i]) }
+    invariant every other: ProjectId {
+      @has_same_limit(other, old self) or (not wanted.has_project(other) and @is_cleared(other))
+    }
+
+    if not wanted.has_project(project) { @set_project_limit(project, 0) }
+  }
+}
+
+fn State.set_project_limits(edit self, department: Name, wanted: Map<Name, ByteCount>) {
+  claim if succeeds {
+    every project: ProjectId {
+      if project.department == department and wanted.has(project.name) {
+        @follows_number(project, wanted.get(project.name), old self)
+      } else {
+        @has_same_limit(project, old self)
+      }
+    }
   }
 
   claim if (old self).is_balanced() { @is_balanced() }
 
   for name, limit in wanted {
+    invariant every other: ProjectId {
+      if other.department == department and wanted.has(other.name) and not _rest.has(other.name) {
+        @follows_number(other, wanted.get(other.name), old self)
+      } else {
+        @has_same_limit(other, old self)
+      }
+    }
+
     project = ProjectId { department, name }
     if @file_limit(project) != limit { @set_project_limit(project, limit) }
   }
@@ -90,20 +130,39 @@ fn State.set_project_limits(edit self, department: Name, wanted: Map<Name, ByteC
 
 // Returns whether set_limits would change nothing.
 pub fn State.has_limits(self, wanted: Limits) -> Bool {
-  claim if result { @follows(wanted) }
+  claim if result { @follows(wanted, self) }
 
   for name, held in @departments.all().to_map() {
     if not wanted.departments.has(name) and held.limit != 0 { return false }
   }
 
-  for project, held in @projects.all().to_map() {
-    is_cleared = held.limit == 0 and not @overrides.has(project)
-    if not wanted.has_project(project) and not is_cleared { return false }
+  quotas = @projects.all().to_map()
+  for project, held in quotas {
+    invariant every other: ProjectId {
+      _rest.has(other) or wanted.has_project(other) or @is_cleared(other)
+    }
+
+    if wanted.has_project(project) { continue }
+    if held.limit != 0 or @overrides.has(project) { return false }
   }
 
   for department, entry in wanted.departments {
+    invariant every other: ProjectId {
+      if wanted.has_project(other) and not _rest.has(other.department) {
+        @last_number(other) == wanted.number_for(other)
+      }
+    }
+
     if @departments.get(department)?.limit != entry.limit { return false }
     for name, limit in entry.projects {
+      invariant every other: ProjectId {
+        if other.department == department
+            and entry.projects.has(other.name)
+            and not _rest.has(other.name) {
+          @last_number(other) == entry.projects.get(other.name)
+        }
+      }
+
       if @file_limit(ProjectId { department, name }) != limit { return false }
     }
   }
@@ -111,17 +170,37 @@ pub fn State.has_limits(self, wanted: Limits) -> Bool {
   @policy == wanted.policy
 }
 
-// Whether each department and project in the limits file has the limit that it gives.
-spec fn State.follows(self, wanted: Limits) -> Bool {
+// Whether the limits are what a start with this file has to make of those in `before`.
+spec fn State.follows(self, wanted: Limits, before: State) -> Bool {
   @policy == wanted.policy
-    and (every department, entry in wanted.departments { @follows_entry(department, entry) })
+    and (every name, entry in wanted.departments { @departments.row(name)?.limit == entry.limit })
+    and (every project: ProjectId { @follows_number(project, wanted.number_for(project), before) })
 }
 
-spec fn State.follows_entry(self, department: Name, entry: DepartmentLimits) -> Bool {
-  @departments.row(department)?.limit == entry.limit
-    and (every name, limit in entry.projects {
-      @file_limit(ProjectId { department, name }) == limit
-    })
+// A number that's the same as at the last start changes nothing, and any other is the new limit.
+spec fn State.follows_number(self, project: ProjectId, number: ByteCount?, before: State) -> Bool {
+  if number is none { return @is_cleared(project) }
+
+  @last_number(project) == number
+    and @limit_of(project)
+      == if number == before.last_number(project) { before.limit_of(project) } else { number }
+}
+
+// A project that's left out of the file keeps nothing of its manager's.
+spec fn State.is_cleared(self, project: ProjectId) -> Bool {
+  @limit_of(project) is none or (@limit_of(project) == 0 and @overrides.row(project) is none)
+}
+
+pub spec fn State.limit_of(self, project: ProjectId) -> ByteCount? { @projects.row(project)?.limit }
+
+// What file_limit has to return.
+spec fn State.last_number(self, project: ProjectId) -> ByteCount? {
+  if @overrides.row(project) is some(override) { override.file_limit } else { @limit_of(project) }
+}
+
+spec fn State.has_same_limit(self, project: ProjectId, before: State) -> Bool {
+  @limit_of(project) == before.limit_of(project)
+    and @overrides.row(project) == before.overrides.row(project)
 }
 
 fn State.set_department_limit(edit self, name: Name, limit: ByteCount) {
@@ -136,7 +215,10 @@ fn State.set_department_limit(edit self, name: Name, limit: ByteCount) {
 
 fn State.set_project_limit(edit self, project: ProjectId, limit: ByteCount) {
   claim if succeeds {
-    @projects.row(project)?.limit == limit and @projects.differs_only_at(old @projects, project)
+    @projects.row(project)?.limit == limit
+      and @projects.differs_only_at(old @projects, project)
+      and @overrides.row(project) is none
+      and @overrides.differs_only_at(old @overrides, project)
   }
 
   claim if (old self).is_balanced() { @is_balanced() }

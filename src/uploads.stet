@@ -120,6 +120,7 @@ pub fn discard_expired_uploads() {
 
 fn State.expire(edit self, edit tx: Tx, id: UploadId) {
   claim Tx.allow_when_full called  // It frees space, so it has to work when the disk is full.
+  claim @has_same_limits(old self)
 
   tx.allow_when_full()
   @discard_upload(id)

@@ -3,16 +3,20 @@ import server/saved_state { Tx }
 import ./limits { Limits }
 import ./names { Name, ProjectId }
 import ./protocol { ManagerCommand, ManagerQuery }
-import ./refusal { Refusal }
 import ./requests
 import ./state { State }
 
 pub fn answer(saved: State, listed: Limits, department: Name, query: ManagerQuery) -> Text {
+  // It looks only at its own department.
+  claim before requests.department_line(_, name) { name == department }
+  claim before State.list_projects(_, _, name, _) { name == department }
+  claim before State.list_holdings(_, project, _) { project.department == department }
+
   lines: List<Text> = match query {
     :usage => [requests.department_line(saved, department)]
     :projects(after) => saved.list_projects(listed, department, after)
       .map(project => requests.project_line(saved, project))
-    :held(name, after) => saved.list_holdings(own_project(listed, department, name), after)
+    :held(name, after) => saved.list_holdings(state.own_project(listed, department, name), after)
       .map(held => "{held.id} stored={held.stored} reserved={held.reserved} {held.expires}")
   }
 
@@ -37,26 +41,36 @@ pub fn run(
   department: Name,
   command: ManagerCommand,
 ) -> Text {
+  claim if succeeds and (old draft).is_consistent() {
+    draft.differs_only_for_manager(department, old draft)
+  }
+
+  // CANCEL frees just the upload that it names, if that's an open one of the project that it names.
+  claim if command is :cancel(name, id) {
+    project = ProjectId { department, name }
+    succeeds == (listed.has_project(project) and (old draft).has_open(project, id))
+      and (if succeeds {
+        draft.lacks_just(id, old draft) and draft.has_same_limits(old draft)
+      })
+  }
+
+  // It frees space, so it has to work when the disk is full.
+  claim if succeeds and command is :cancel(_, _) { Tx.allow_when_full called }
+
+  claim if command is :set_limits(wanted) {
+    succeeds == (old draft).can_override(listed, department, wanted)
+      and (if succeeds { draft.has_overridden(department, wanted, old draft) })
+  }
+
   match command {
     :cancel(name, id) => {
-      project = own_project(listed, department, name)
+      project = state.own_project(listed, department, name)
       tx.allow_when_full()
       draft.abort(project, id)
       tx.log_after_commit("upload {id} in {project} was cancelled by its manager")
     }
-    :set_limits(wanted) => {
-      for name, limit in wanted {
-        draft.override_limit(own_project(listed, department, name), limit)
-      }
-    }
+    :set_limits(wanted) => draft.override_limits(listed, department, wanted)
   }
 
   "OK"
-}
-
-// This goes by the limits file, since a project that was removed from it still has a saved quota.
-fn own_project(listed: Limits, department: Name, name: Name) -> ProjectId {
-  project = ProjectId { department, name }
-  if not listed.has_project(project) { fail Refusal.no_project(name) }
-  project
 }

@@ -191,7 +191,7 @@ spec fn State.is_cleared(self, project: ProjectId) -> Bool {
   @limit_of(project) is none or (@limit_of(project) == 0 and @overrides.row(project) is none)
 }
 
-pub spec fn State.limit_of(self, project: ProjectId) -> ByteCount? { @projects.row(project)?.limit }
+spec fn State.limit_of(self, project: ProjectId) -> ByteCount? { @projects.row(project)?.limit }
 
 // What file_limit has to return.
 spec fn State.last_number(self, project: ProjectId) -> ByteCount? {

@@ -40,6 +40,10 @@ pub fn handle_connection(
     read_login returned some(:project(project))
   }
 
+  // Or else it's as the manager that it logged in as.
+  claim before state.change_for_manager(own, _) { read_login returned some(:manager(own)) }
+  claim before managing.answer(_, _, own, _) { read_login returned some(:manager(own)) }
+
   // No request is carried out unless the connection was given one of its caller's places.
   claim before respond_to_project(_, _, project, _) {
     any Places.occupy(holder) returned some(_) { holder == :project(project) }
@@ -135,6 +139,13 @@ fn respond_to_manager(
   department: Name,
   request: ManagerRequest,
 ) {
+  // These are the State's only ways to give out a name or contents.
+  claim never uses state.State.list_uploads
+  claim never uses state.State.list_parts
+  claim never uses state.State.list_objects
+  claim never uses state.State.own_object
+  claim never uses state.State.stored_file
+
   reply = match request {
     :query(query) => {
       wait_for_memory(

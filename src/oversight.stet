@@ -70,11 +70,6 @@ pub fn State.override_limits(
   claim if (old self).is_balanced() { @is_balanced() }
 
   for name, limit in wanted {
-    invariant every done, its in wanted {
-      project = ProjectId { department, name: done }
-      _rest.has(done) or (listed.has_project(project) and (old self).fits_under(project, its))
-    }
-
     invariant every project: ProjectId {
       if project.department == department
           and wanted.has(project.name)

@@ -20,9 +20,9 @@ None.
 ## Other rules
 - Projects' limits may add up to more than their department's. Both limits are enforced.
 - The server doesn't start if a limit that would apply is below what's in use. It exits with code 2, and says which limit and how much it needs.
-- A start is successful once it has its port and has saved its limits. One that fails before that, for any reason, changes no limit and forgets none of a manager's.
+- A start is successful once it has its port and has saved its limits. One that fails before that changes no limit and forgets none of a manager's. If the disk fails during that save, the server exits with code 1, and has saved either all of its limits or none.
 - In a manager's request, a word that couldn't be a project's name (such as `d/a`) or an upload's id is a `bad_request`, as is a SETLIMITS of over 1,000 projects. A malformed line is a `bad_request` whoever sends it.
-- SETLIMITS frees nothing, so it gets `server_full` when the disk or memory is full.
+- SETLIMITS frees nothing, so it can get `server_full`, as a request that adds data does.
 - COMPLETE onto a taken name is refused. The upload stays open, and can be completed once the old object is deleted.
 - A project sees its department's totals, in USAGE and in a refusal, even where that shows what a lone sibling uses.
 - Projects get no share of memory.
@@ -43,5 +43,5 @@ None.
 - Freed space can be reserved again at once. Its files are removed moments later. While 32 or more batches of a project's files are waiting for that, its SENDs wait too, and get `busy` after a minute.
 - While memory is short, a long listing waits for some, and gets `busy` after 30 seconds. A caller that then stops reading one is cut off within seconds.
 - A connection that's silent for 60 seconds is closed, and a shutdown gives transfers under 10 seconds to finish.
-- A connection counts for its project until the server sees it end. That can take a minute if the caller vanishes without closing it, or hangs up on a waiting SEND after sending all of its bytes or 64 KiB of them.
+- A connection counts for its project or manager until the server sees it end. That can take a minute if the caller vanishes without closing it, or hangs up on a waiting SEND after sending all of its bytes or 64 KiB of them.
 - Only a download looks for damage. A damaged object stays listed and charged, can be deleted, and downloads again once its file is put right.

@@ -3,14 +3,15 @@
 A TCP server that takes an upload's numbered parts in parallel, reserves space for them under a project's limit and its department's, and makes an object of the versions that the caller finally names.
 
 ## Running it
-`stet build` writes the program to tmp/main. Give it limits in bytes, and a token for each project:
+`stet build` writes the program to tmp/main. Give it limits in bytes, and a token for each project and each department's manager:
 
 ```bash
 cat > limits.json <<'END'
 {"departments": {"science": {"limit": 1000, "projects": {"genomes": 600, "climate": 600}}}}
 END
 token=$(od -An -N16 -tx1 /dev/urandom | tr -d ' ')
-TOKENS="science/genomes:$token" tmp/main --listen 127.0.0.1:9000 --limits limits.json &
+manager=$(od -An -N16 -tx1 /dev/urandom | tr -d ' ')
+TOKENS="science/genomes:$token,science:$manager" tmp/main --listen 127.0.0.1:9000 --limits limits.json &
 ```
 
 Once it's listening, upload something from the same shell:
@@ -31,15 +32,51 @@ ask "GET greeting"            # OK 11
 head -c 11 <&3                # hello world
 ```
 
-- `TOKENS` is a list of `department/project:token`, with commas between them. Nothing is encrypted, so use a trusted network or a TLS tunnel.
+- `TOKENS` is a list of `department/project:token` for projects and `department:token` for managers, with commas between them. The server exits with code 2 if the limits file doesn't list one of them. Nothing is encrypted, so use a trusted network or a TLS tunnel.
 - `DATA` names the folder for its data, which is ./data by default. To back it up, stop the server and copy all of it, including parts/.
-- The limits file is read at startup. It may also have `"policy": {"expire_after_seconds": 86400, "max_open_uploads": 10000, "max_parts": 100000, "max_connections": 128}`, which are the defaults. The three counts are for each project, and `max_parts` includes the parts of its objects.
+- The limits file is read at startup. It may also have `"policy": {"expire_after_seconds": 86400, "max_open_uploads": 10000, "max_parts": 100000, "max_connections": 128}`, which are the defaults. The three counts are for each project, and `max_parts` includes the parts of its objects. Each manager has `max_connections` of its own.
 - To remove a project, empty it first. The server exits with code 2, and names the project, if the limits file leaves out one that still has any object or unexpired upload. List it again, and have it delete and abort those.
 
-### Choosing `max_connections`
-It's how many logged-in connections each project may have at once, and is at least 1. Make it as many as a project needs for its parallel parts, but keep `projects × max_connections` well below what the whole server can hold, or some projects together can still make the others get `busy`.
+### Managing a department
+A manager can see where its department's space is, free what's abandoned, and divide it anew, all while the server runs. Here a job reserves most of its project's space and dies, and the manager gives that space to climate:
 
-The server holds a little under half as many connections as its limit on open files (`ulimit -n`), or one for each 768 KiB of its memory if that's fewer. So 1,024 files give 448 connections, which suits three projects at the default.
+```bash
+ask "OPEN job"; id=${reply#OK }
+ask "ANNOUNCE $id 1 500"      # OK 1:1
+
+exec 3<> /dev/tcp/127.0.0.1/9000
+list() { ask "$1"; for _ in $(seq "${reply#OK }"); do read -r line <&3; echo "$line"; done; }
+
+ask "LOGIN $manager"          # OK science
+list "PROJECTS"               # OK 2
+                              # project science/climate limit=600 stored=0 reserved=0
+                              # project science/genomes limit=600 stored=11 reserved=500
+list "HELD genomes"           # OK 1
+                              # <id> stored=0 reserved=500 <expiry>
+ask "SETLIMITS genomes 100 climate 900"
+                              # ERR below_use project science/genomes limit=600 stored=11 reserved=500 requested=100
+ask "CANCEL genomes $id"      # OK
+ask "SETLIMITS genomes 100 climate 900"
+                              # OK
+```
+
+### How the file and a manager's limits meet
+A limit that a manager sets survives crashes and restarts, until the operator changes that project's number in the file. Each start compares the number with the one at the last successful start:
+
+| The project's number in the file | Its limit |
+|-|-|
+| is the same | stays as it is, whether the file or its manager set it |
+| is different | is the file's, until its manager sets another |
+| is new, or is back after a start without it | is the file's |
+
+So after the example, changing climate's 600 to 700 and restarting gives it 700, while genomes keeps its 100. The server never writes to the file, so ask PROJECTS or USAGE for the limits that apply. Only the file sets a department's limit, or adds or removes a project.
+
+The server exits with code 2 if a project or a department uses more than the limit that would apply. A start that's refused, or that can't have its port, forgets no manager's limit.
+
+### Choosing `max_connections`
+It's how many logged-in connections each project or manager may have at once, and is at least 1. Make it as many as a project needs for its parallel parts, but keep `(projects + managers) × max_connections` well below what the whole server can hold, or some of them together can still make the others get `busy`.
+
+The server holds a little under half as many connections as its limit on open files (`ulimit -n`), or one for each 768 KiB of its memory if that's fewer. So 1,024 files give 448 connections, which suits three projects or managers at the default.
 
 Connections that haven't logged in aren't counted against any project, but they do take the server's, so leave room for them.
 
@@ -52,15 +89,15 @@ The server uses the machine's memory, or as many bytes as `STET_MEMORY` says. Pr
 | `max_parts` | 2 KB | 200 MB |
 | `max_connections` | 400 KB | 50 MB |
 
-Add those up for all of the projects, and add a third more. That's 360 MB for each project under the default policy. The rows were measured at their largest, when each part is an object of its own and each name has 1,024 bytes. With names of 32 bytes, an upload took 0.8 KB and such an object 0.5 KB.
+Add those up for all of the projects, with the last row for each manager too, and add a third more. That's 360 MB for each project under the default policy. The rows were measured at their largest, when each part is an object of its own and each name has 1,024 bytes. With names of 32 bytes, an upload took 0.8 KB and such an object 0.5 KB.
 
 ### If the disk fills
-Requests that add data get `server_full`. DROP, ABORT, DELETE and expiry still work, by using the store's reserve of about 1.3 MB. Each is one change, which has to fit in what's left of that. Deleting an object of 10,000 parts fits, and so does freeing an upload of 12,000 versions. The largest upload, of 20,000 versions, can't be aborted and doesn't expire on a completely full disk. DROP its versions one at a time, until ABORT works.
+SETLIMITS and requests that add data get `server_full`. DROP, ABORT, CANCEL, DELETE and expiry still work, by using the store's reserve of about 1.3 MB. Each is one change, which has to fit in what's left of that. Deleting an object of 10,000 parts fits, and so does freeing an upload of 12,000 versions. The largest upload, of 20,000 versions, can't be aborted or cancelled, and doesn't expire on a completely full disk. DROP its versions one at a time, until ABORT works.
 
 ## The protocol
 A request is one line of words with single spaces between them. The reply is `OK …` or `ERR reason …`, and a listing is `OK n` followed by n lines. Any of a project's connections can work on any of its uploads.
 
-| Request | Reply | |
+| A project's request | Reply | |
 |-|-|-|
 | `LOGIN token` | `OK department/project` | This has to come first. |
 | `OPEN name` | `OK id` | Opens an upload. A name is up to 1,024 bytes of UTF-8, with no ASCII spaces or control characters. |
@@ -76,17 +113,31 @@ A request is one line of words with single spaces between them. The reply is `OK
 | `LIST [after-name]` | lines of `name size` | Lists up to 1,000 objects. |
 | `USAGE` | lines of `project\|department name limit=… stored=… reserved=…` | Shows both quotas. |
 
+A manager names a project without its department, and may send only these:
+
+| A manager's request | Reply | |
+|-|-|-|
+| `LOGIN token` | `OK department` | This has to come first. |
+| `USAGE` | a line of `department name limit=… stored=… reserved=…` | Shows the department's quota. |
+| `PROJECTS [after-name]` | lines of `project department/project limit=… stored=… reserved=…` | Lists up to 1,000 of its projects, in byte order of name. |
+| `HELD project [after-id]` | lines of `id stored=… reserved=… expiry` | Lists up to 1,000 of a project's open uploads, in the order of UPLOADS. |
+| `CANCEL project id` | `OK` | Does what that project's ABORT would, and logs the project and the id. |
+| `SETLIMITS project bytes …` | `OK` | Sets the limits of 1 to 1,000 different projects, all at once or not at all. It disturbs no transfer. The first pair that's refused decides the reply. |
+
 | `ERR` | Why |
 |-|-|
 | `over_limit project\|department name limit=… stored=… reserved=… requested=…` | The part doesn't fit under that limit. |
+| `below_use project name limit=… stored=… reserved=… requested=…` | The project has more stored and reserved than the limit that SETLIMITS asked for. |
+| `no_project name` | The limits file doesn't list that project under the manager's department. |
 | `too_many_uploads limit=…`, `too_many_parts limit=…` | The project has as many as the policy allows. |
-| `too_many_connections limit=…` | The token is good, but its project has as many connections as the policy allows. The connection is then closed. |
+| `too_many_connections limit=…` | The token is good, but its project or manager has as many connections as the policy allows. The connection is then closed. |
 | `no_upload`, `no_object` | The project has no such open upload, or no such object. |
 | `missing_part n:v` | That version isn't held, or for COMPLETE, hasn't arrived. |
 | `replaced_part n:v by n:w` | That version isn't held, and a later one is. |
 | `repeated_part n:v`, `name_taken` | A COMPLETE names a version twice, or an object already has its name. |
 | `already_stored n:v`, `wrong_size announced=…`, `taken_over n:v` | A SEND isn't needed, doesn't match its announcement, or was followed by another of the same version. |
 | `login_first`, `bad_token`, `bad_request` | The line isn't acceptable. The connection is then closed. |
+| `forbidden` | A project sent a manager's request, or a manager sent a project's. The connection is then closed. |
 | `busy`, `server_full`, `failed` | The server is overloaded, is out of disk or memory, or couldn't save. The connection is then closed. |
 
 After `failed` or no reply, a request may or may not have taken effect. ANNOUNCE, SEND and COMPLETE are safe to repeat.
@@ -98,7 +149,8 @@ The proofs take the store library's word for its tables and for making one chang
 
 **Space**
 - Each project and department is charged exactly the sizes of its stored parts plus its open reservations, after every change. Those never add up to more than its saved limit, in whatever order the changes come.
-- Setting the limits saves the policy and each limit that the file lists, and no request changes them. Reading the file at startup is only tested.
+- Applying the limits file saves its policy and its departments' limits, and no request changes those. It gives a project the file's number if that differs from the one that was last applied, and otherwise leaves its limit alone. A project that it leaves out keeps nothing that its manager set. Neither a project's request nor expiry changes any limit.
+- The file is applied only after the checks that can refuse it have passed. Reading it, which limits are refused, and that it's applied after the port is opened and before any request, are only tested.
 - ANNOUNCE is refused only if the project has no such open upload, has as many parts as the policy allows, or the part doesn't fit. A refusal for space names a limit that the part doesn't fit, with that limit's owner and figures, less the reservation that it would have replaced. Which of two such limits it names is only tested.
 - An accepted announcement fitted both limits and holds the size that was asked for. It never removes a stored version.
 
@@ -107,7 +159,7 @@ The proofs take the store library's word for its tables and for making one chang
 - It records just the named versions, in order, and replies with the sum of their sizes. It leaves those untouched and frees all of the upload's others.
 - Storing a version leaves it as its part's only stored one, so a replaced one can't be named. It touches no other part.
 - DROP, ABORT and DELETE free no stored version but the one, the upload's or the object's that they name, and OPEN frees none. Of these and COMPLETE, only a DELETE of its name removes an object. That expiry takes only uploads whose time has run out is only tested.
-- DROP, ABORT, DELETE and expiry each ask the store to save them even on a full disk. That it then does is only tested, for small uploads.
+- DROP, ABORT, CANCEL, DELETE and expiry each ask the store to save them even on a full disk. That it then does is only tested, for small uploads.
 
 **Downloading**
 - An object's record and its parts don't change until it's deleted, and a stored version doesn't change until it's freed.
@@ -117,14 +169,21 @@ The proofs take the store library's word for its tables and for making one chang
 
 **Keeping projects apart**
 - A connection's changes, listings and downloads are made as the project whose token it gave. Checking the token is left to the server library, and is tested.
-- No request, including one that's added later, adds, edits or removes another project's upload, part or object. Only expiry and setting the limits act for no one project.
-- The server only starts serving after a check that fails unless every upload and object belongs to a listed project. That it's given the saved data and the file's limits, that it refuses no other start, and that each token's project is listed are only tested.
+- No project's request, including one that's added later, adds, edits or removes another project's upload, part or object. Only expiry and applying the limits file act for no one project or manager.
+- The server only starts serving after a check that fails unless every upload and object belongs to a listed project. That it's given the saved data and the file's limits, that it refuses no other start, and that each token's project or department is listed are only tested.
 - A request to list, send to, change or complete another project's upload gets `no_upload`, just as for one that doesn't exist. GET or DELETE of a name that only another project has gets `no_object`.
 - USAGE, and the object and files that GET looks up, depend on other projects only through the department's totals. UPLOADS, PARTS and LIST find only the project's own rows, and only its own uploads count toward `too_many_uploads`.
 - That no reply's text depends on other projects in any further way is only tested. Nothing is proved about timing, `busy` or `server_full`, which do depend on what others are doing.
 
+**Managers**
+- A manager's changes and listings are made as the department whose token it gave.
+- No manager's request, including one that's added later, changes an object or its parts, another department's uploads or limits, or its own department's limit. Nor does it add or remove a project, or change which number the next start compares the file with.
+- CANCEL is accepted exactly when the project is listed under the manager's department and the id is one of its open uploads. It frees that upload and all of its parts, and no others, and changes no limit. What it logs, and how a SEND then ends, are only tested.
+- SETLIMITS is accepted exactly when each project is listed under the manager's department and fits its new limit. It sets just those limits, and touches no upload or part. That a refused one changes nothing rests on the store's discarding it, and is tested, as is which refusal is given.
+- PROJECTS finds only the department's listed projects, and HELD only open uploads of one of its projects. A manager's request never calls the lookups behind UPLOADS, PARTS, LIST or GET. The listings' order, pages and figures, that no reply has a name or contents in it, and which requests are `forbidden`, are only tested.
+
 **Connections**
-- A connection's requests are carried out only after it has been given one of its project's places. A project never holds more places than the limit, and is refused one only when it holds that many. That the limit is the policy's, and that a connection keeps its place until it ends and then gives it back, are only tested.
+- A connection's requests are carried out only after it has been given one of its project's or manager's places. Neither ever holds more places than the limit, or is refused one unless it holds that many. That the limit is the policy's, and that a connection keeps its place until it ends and then gives it back, are only tested.
 
 ## What's checked as it runs
 A change that breaks one of these isn't saved.
@@ -134,9 +193,10 @@ A change that breaks one of these isn't saved.
 ## What's only tested
 Everything else, including that the files hold the bytes that were sent and are removed just when they're freed, that other valid requests are accepted and none panics, parsing, the wording of replies, expiry, and that confirmed writes survive crashes and power failures.
 
-src/whole_server.tests compares every reply of the real server with a plain model, in which a project knows only its own data and its department's totals. Three projects send requests about their own and each other's uploads, mixed with unfinished SENDs, expiry, and restarts with other limits and policies. src/damage.tests damages the files of drawn objects, src/connecting.tests ends connections in each way, and src/restarting.tests starts on drawn data with tight limits or with projects left out.
+src/whole_server.tests compares every reply of the real server with a plain model, in which a project knows only its own data and its department's totals. Three projects and their two managers send requests about their own and each other's uploads and limits, mixed with unfinished SENDs, expiry, and restarts with other limits and policies. src/damage.tests damages the files of drawn objects, src/connecting.tests ends connections in each way, src/restarting.tests starts on drawn data with tight limits or with projects left out, and src/overruling.tests follows a manager's limits through crashes and failed starts.
 
 The scripts in test/ need Python 3, and run the built server:
 - load.py sends a part twice the size of its memory, and 10,000 parts over 100 connections, and has one project try to take every connection.
 - disk.py frees files as fast as it can, and finishes parts together at the limit of connections.
+- managers.py lists and sets over 1,000 projects, lists and cancels uploads with 100,000 parts, and races parts against changes of limits.
 - memory.py has one project leave large replies unread, or fill memory with rows, while another works.

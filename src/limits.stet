@@ -14,7 +14,7 @@ pub data Policy {
   expire_after_seconds: Lifetime = 86_400,
   max_open_uploads: Size = 10_000,
   max_parts: Size = 100_000,
-  max_connections: ConnectionLimit = 128,  // that are logged in, for each project
+  max_connections: ConnectionLimit = 128,  // that are logged in, for each project or manager
 }
 
 pub Policy is Json

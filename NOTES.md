@@ -1,7 +1,7 @@
 # Notes
 
 ## Open questions
-None.
+- Should a download that breaks off be safe to resume even after a damaged file was put right? A part's bytes are sent as they're read, and only the last of them wait for its hash. So a broken download can end with wrong bytes. Resuming it is cut short while the file is damaged, but succeeds once it's mended, and the caller then keeps those bytes. Preventing that means reading each part twice, which would slow every GET, so for now README.md warns of it.
 
 ## Rules that must always hold
 1. No project or department ever exceeds its limit, even when parts race each other or a change of limits.
@@ -11,11 +11,12 @@ None.
 5. What the server has confirmed survives a crash or a power failure.
 6. A part that fits isn't refused for space, and a refusal names the limit that it didn't fit.
 7. No other project can see or change my uploads and objects.
-8. A download that reaches its promised size is exactly the bytes that I stored.
+8. A download that reaches its promised size is exactly the bytes that I stored, whether it's of a whole object or a range.
 9. A project or a manager never has more logged-in connections than the policy allows, and gets `too_many_connections` only when it has that many.
 10. While the server runs, every object and upload belongs to a project in its limits file.
 11. A manager sees and changes only its own department. It never learns the name or contents of an upload or an object, and never changes or removes an object.
 12. A project's limit changes only by its manager's accepted SETLIMITS, or by a successful start whose file changes that project's entry.
+13. Ranges that follow one another and cover an object add up to its whole download, with no byte missed or repeated.
 
 ## Other rules
 - Projects' limits may add up to more than their department's. Both limits are enforced.
@@ -43,5 +44,6 @@ None.
 - Freed space can be reserved again at once. Its files are removed moments later. While 32 or more batches of a project's files are waiting for that, its SENDs wait too, and get `busy` after a minute.
 - While memory is short, a long listing waits for some, and gets `busy` after 30 seconds. A caller that then stops reading one is cut off within seconds.
 - A connection that's silent for 60 seconds is closed, and a shutdown gives transfers under 10 seconds to finish.
-- A connection counts for its project or manager until the server sees it end. That can take a minute if the caller vanishes without closing it, or hangs up on a waiting SEND after sending all of its bytes or 64 KiB of them.
+- A connection counts for its project or manager until the server sees it end. That can take a minute if the caller vanishes without closing it, or hangs up on a waiting SEND after sending all of its bytes or 64 KiB of them. If it hangs up on a range, it can take as long as reading the part that's being checked.
+- A range is checked by reading the whole of each part that it takes a byte from, and no other part. So damage anywhere in those parts cuts it short, and damage elsewhere doesn't.
 - Only a download looks for damage. A damaged object stays listed and charged, can be deleted, and downloads again once its file is put right.

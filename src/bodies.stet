@@ -8,6 +8,7 @@ import server/listener { Connection }
 import ./names { ObjectName, ProjectId, UploadId }
 import ./part_files { Damaged, FileId, PartFiles, StoredFile }
 import ./protocol { Send }
+import ./ranges { Range, Span }
 import ./refusal { Refusal }
 import ./state { Transfer, database }
 
@@ -145,9 +146,10 @@ pub fn send_object(
   files: PartFiles,
   project: ProjectId,
   name: ObjectName,
+  range: Range,
 ) {
-  // It sends the file of each of the object's versions once, in order.
-  claim before send_file(_, _, file) {
+  // It comes to the file of each of the object's versions once, in order.
+  claim before send_file(_, _, file, _) {
     last state.State.own_object(_, owner, wanted) returned (id, object)
       and owner == project
       and wanted == name
@@ -157,28 +159,46 @@ pub fn send_object(
       and found == some(file)
   }
 
+  // It only leaves out files that come after the range.
   claim if succeeds {
     last state.State.own_object returned (_, object)
-      and send_file.calls.size == object.parts.size
+      and last Range.in_object returned span
+      and (send_file.calls.size == object.parts.size or bytes_passed() >= span.to)
       and send_file never failed
   }
 
   (id, object) = database.state().own_object(project, name)
-  connection.send("OK {object.size}\n")
+  span = range.in_object(object.size)
+  connection.send("OK {span.size()}\n")
 
   // The files are looked up one at a time, since a list of them could take more memory than a
   // connection has.
+  var start = 0
   for named in object.parts {
+    invariant start == bytes_passed()
+
+    if start >= span.to { break }
     file =
       database.state().stored_file(project, id, named) else cut_short(project, id, "it was deleted")
-    send_file(edit connection, files, file) catch e {
+    send_file(edit connection, files, file, span.in_piece(start, file.size)) catch e {
       match e {
         io.Error(failure) => cut_short(project, id, "{failure}")
         Damaged(damage) => cut_short(project, id, "{damage}")
         listener.EndReason(reason) => fail reason
       }
     }
+
+    start += file.size
   }
+}
+
+// The total size of the files that have been looked up so far.
+spec fn bytes_passed() -> Int {
+  state.State.stored_file.calls.sum(call => if call.result is some(some(file)) {
+    file.size
+  } else {
+    0
+  })
 }
 
 // It's too late for an ERR, which the caller would take for some of the object's bytes.
@@ -187,58 +207,81 @@ fn cut_short(project: ProjectId, id: UploadId, why: LogLine) -> never {
   fail listener.EndReason.aborted
 }
 
-fn send_file(edit connection: Connection, files: PartFiles, file: StoredFile) {
-  // It reads the file from start to end, and sends each chunk as it was read.
-  claim before PartFiles.read(_, id, at, wanted) {
-    id == file.id
-      and at == chunk_size * Connection.send.calls.size
-      and wanted == min(file.size - at, chunk_size)
+// Sends the wanted bytes of a file. It reads all of the file, since there's no hash of any less.
+fn send_file(edit connection: Connection, files: PartFiles, file: StoredFile, wanted: Span) {
+  proved require wanted.to <= file.size
+
+  // It reads the file from start to end, unless none of it is wanted.
+  claim before PartFiles.read(_, id, at, size) {
+    wanted.from < wanted.to
+      and id == file.id
+      and at == chunk_size * PartFiles.read.calls.size
+      and size == min(file.size - at, chunk_size)
   }
 
+  // It sends the wanted bytes in order, as they were read.
   claim before Connection.send(_, bytes) {
-    last PartFiles.read returned chunk
-      and bytes == chunk
-      and PartFiles.read.calls.size == Connection.send.calls.size + 1
+    sends = Connection.send.calls.size
+    (from, to) = (reached(wanted, sends), reached(wanted, sends + 1))
+    from < to <= bytes_read().size and bytes == bytes_read()[from..to]
   }
 
-  // Its last chunk is only sent if all that was read has the hash that was stored. The library
+  // The last of them is only sent if the whole file has the hash that was stored. The library
   // defines a hash for anything under 2^60 bytes.
   claim before Connection.send(_, _) {
-    if PartFiles.read.calls.size == file.size.ceil_div(chunk_size) and file.size < 1 << 60 {
-      sha256.sha256_of(bytes_read()) == file.sha256
+    if reached(wanted, Connection.send.calls.size + 1) == wanted.to and file.size < 1 << 60 {
+      bytes_read().size == file.size and sha256.sha256_of(bytes_read()) == file.sha256
     }
   }
 
   claim if succeeds {
-    Connection.send.calls.size == file.size.ceil_div(chunk_size)
+    reached(wanted, Connection.send.calls.size) == wanted.to
       and PartFiles.read never failed
       and Connection.send never failed
   }
 
-  var hash = Sha256()
-  chunks = file.size.ceil_div(chunk_size)
-  for done in 0..chunks {
+  if wanted.is_empty() { return }
+
+  var hash = Sha256(), held_back = List<u8>()
+  for done in 0..file.size.ceil_div(chunk_size) {
     invariant PartFiles.read.calls.size == done
     invariant bytes_read().size == min(done * chunk_size, file.size)
     invariant if file.size < 1 << 60 { hash.has_input(bytes_read()) }
+    invariant Connection.send.calls.size
+      == max(min(done, (wanted.to - 1) / chunk_size) - wanted.from / chunk_size, 0)
+    invariant if bytes_read().size >= wanted.to {
+      held_back == bytes_read()[reached(wanted, Connection.send.calls.size)..wanted.to]
+    }
 
     at = done * chunk_size
     spec (earlier, earlier_bytes) = (hash, bytes_read())
     chunk = files.read(file.id, at, min(file.size - at, chunk_size))
     hash.add(chunk)
     prove bytes_read() == earlier_bytes + chunk  // This saves a long search.
-    proof if file.size < 1 << 60 {
-      hash.add_appends_input(earlier, earlier_bytes, chunk)
-      hash.digest_matches_spec(earlier_bytes + chunk)
-    }
+    proof if file.size < 1 << 60 { hash.add_appends_input(earlier, earlier_bytes, chunk) }
 
-    // The check comes before the last chunk is sent, since that may end the download.
-    if done == chunks - 1 and hash.digest() != file.sha256 { fail files.damage(file.id) }
-    connection.send(chunk)
+    share = wanted.in_piece(at, chunk.size)
+    if share.is_empty() {
+      connection.flush()  // Earlier replies mustn't wait while a large file is checked.
+    } else if at + share.to < wanted.to {
+      connection.send(chunk[share.from..share.to])
+    } else {
+      held_back = copy chunk[share.from..share.to]
+    }
 
     // A send to a fast reader never waits, and other callers need their turn.
     if not tasks.yield_now() { fail listener.EndReason.aborted }
   }
+
+  // The check comes before the last bytes are sent, since they may end the download.
+  proof if file.size < 1 << 60 { hash.digest_matches_spec(bytes_read()) }
+  if hash.digest() != file.sha256 { fail files.damage(file.id) }
+  connection.send(held_back)
 }
 
 spec fn bytes_read() -> [u8] { PartFiles.read.calls.flat_map(call => call.result else []) }
+
+// How far through its file a download is after this many sends, one for each chunk in its span.
+spec fn reached(wanted: Span, sends: Int) -> Int {
+  min(max((wanted.from / chunk_size + sends) * chunk_size, wanted.from), wanted.to)
+}

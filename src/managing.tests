@@ -1,6 +1,8 @@
 // What a manager may send, and what it sees.
 import server/scenarios { checkpoint, close, send_sigterm, start, write_bytes }
-import ./scenes { ask, log_in, open, put, store_object, token_for, with_managers, with_server }
+import ./scenes {
+  ask, expect_rejected, log_in, open, put, store_object, token_for, with_managers, with_server,
+}
 
 with scenarios
 
@@ -43,13 +45,6 @@ test "PROJECTS is in byte order, and keeps apart departments whose names begin a
       expect listed == expected.words().map(name => "{manager}/{name}")
     }
   })
-}
-
-fn expect_rejected(caller: Str, request: Str, reason: Str) {
-  log_in("rejected", caller)
-  reply = write_bytes("rejected", "{request}\nUSAGE\n", 1s)
-  expect (request, reply.bytes().utf8_lossy()) == (request, "ERR {reason}\n") and reply.is_closed()
-  close("rejected")
 }
 
 test "a manager may not send a project's requests" {

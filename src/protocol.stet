@@ -1,6 +1,7 @@
 // Parses a line into a request. README.md lists the commands.
 import ./names { Caller, Name, ObjectName, PartNumber, PartVersion, ProjectId, UploadId }
 import ./quota { ByteCount }
+import ./ranges { Range }
 
 const max_limits_set = 1000  // by one SETLIMITS
 
@@ -11,7 +12,7 @@ pub type Call = project(ProjectId, Request) | manager(department: Name, request:
 pub type Rejection = bad_request | forbidden
 
 // What a project may send.
-pub type Request = query(Query) | command(Command) | send(Send) | get(ObjectName)
+pub type Request = query(Query) | command(Command) | send(Send) | get(ObjectName, Range)
 
 // `size` bytes follow this request's line.
 pub data Send { upload: UploadId, named: PartVersion, size: ByteCount }
@@ -71,7 +72,7 @@ fn parse(line: [u8]) -> Request? {
     ["COMPLETE", id, _, ..] =>
       :command(:complete(try UploadId.of(id), try parse_chosen(words[2..])))
     ["ABORT", id] => :command(:abort(try UploadId.of(id)))
-    ["GET", name] => :get(try ObjectName.of(name))
+    ["GET", name, ..] => :get(try ObjectName.of(name), try parse_range(words[2..]))
     ["DELETE", name] => :command(:delete(try ObjectName.of(name)))
     else => none
   }
@@ -93,6 +94,15 @@ fn parse_for_manager(line: [u8]) -> ManagerRequest? {
 
 fn parse_number(word: Str) -> PartNumber? { PartNumber.of(try word.parse_digits(10)) }
 fn parse_size(word: Str) -> ByteCount? { ByteCount.of(try word.parse_digits(10)) }
+
+fn parse_range(words: [Str]) -> Range? {
+  match words {
+    [] => Range {}
+    [offset] => Range { offset: try parse_size(offset) }
+    [offset, length] => Range { offset: try parse_size(offset), length: try parse_size(length) }
+    else => none
+  }
+}
 
 fn parse_chosen(words: [Str]) -> List<PartVersion>? {
   var chosen = List<PartVersion>()

@@ -7,6 +7,8 @@ test "the ends of each range are accepted" {
     "DROP {id} 10000:9223372036854775807",
     "OPEN {"n".repeat(1024)}",
     "OPEN ../naïve",
+    "GET g 0 0",
+    "GET g 1152921504606846976 1152921504606846976",
   ] {
     expect parse(line) is not none
   }
@@ -31,6 +33,12 @@ test "a malformed request isn't parsed" {
     "SEND {id} 1:0 1",
     "COMPLETE {id}",
     "COMPLETE {id} 1:1 2:",
+    "GET",
+    "GET g ",
+    "GET g 1 ",
+    "GET g +1",
+    "GET g 0 -1",
+    "GET g 1152921504606846977",
   ] {
     expect parse(line) is none
   }

@@ -11,6 +11,7 @@ pub type Refusal =
   | no_project(Name)
   | no_upload
   | no_object
+  | bad_range(size: Int)
   | name_taken
   | missing_part(PartVersion)
   | replaced_part(named: PartVersion, later: PartVersion)
@@ -34,6 +35,7 @@ pub Refusal is Shown {
       :no_project(name) => "no_project {name}"
       :no_upload => "no_upload"
       :no_object => "no_object"
+      :bad_range(size) => "bad_range size={size}"
       :name_taken => "name_taken"
       :missing_part(named) => "missing_part {named}"
       :replaced_part(named, later) => "replaced_part {named} by {later}"

@@ -2,7 +2,7 @@
 import codec
 import json
 import sha256
-import server/scenarios { checkpoint, start, write_bytes, write_file }
+import server/scenarios { checkpoint, close, start, write_bytes, write_file }
 import ./limits { Limits }
 import ./main
 
@@ -69,6 +69,13 @@ pub fn ask(connection: Str, request: Str) -> Text { send(connection, "{request}\
 // Opens a new connection under this name.
 pub fn log_in(connection: Str, project: Str = "science/genomes") {
   expect ask(connection, "LOGIN {token_for(project)}") == "OK {project}"
+}
+
+pub fn expect_rejected(caller: Str, request: Str, reason: Str) {
+  log_in("rejected", caller)
+  reply = write_bytes("rejected", "{request}\nUSAGE\n", 1s)
+  expect (request, reply.bytes().utf8_lossy()) == (request, "ERR {reason}\n") and reply.is_closed()
+  close("rejected")
 }
 
 // Runs a scene on two_departments, with a connection named after each caller.

@@ -127,7 +127,7 @@ fn respond_to_project(
     :command(command) =>
       state.change_for(project, (draft, tx, own) => requests.run(edit draft, edit tx, own, command))
     :send(send) => return bodies.receive_part(edit connection, files, project, send)
-    :get(name) => return bodies.send_object(edit connection, files, project, name)
+    :get(name, range) => return bodies.send_object(edit connection, files, project, name, range)
   }
 
   connection.send("{reply}\n")

@@ -1,8 +1,8 @@
 // Downloading objects whose files have been damaged.
 import random
-import server/scenarios { checkpoint, main_host, write_bytes, write_bytes_until, write_file }
+import server/scenarios { checkpoint, close, main_host, write_bytes, write_bytes_until, write_file }
 import ./bodies { chunk_size }
-import ./scenes { ask, charges, limits_of_d, log_in, store_object, with_server }
+import ./scenes { ask, charges, limits_of_d, log_in, send, store_object, with_server }
 
 with scenarios
 
@@ -14,10 +14,10 @@ fn file_of(contents: Str) -> Text {
 }
 
 // The download has to end short of its size, and the log has to say which file is to blame.
-fn expect_damage(name: Str, size: Int, file: Str, project: Str = "d/a") {
+fn expect_damage(wanted: Str, size: Int, file: Str, project: Str = "d/a") {
   since = checkpoint()
   log_in("reader", project)
-  reply = write_bytes("reader", "GET {name}\n", 1s)
+  reply = write_bytes("reader", "GET {wanted}\n", 1s)
   expect reply.is_closed() and reply.bytes().size < "OK {size}\n".size + size
   expect since.log_lines().any(line => [project, file, "damaged"].all(word => line.contains(word)))
 }
@@ -53,6 +53,41 @@ test "damage is caught when only an empty part follows it, and a mended file dow
   })
 }
 
+test "a range is cut short just if it takes a byte from a damaged part" {
+  with_server(limits: limits_of_d(), () => {
+    log_in("a", "d/a")
+    store_object("a", "g", ["ab", "cde", "", "fg"])
+    file = file_of("cde")
+    write_file(file, "c?e")
+    for from in 0..=7 {
+      for to in from..=7 {
+        if max(from, 2) < min(to, 5) {
+          expect_damage("g {from} {to - from}", to - from, file)
+          close("reader")
+        } else {
+          expect send("a", "GET g {from} {to - from}\nGET h\n")
+            == "OK {to - from}\n{"abcdefg"[from..to]}ERR no_object"
+        }
+      }
+    }
+  })
+}
+
+test "a download that damage cut short can't be finished by resuming it" {
+  with_server(() => {
+    log_in("a", "arts/film")
+    contents = "x".repeat(2 * chunk_size + 1)
+    store_object("a", "g", [contents, "end"])
+    file = file_of(contents)
+    write_file(file, "y{contents[1..]}")
+
+    size = contents.size + 3
+    received = write_bytes("a", "GET g\n", 1s).bytes().size - "OK {size}\n".size
+    expect 0 < received < size
+    expect_damage("g {received}", size - received, file, "arts/film")
+  })
+}
+
 type Damage = first_byte | last_byte | any_byte | shortened
 
 test "no damage to any part of any object lets its download finish" (seed: u64, damage: Damage) {
@@ -77,6 +112,13 @@ test "no damage to any part of any object lets its download finish" (seed: u64, 
     write_file(file, damaged)
     whole = parts.join("")
     expect_damage("g", whole.size, file, "arts/film")
+
+    // Nor can any range that takes a byte from that part, wherever in it the damage is.
+    inside = (whole.find('x') else panic("the part isn't empty")) + rng.below(original.size)
+    from = inside - rng.below(inside + 1) * rng.below(2)
+    to = inside + 1 + rng.below(whole.size - inside) * rng.below(2)
+    close("reader")
+    expect_damage("g {from} {to - from}", to - from, file, "arts/film")
 
     write_file(file, original)
     expect ask("a", "GET g") == "OK {whole.size}\n{whole}"

@@ -40,14 +40,15 @@ test "a download is cut short if its object is deleted, and has no wrong bytes" 
     expect ask("a", "COMPLETE {id} {put("a", id, 1, contents)}") == "OK 600000"
 
     since = checkpoint()
-    first = write_bytes_until("reader", "GET report\n", 0s, _ => true)
+    (range, wanted) = each(("", contents[..]), (" 1 599998", contents[1..599_999]))
+    first = write_bytes_until("reader", "GET report{range}\n", 0s, _ => true)
     expect ask("a", "DELETE report") == "OK"
     rest = write_bytes("reader", "", 1s)
 
     received = first.bytes() + rest.bytes()
     expect rest.is_closed() and since.was_logged("cut short")
     expect since.places_reached("report") == []
-    expect received.size < 600_000 and "OK 600000\n{contents}".bytes.starts_with(received)
+    expect received.size < wanted.size and "OK {wanted.size}\n{wanted}".bytes.starts_with(received)
   })
 }
 

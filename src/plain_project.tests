@@ -64,6 +64,16 @@ pub fn number_in(word: Str) -> Int {
 
 pub fn listing(lines: [Text]) -> Text { (["OK {lines.size}"] + lines).join("\n") }
 
+// The reply to a GET, whose name was followed by these numbers.
+pub fn download(contents: Str, numbers: [Int]) -> Text {
+  offset = numbers.get(0) else 0
+  if offset > contents.size { refuse("bad_range size={contents.size}") }
+
+  rest = contents[offset..]
+  given = rest.first_bytes(numbers.get(1) else rest.size)
+  "OK {given.size}\n{given}"
+}
+
 // Carries out any request but SEND. `new_id` is the id that an OPEN is to get.
 pub fn Project.reply(edit self, line: Str, new_id: Str, around: Surroundings) -> Text {
   words = line.words().list()
@@ -95,9 +105,9 @@ pub fn Project.reply(edit self, line: Str, new_id: Str, around: Surroundings) ->
       @discard(id)
       "OK"
     }
-    ["GET", name] => {
+    ["GET", name, ..] => {
       object = @objects.get(name) else refuse("no_object")
-      "OK {object.contents.size}\n{object.contents}"
+      download(object.contents, words[2..].map(number_in))
     }
     ["DELETE", name] => {
       object = @objects.swap_remove(name) else refuse("no_object")

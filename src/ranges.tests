@@ -1,5 +1,8 @@
 // Downloading part of an object.
+import random
 import server/scenarios { close, send_sigterm, start, write_bytes, write_bytes_until }
+import ./bodies { chunk_size }
+import ./plain_project
 import ./scenes {
   ask, charges, expect_rejected, log_in, open, put, store_object, with_managers, with_server,
 }
@@ -95,5 +98,49 @@ test "a download that broke off can be resumed after a restart" {
     rest = write_bytes("a", "GET big 450000\n", 5s).bytes()
     expect rest == concat(["OK 450000\n", whole[450_000..]])
     expect write_bytes("a", "GET big 299999 2\n", 5s).bytes() == concat(["OK 2\n", [54, 55]])
+  })
+}
+
+test "every range of a small object agrees with the model" {
+  with_greeting(() => {
+    for offset in 0..=16 {
+      for numbers in [[offset]] + List.filled_by(17, length => List<Int>() + [offset, length]) {
+        expected = plain_project.download("hello big world", numbers) catch e { e.reply }
+        request = "GET g {numbers.map(number => "{number}").join(" ")}"
+        expect (request, ask("d/a", request)) == (request, expected.trim_suffix("\n"))
+      }
+    }
+  })
+}
+
+test "ranges that follow one another add up to the whole download" (seed: u64) {
+  var rng = random.new(seed)
+  sizes = [0, 1, 7, chunk_size - 1, chunk_size, chunk_size + 1, 2 * chunk_size + 5]
+
+  // The cuts are at or beside the ends of parts and of chunks, or anywhere.
+  var parts = List<Text>(), whole = "", edges: List<Int> = [0]
+  for i in 0..=rng.below(3) {
+    size = sizes[rng.below(sizes.size)]
+    edges.extend([whole.size + chunk_size, whole.size + size, whole.size + rng.below(size + 1)])
+    parts.push("<part {i}/{rng.below(1000).zero_pad(3)}> ".repeat(size / 13 + 1).first_bytes(size))
+    whole.add(parts[i])
+  }
+
+  drawn = List.filled_by(rng.below(6), _ => edges[rng.below(edges.size)] + rng.below(3) - 1)
+  cuts = [0] + drawn.filter(cut => 0 <= cut <= whole.size).sorted()
+
+  with_server(() => {
+    log_in("a", "arts/film")
+    store_object("a", "g", parts)
+
+    // The requests are all sent at once, so a byte too many or too few would shift the next reply.
+    var requests = "", expected = ""
+    for i, from in cuts {
+      to = cuts.get(i + 1) else whole.size
+      requests.add(if i + 1 < cuts.size { "GET g {from} {to - from}\n" } else { "GET g {from}\n" })
+      expected.add("OK {to - from}\n{whole[from..to]}")
+    }
+
+    expect ask("a", "{requests}GET g") == "{expected}OK {whole.size}\n{whole}"
   })
 }

@@ -314,6 +314,10 @@ fn Run.compare_project(edit self, caller: Int) {
   }
 
   for line in ["LIST", "GET left", "GET right"] { _ = @ask_both(caller, line) }
+  for line in ["GET left {@rng.below(25)}", "GET right {@rng.below(25)} {@rng.below(25)}"] {
+    _ = @ask_both(caller, line)
+  }
+
   for line in ["PROJECTS", "HELD {@projects[caller].short_name()}"] {
     @ask_both_managers(caller, line)
   }

@@ -159,6 +159,16 @@ pub fn send_object(
       and found == some(file)
   }
 
+  // It asks each file for just its share of the range, which is the one that the caller gave.
+  claim before send_file(_, _, file, wanted) {
+    last Range.in_object returned span
+      and wanted.is_share_of(span, bytes_passed() - file.size, file.size)
+  }
+
+  claim before Range.in_object(given, size) {
+    given == range and last state.State.own_object returned (_, object) and size == object.size
+  }
+
   // It only leaves out files that come after the range.
   claim if succeeds {
     last state.State.own_object returned (_, object)
@@ -194,11 +204,7 @@ pub fn send_object(
 
 // The total size of the files that have been looked up so far.
 spec fn bytes_passed() -> Int {
-  state.State.stored_file.calls.sum(call => if call.result is some(some(file)) {
-    file.size
-  } else {
-    0
-  })
+  state.State.stored_file.calls.sum(call => (call.result else none)?.size else 0)
 }
 
 // It's too late for an ERR, which the caller would take for some of the object's bytes.
@@ -254,10 +260,13 @@ fn send_file(edit connection: Connection, files: PartFiles, file: StoredFile, wa
     }
 
     at = done * chunk_size
+    prove at < file.size
     spec (earlier, earlier_bytes) = (hash, bytes_read())
     chunk = files.read(file.id, at, min(file.size - at, chunk_size))
     hash.add(chunk)
+    prove chunk.size == min(file.size - at, chunk_size)
     prove bytes_read() == earlier_bytes + chunk  // This saves a long search.
+    prove bytes_read().size == at + chunk.size
     proof if file.size < 1 << 60 { hash.add_appends_input(earlier, earlier_bytes, chunk) }
 
     share = wanted.in_piece(at, chunk.size)

@@ -37,6 +37,26 @@ head -c 11 <&3                # hello world
 - The limits file is read at startup. It may also have `"policy": {"expire_after_seconds": 86400, "max_open_uploads": 10000, "max_parts": 100000, "max_connections": 128}`, which are the defaults. The three counts are for each project, and `max_parts` includes the parts of its objects. Each manager has `max_connections` of its own.
 - To remove a project, empty it first. The server exits with code 2, and names the project, if the limits file leaves out one that still has any object or unexpired upload. List it again, and have it delete and abort those.
 
+### Resuming a download
+GET can take an offset, so a download that breaks off can go on from the bytes that have arrived:
+
+```bash
+ask "GET greeting"            # OK 11
+head -c 4 <&3 > greeting.txt  # Only "hell" arrives, and the connection is lost.
+
+exec 3<> /dev/tcp/127.0.0.1/9000
+ask "LOGIN $token"            # OK science/genomes
+ask "GET greeting $(( $(wc -c < greeting.txt) ))"
+                              # OK 7
+head -c "${reply#OK }" <&3 >> greeting.txt
+cat greeting.txt              # hello world
+```
+
+- **Don't resume if the name may have been deleted and used again.** Each GET reads whichever object has the name at that moment, so you'd join the start of one object to the end of another, with no error. Start again from the first byte.
+- **Don't resume after a damaged file has been put right.** The bytes from a download that ends short haven't all been checked. Resuming is cut short too while the damage is there, but once it's mended, you'd keep any wrong bytes that you already had. If you can't rule that out, download in ranges, and keep only those that arrive whole.
+
+A range reads the whole of each part that it takes a byte from, to check its hash, and no other part. So it takes as long as reading those parts does, and may be silent meanwhile. If you'll want small ranges of an object, upload it in small parts. With parts of 16 MiB, the last mebibyte of 2 GiB took 0.02 s, and all of it 4 s.
+
 ### Managing a department
 A manager can see where its department's space is, free what's abandoned, and divide it anew, all while the server runs. Here a job reserves most of its project's space and dies, and the manager gives that space to climate:
 
@@ -106,7 +126,7 @@ A request is one line of words with single spaces between them. The reply is `OK
 | `DROP id number:version` | `OK` | Frees one version, stored or reserved. |
 | `COMPLETE id number:version …` | `OK size` | Makes an object of these versions, in this order, and frees the others. |
 | `ABORT id` | `OK` | Frees the whole upload. |
-| `GET name` | `OK size`, then the bytes | Downloads an object. |
+| `GET name [offset [length]]` | `OK n`, then n bytes | Downloads an object, or its bytes from `offset`, where the first is 0. It stops after `length` bytes or at the object's end. Both numbers are 0 to 2^60. |
 | `DELETE name` | `OK` | Frees an object. |
 | `PARTS id` | lines of `number:version size reserved` or `… stored sha256` | Lists an open upload's versions. |
 | `UPLOADS [after-id]` | lines of `id name expiry` | Lists up to 1,000 open uploads. |
@@ -132,6 +152,7 @@ A manager names a project without its department, and may send only these:
 | `too_many_uploads limit=…`, `too_many_parts limit=…` | The project has as many as the policy allows. |
 | `too_many_connections limit=…` | The token is good, but its project or manager has as many connections as the policy allows. The connection is then closed. |
 | `no_upload`, `no_object` | The project has no such open upload, or no such object. |
+| `bad_range size=…` | A GET's offset is beyond the object's size. One that equals it gets `OK 0`. |
 | `missing_part n:v` | That version isn't held, or for COMPLETE, hasn't arrived. |
 | `replaced_part n:v by n:w` | That version isn't held, and a later one is. |
 | `repeated_part n:v`, `name_taken` | A COMPLETE names a version twice, or an object already has its name. |
@@ -142,7 +163,7 @@ A manager names a project without its department, and may send only these:
 
 After `failed` or no reply, a request may or may not have taken effect. ANNOUNCE, SEND and COMPLETE are safe to repeat.
 
-A download is good only if it reaches its promised size, so discard one that ends short. The server checks each part against its SHA-256 hash as it sends it. If the object is deleted meanwhile, or a file is damaged or can't be read, it resets the connection before that size, and logs the project, the reason and any file that's to blame.
+A download, whole or of a range, is known to be good only if it reaches its promised size, so discard one that ends short, or [resume it](#resuming-a-download) with care. The server checks each part against its SHA-256 hash as it sends from it. If the object is deleted meanwhile, or a file is damaged or can't be read, it resets the connection before that size, and logs the project, the reason and any file that's to blame.
 
 ## What's proved
 The proofs take the store library's word for its tables and for making one change at a time. They're about requests that don't panic, on data that began empty and was saved by code that keeps these rules. Nothing checks older data when it's loaded.
@@ -164,8 +185,9 @@ The proofs take the store library's word for its tables and for making one chang
 **Downloading**
 - An object's record and its parts don't change until it's deleted, and a stored version doesn't change until it's freed.
 - A version is recorded as stored only once its own file has been written, with syncs that succeeded, and the file's sync comes after the loop that fills it. That the file holds the bytes that were sent is only tested.
-- GET looks up the files of just the named versions, each when its turn comes. If it finishes, it has read each one from start to end, in the order that they were named, and sent each chunk as it was read. The size in its first line is only tested.
-- The last chunk of a part under 2^60 bytes is sent only if all that was read of it has the SHA-256 hash that's recorded for that version. That this is the hash of the bytes that SEND was given, that a sound object isn't taken for a damaged one, and what's logged are only tested.
+- A range is just the object's bytes from its offset, up to its length if it has one. It's refused exactly when the offset is beyond the object's size. A range and the one that follows it are the same bytes as one range that covers both.
+- GET looks up the files of just the named versions, in the order that they were named, and reads none that has no byte in the range. If it finishes, it has sent just the range's bytes from each file, once and in order, as they were read. Parsing the range, that a GET without one asks for all of the object, and the size in the reply's first line are only tested.
+- The last bytes that a download takes from a part under 2^60 bytes are sent only if that part was read from start to end, and had the SHA-256 hash that's recorded for that version. That this is the hash of the bytes that SEND was given, that a sound object isn't taken for a damaged one, and what's logged are only tested.
 
 **Keeping projects apart**
 - A connection's changes, listings and downloads are made as the project whose token it gave. Checking the token is left to the server library, and is tested.
@@ -193,10 +215,11 @@ A change that breaks one of these isn't saved.
 ## What's only tested
 Everything else, including that the files hold the bytes that were sent and are removed just when they're freed, that other valid requests are accepted and none panics, parsing, the wording of replies, expiry, and that confirmed writes survive crashes and power failures.
 
-src/whole_server.tests compares every reply of the real server with a plain model, in which a project knows only its own data and its department's totals. Three projects and their two managers send requests about their own and each other's uploads and limits, mixed with unfinished SENDs, expiry, and restarts with other limits and policies. src/damage.tests damages the files of drawn objects, src/connecting.tests ends connections in each way, src/restarting.tests starts on drawn data with tight limits or with projects left out, and src/overruling.tests follows a manager's limits through crashes and failed starts.
+src/whole_server.tests compares every reply of the real server with a plain model, in which a project knows only its own data and its department's totals. Three projects and their two managers send requests about their own and each other's uploads and limits, mixed with unfinished SENDs, expiry, and restarts with other limits and policies. src/ranges.tests cuts drawn objects into ranges, src/damage.tests damages their files, src/connecting.tests ends connections in each way, src/restarting.tests starts on drawn data with tight limits or with projects left out, and src/overruling.tests follows a manager's limits through crashes and failed starts.
 
 The scripts in test/ need Python 3, and run the built server:
 - load.py sends a part twice the size of its memory, and 10,000 parts over 100 connections, and has one project try to take every connection.
+- ranges.py times the last mebibyte of 2 GiB, and takes ranges of a part twice the size of its memory and of 10,000 parts.
 - disk.py frees files as fast as it can, and finishes parts together at the limit of connections.
 - managers.py lists and sets over 1,000 projects, lists and cancels uploads with 100,000 parts, and races parts against changes of limits.
 - memory.py has one project leave large replies unread, or fill memory with rows, while another works.

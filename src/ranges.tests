@@ -141,6 +141,7 @@ test "ranges that follow one another add up to the whole download" (seed: u64) {
       expected.add("OK {to - from}\n{whole[from..to]}")
     }
 
-    expect ask("a", "{requests}GET g") == "{expected}OK {whole.size}\n{whole}"
+    replies = write_bytes("a", "{requests}GET g\n", 5s).bytes()
+    expect replies == "{expected}OK {whole.size}\n{whole}"
   })
 }

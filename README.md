@@ -166,46 +166,53 @@ After `failed` or no reply, a request may or may not have taken effect. ANNOUNCE
 A download, whole or of a range, is known to be good only if it reaches its promised size, so discard one that ends short, or [resume it](#resuming-a-download) with care. The server checks each part against its SHA-256 hash as it sends from it. If the object is deleted meanwhile, or a file is damaged or can't be read, it resets the connection before that size, and logs the project, the reason and any file that's to blame.
 
 ## What's proved
-The proofs take the store library's word for its tables and for making one change at a time. They're about requests that don't panic, on data that began empty and was saved by code that keeps these rules. Nothing checks older data when it's loaded.
+These limits apply to every rule below:
+- Space, ownership and what's stored are proved of the server's records, and not of the disk. That a part's file holds the bytes that were sent, and stays on the disk until that part is freed, is only tested.
+- "Accepted" and "refused" are about a well-formed request that the server manages to carry out. It can still get `busy`, `server_full` or `failed`. Parsing a request and wording its reply are only tested.
+- The proofs trust the store library to keep its tables and to make one change at a time. They cover requests that don't panic, on data that began empty and was saved by code that keeps these rules. Nothing checks older data when it's loaded.
 
 **Space**
 - Each project and department is charged exactly the sizes of its stored parts plus its open reservations, after every change. Those never add up to more than its saved limit, in whatever order the changes come.
-- Applying the limits file saves its policy and its departments' limits, and no request changes those. It gives a project the file's number if that differs from the one that was last applied, and otherwise leaves its limit alone. A project that it leaves out keeps nothing that its manager set. Neither a project's request nor expiry changes any limit.
+- Applying the limits file saves its policy and its departments' limits, and no request changes those. A project's limit becomes its number in the file if that number has changed since the last successful start, and otherwise stays as it is. A project that's left out of the file loses any limit that its manager set.
+- Neither a project's request nor expiry changes any limit.
 - The file is applied only after the checks that can refuse it have passed. Reading it, which limits are refused, and that it's applied after the port is opened and before any request, are only tested.
 - ANNOUNCE is refused only if the project has no such open upload, has as many parts as the policy allows, or the part doesn't fit. A refusal for space names a limit that the part doesn't fit, with that limit's owner and figures, less the reservation that it would have replaced. Which of two such limits it names is only tested.
 - An accepted announcement fitted both limits and holds the size that was asked for. It never removes a stored version.
 
 **Completing and freeing**
-- COMPLETE is accepted exactly when the upload is the project's and open, each version is stored and named once, and the project has no object of that name, or else when it repeats the completion that made one of the project's objects. A refusal or a repeat changes nothing.
-- It records just the named versions, in order, and replies with the sum of their sizes. It leaves those untouched and frees all of the upload's others.
+- COMPLETE is accepted when the upload is the project's and open, each version is stored and named once, and the project has no object of that name. Repeating the completion that made one of the project's objects is accepted too. Any other is refused, and a refusal or a repeat changes nothing.
+- The new object is just the named versions, untouched and in order, and the reply is the sum of their sizes. All of the upload's other versions are freed.
 - Storing a version leaves it as its part's only stored one, so a replaced one can't be named. It touches no other part.
-- DROP, ABORT and DELETE free no stored version but the one, the upload's or the object's that they name, and OPEN frees none. Of these and COMPLETE, only a DELETE of its name removes an object. That expiry takes only uploads whose time has run out is only tested.
+- DROP, ABORT and DELETE free no stored version beyond what they name, and OPEN frees none. Of these and COMPLETE, only DELETE removes an object, and only the one that it names. That expiry takes only uploads whose time has run out is only tested.
 - DROP, ABORT, CANCEL, DELETE and expiry each ask the store to save them even on a full disk. That it then does is only tested, for small uploads.
 
 **Downloading**
 - An object's record and its parts don't change until it's deleted, and a stored version doesn't change until it's freed.
-- A version is recorded as stored only once its own file has been written, with syncs that succeeded, and the file's sync comes after the loop that fills it. That the file holds the bytes that were sent is only tested.
+- A version counts as stored only once its own file has been written and then synced to the disk.
 - A range is just the object's bytes from its offset, up to its length if it has one. It's refused exactly when the offset is beyond the object's size. A range and the one that follows it are the same bytes as one range that covers both.
-- GET looks up the files of just the named versions, in the order that they were named, and reads none that has no byte in the range. If it finishes, it has sent just the range's bytes from each file, once and in order, as they were read. Parsing the range, that a GET without one asks for all of the object, and the size in the reply's first line are only tested.
-- The last bytes that a download takes from a part under 2^60 bytes are sent only if that part was read from start to end, and had the SHA-256 hash that's recorded for that version. That this is the hash of the bytes that SEND was given, that a sound object isn't taken for a damaged one, and what's logged are only tested.
+- A GET that finishes has sent the range's bytes from each of the object's parts, once and in the order that COMPLETE named them. It reads no part that has no byte in the range.
+- A download's last bytes from a part are sent only after the whole part has been read and has matched its recorded SHA-256 hash. Its earlier bytes are sent before that check. This is proved for parts under 2^60 bytes.
+- So "a download that reaches its promised size is what I stored" is only partly proved. It's only tested that the n in `OK n` is right, that nothing else is sent among the bytes or after a failure, and that the recorded hash is of the bytes that SEND was given.
+- It's also only tested that a GET with no range asks for the whole object, and that a sound object isn't taken for a damaged one.
 
 **Keeping projects apart**
 - A connection's changes, listings and downloads are made as the project whose token it gave. Checking the token is left to the server library, and is tested.
-- No project's request, including one that's added later, adds, edits or removes another project's upload, part or object. Only expiry and applying the limits file act for no one project or manager.
-- The server only starts serving after a check that fails unless every upload and object belongs to a listed project. That it's given the saved data and the file's limits, that it refuses no other start, and that each token's project or department is listed are only tested.
+- No project's request, including one that's added later, adds, edits or removes another project's upload, part or object. That rule doesn't cover the server's own work: expiry, applying the limits file and removing freed files.
+- Before it serves anyone, the server passes a check that every upload and object belongs to a listed project. It's only tested that this check is given the saved data and the limits file, that it refuses no good start, and that each token's project or department is listed.
 - A request to list, send to, change or complete another project's upload gets `no_upload`, just as for one that doesn't exist. GET or DELETE of a name that only another project has gets `no_object`.
-- USAGE, and the object and files that GET looks up, depend on other projects only through the department's totals. UPLOADS, PARTS and LIST find only the project's own rows, and only its own uploads count toward `too_many_uploads`.
+- USAGE, and the object and files that GET looks up, depend on other projects only through the department's totals. UPLOADS, PARTS and LIST list only what's the project's own, and only its own uploads count toward `too_many_uploads`.
 - That no reply's text depends on other projects in any further way is only tested. Nothing is proved about timing, `busy` or `server_full`, which do depend on what others are doing.
 
 **Managers**
 - A manager's changes and listings are made as the department whose token it gave.
-- No manager's request, including one that's added later, changes an object or its parts, another department's uploads or limits, or its own department's limit. Nor does it add or remove a project, or change which number the next start compares the file with.
+- No manager's request, including one that's added later, changes an object or its parts, another department's uploads or limits, or its own department's limit. Nor does it add or remove a project, or affect whether the next start sees a number in the limits file as changed.
 - CANCEL is accepted exactly when the project is listed under the manager's department and the id is one of its open uploads. It frees that upload and all of its parts, and no others, and changes no limit. What it logs, and how a SEND then ends, are only tested.
 - SETLIMITS is accepted exactly when each project is listed under the manager's department and fits its new limit. It sets just those limits, and touches no upload or part. That a refused one changes nothing rests on the store's discarding it, and is tested, as is which refusal is given.
-- PROJECTS finds only the department's listed projects, and HELD only open uploads of one of its projects. A manager's request never calls the lookups behind UPLOADS, PARTS, LIST or GET. The listings' order, pages and figures, that no reply has a name or contents in it, and which requests are `forbidden`, are only tested.
+- PROJECTS finds only the department's listed projects, and HELD only open uploads of one of its projects. The listings' order, pages and figures are only tested.
+- A manager's request never uses the lookups behind UPLOADS, PARTS, LIST or GET. That it learns no upload's or object's name or contents in another way is only tested, as is which requests are `forbidden`.
 
 **Connections**
-- A connection's requests are carried out only after it has been given one of its project's or manager's places. Neither ever holds more places than the limit, or is refused one unless it holds that many. That the limit is the policy's, and that a connection keeps its place until it ends and then gives it back, are only tested.
+- A connection is counted against its project or manager before any of its requests is carried out. That count never goes over the limit, and a connection is refused for it only when it's at the limit. It's only tested that the limit is the policy's `max_connections`, and that a connection stops being counted just when it ends.
 
 ## What's checked as it runs
 A change that breaks one of these isn't saved.
@@ -213,7 +220,7 @@ A change that breaks one of these isn't saved.
 - The charges match the parts, and objects and stored versions don't change. These are proved too.
 
 ## What's only tested
-Everything else, including that the files hold the bytes that were sent and are removed just when they're freed, that other valid requests are accepted and none panics, parsing, the wording of replies, expiry, and that confirmed writes survive crashes and power failures.
+Everything else, including that freed files are removed, that other valid requests are accepted and none panics, expiry, what's logged, and that confirmed writes survive crashes and power failures.
 
 src/whole_server.tests compares every reply of the real server with a plain model, in which a project knows only its own data and its department's totals. Three projects and their two managers send requests about their own and each other's uploads and limits, mixed with unfinished SENDs, expiry, and restarts with other limits and policies. src/ranges.tests cuts drawn objects into ranges, src/damage.tests damages their files, src/connecting.tests ends connections in each way, src/restarting.tests starts on drawn data with tight limits or with projects left out, and src/overruling.tests follows a manager's limits through crashes and failed starts.
 

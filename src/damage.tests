@@ -1,17 +1,10 @@
 // Downloading objects whose files have been damaged.
 import random
-import server/scenarios { checkpoint, close, main_host, write_bytes, write_bytes_until, write_file }
+import server/scenarios { checkpoint, close, write_bytes, write_bytes_until, write_file }
 import ./bodies { chunk_size }
-import ./scenes { ask, charges, limits_of_d, log_in, send, store_object, with_server }
+import ./scenes { ask, charges, file_of, limits_of_d, log_in, send, store_object, with_server }
 
 with scenarios
-
-// Returns the path of the part's file that has these contents.
-fn file_of(contents: Str) -> Text {
-  main_host().edit_disk(disk => {
-    disk.files.keys().filter(path => path.contains("parts/") and disk.files[path] == contents)[0]
-  })
-}
 
 // The download has to end short of its size, and the log has to say which file is to blame.
 fn expect_damage(wanted: Str, size: Int, file: Str, project: Str = "d/a") {

@@ -2,7 +2,7 @@
 import codec
 import json
 import sha256
-import server/scenarios { checkpoint, close, start, write_bytes, write_file }
+import server/scenarios { checkpoint, close, main_host, start, write_bytes, write_file }
 import ./limits { Limits }
 import ./main
 
@@ -122,4 +122,11 @@ pub fn store_object(connection: Str, name: Str, parts: [Text]) {
   id = open(connection, name)
   chosen = List.filled_by(parts.size, i => put(connection, id, i + 1, parts[i]))
   expect ask(connection, "COMPLETE {id} {chosen.join(" ")}") == "OK {parts.join("").size}"
+}
+
+// Returns the path of the part's file that has these contents.
+pub fn file_of(contents: Str) -> Text {
+  main_host().edit_disk(disk => {
+    disk.files.keys().filter(path => path.contains("parts/") and disk.files[path] == contents)[0]
+  })
 }

@@ -1,6 +1,10 @@
 // Completing an upload whose parts' files have been lost, or have changed size.
-import server/scenarios { checkpoint, remove_file, send_sigterm, start, write_file }
-import ./scenes { ask, charges, file_of, limits_of_d, log_in, open, put, with_server }
+import sim
+import tasks
+import server/scenarios {
+  checkpoint, main_host, remove_file, send_sigterm, start, stored_rows, wait, write_file,
+}
+import ./scenes { ask, charges, file_of, limits_of_d, log_in, open, put, send, with_server }
 
 with scenarios
 
@@ -43,5 +47,74 @@ test "a completion is refused for the first damaged part, after any other refusa
 
     remove_file(file_of("bb"))
     expect ask("a", "COMPLETE {id} 2:2") == "OK 2"
+  })
+}
+
+type Fate = kept | altered | removed | shortened | lengthened | made_a_folder
+
+fn part_files() -> Set<Text> {
+  main_host().edit_disk(disk => Set.of(disk.files.keys().filter(path => path.contains("parts/"))))
+}
+
+// Stores a part, and then does this to its file. Returns whether that's still there, at its size.
+fn put_with_fate(id: Str, number: Int, size: Int, fate: Fate) -> Bool {
+  earlier = part_files()
+  _ = put("a", id, number, "x".repeat(size))
+  file = part_files().difference(earlier).keys()[0]
+  match fate {
+    :kept => {}
+    :altered => write_file(file, "y".repeat(size))
+    :removed => remove_file(file)
+    :shortened => write_file(file, "x".repeat(size / 2))
+    :lengthened => write_file(file, "x".repeat(size + 1))
+    :made_a_folder => {
+      remove_file(file)
+      write_file("{file}/inside", "")
+    }
+  }
+
+  fate is :kept | :altered or (fate is :shortened and size == 0)
+}
+
+test "a completion is confirmed just if each file that it names is there, at its size" {
+  size = each(0, 4096)  // A folder may have either size.
+  with_server(() => {
+    log_in("a", "arts/film")
+    id = open("a")
+    _ = put_with_fate(id, 1, 5, :removed)  // which isn't named
+    _ = put_with_fate(id, 2, 5, :kept)
+    is_sound = put_with_fate(id, 3, size, each(Fate.all))
+
+    before = stored_rows()
+    reply = ask("a", "COMPLETE {id} {each("2:2 3:3", "3:3 2:2")}")
+    expect reply == if is_sound { "OK {5 + size}" } else { "ERR damaged_part 3:3" }
+    expect is_sound or stored_rows() == before
+  })
+}
+
+test "a version that's freed while a completion checks it isn't called damaged" {
+  with_server(() => {
+    for name in ["a", "b"] { log_in(name) }
+    id = open("a")
+    for number in 1..=3 { _ = put("a", id, number, "data") }
+    expect ask("b", "ANNOUNCE {id} 3 1") == "OK 3:4"
+    (rival, refusal) = each(
+      ("DROP {id} 3:3\n", "ERR replaced_part 3:3 by 3:4"),
+      ("SEND {id} 3:4 1\nx", "ERR replaced_part 3:3 by 3:4"),
+      ("COMPLETE {id} 1:1\n", "ERR no_upload"),
+      ("ABORT {id}\n", "ERR no_upload"),
+    )
+
+    (reply, _) = simulate(
+      only: [],
+      () => tasks.all(
+        () => {
+          wait(1ms * Sim.below(30))
+          ask("a", "COMPLETE {id} 1:1 2:2 3:3")
+        },
+        () => send("b", rival),
+      ),
+    )
+    expect reply == "OK 12" or reply == refusal
   })
 }

@@ -29,12 +29,22 @@ pub type Project {
   uploads: Map<Text, Upload> = Map(),
   objects: Map<Text, Object> = Map(),
   parts: List<Part> = [],
+  damaged: Set<Text> = Set(),  // the contents whose files are missing, or of another size
 }
 
 pub fn Project.new(name: Str) -> Project { Project { name } }
 pub fn Project.department(self) -> Str { @name.cut('/').0 }
 pub fn Project.short_name(self) -> Str { @name.trim_prefix("{@department()}/") }
-pub fn Project.stored_contents(self) -> List<Text> { @parts.filter_map(part => part.bytes) }
+
+pub fn Project.stored_contents(self) -> List<Text> {
+  @parts.filter_map(part => part.bytes).filter(contents => not @damaged.has(contents))
+}
+
+// If this is a version in an open upload, and has a file to damage, returns what that holds.
+pub fn Project.damage(edit self, id: Str, named: Str) -> Text? {
+  contents = try @parts[@find_part(id, named) catch _ { return none }].bytes
+  if contents != "" and @damaged.add(contents) { contents } else { none }
+}
 
 pub fn Project.usage(self) -> Usage {
   Usage { limit: @limit, stored: stored_in(@parts), reserved: reserved_in(@parts) }
@@ -200,6 +210,12 @@ fn Project.complete(edit self, id: Str, words: [Str]) -> Text {
   }
 
   if @objects.has(name) { refuse("name_taken") }
+  for named in words {
+    if @parts[@find_part(id, named)].bytes is some(bytes) and @damaged.has(bytes) {
+      refuse("damaged_part {named}")
+    }
+  }
+
   @objects[name] = Object { id, chosen, contents }
   @parts.retain(part => part.id != id or words.has(part.named()))
   @uploads.retain((other, _) => other != id)

@@ -1,16 +1,16 @@
 // Compares the real main's every reply with plain_project.tests and plain_manager.tests. Three
-// projects and their two managers send any request about anyone's upload, while the clock moves and
-// the server restarts with other limits.
+// projects and their two managers send any request about anyone's upload, while the clock moves,
+// files are damaged and the server restarts with other limits.
 import json
 import random
 import server/scenarios {
-  checkpoint, close, count_files_containing, kill, move_clock, power_loss, start, wait, write_bytes,
-  write_file,
+  checkpoint, close, count_files_containing, kill, move_clock, power_loss, remove_file, start, wait,
+  write_bytes, write_file,
 }
 import ./limits { Limits, Policy }
 import ./plain_manager
 import ./plain_project { Project, Refused, Surroundings, Try, Usage }
-import ./scenes { ask, limits_file, log_in, token_for, with_server }
+import ./scenes { ask, file_of, limits_file, log_in, token_for, with_server }
 
 with scenarios
 
@@ -254,6 +254,19 @@ fn Run.act_on_an_upload(edit self) {
   }
 }
 
+fn Run.damage_a_file(edit self) {
+  upload = @opened[@recent(@opened.size)]
+  named = @pick_version(upload).0
+  contents = @projects[upload.owner].damage(upload.id, named) else return
+  match @rng.below(3) {
+    0 => remove_file(file_of(contents))
+    1 => write_file(file_of(contents), "?".repeat(@rng.below(contents.size)))
+    else => write_file(file_of(contents), "?".repeat(contents.size + 1))
+  }
+
+  if @rng.below(2) == 0 { _ = @ask_both(upload.owner, "COMPLETE {upload.id} {named}") }
+}
+
 // Mostly the right manager asks, and names the right project.
 fn Run.act_as_a_manager(edit self) {
   Opened { id, owner, .. } = @opened[@recent(@opened.size)]
@@ -281,7 +294,7 @@ fn Run.draw_pair(edit self, named: Int) -> Text {
 fn Run.take_step(edit self) {
   caller = @rng.below(3)
   name = ["left", "right"][@rng.below(2)]  // Every project uses the same names.
-  match if @opened.is_empty() { 0 } else { @rng.below(55) } {
+  match if @opened.is_empty() { 0 } else { @rng.below(58) } {
     0..=3 => if @ask_both(caller, "OPEN {name}").strip_prefix("OK ") is some(id) {
       expect @opened.all(earlier => earlier.id != id)
       @opened.push(Opened { id, owner: caller })
@@ -296,6 +309,7 @@ fn Run.take_step(edit self) {
     10..=13 if not @unfinished.is_empty() =>
       @finish_send(@unfinished.remove(@rng.below(@unfinished.size)))
     50..=54 => @act_as_a_manager()
+    55..=57 => @damage_a_file()
     else => @act_on_an_upload()
   }
 

@@ -17,6 +17,7 @@
 11. A manager sees and changes only its own department. It never learns the name or contents of an upload or an object, and never changes or removes an object.
 12. A project's limit changes only by its manager's accepted SETLIMITS, or by a successful start whose file changes that project's entry.
 13. Ranges that follow one another and cover an object add up to its whole download, with no byte missed or repeated.
+14. A new completion is confirmed only if each named version's file was there at its stored size, and a sound version is never called damaged.
 
 ## Other rules
 - Projects' limits may add up to more than their department's. Both limits are enforced.
@@ -46,4 +47,5 @@
 - A connection that's silent for 60 seconds is closed, and a shutdown gives transfers under 10 seconds to finish.
 - A connection counts for its project or manager until the server sees it end. That can take a minute if the caller vanishes without closing it, or hangs up on a waiting SEND after sending all of its bytes or 64 KiB of them. If it hangs up on a range, it can take as long as reading the part that's being checked.
 - A range is checked by reading the whole of each part that it takes a byte from, and no other part. So damage anywhere in those parts cuts it short, and damage elsewhere doesn't.
-- Only a download looks for damage. A damaged object stays listed and charged, can be deleted, and downloads again once its file is put right.
+- Only COMPLETE and a download look for damage, so the server starts with files missing, and PARTS still calls such a version `stored`. A COMPLETE that can't look at a file, as on a failing disk, gets `failed`.
+- A damaged object stays listed and charged, can be deleted, and downloads again once its file is put right.

@@ -156,12 +156,15 @@ A manager names a project without its department, and may send only these:
 | `missing_part n:v` | That version isn't held, or for COMPLETE, hasn't arrived. |
 | `replaced_part n:v by n:w` | That version isn't held, and a later one is. |
 | `repeated_part n:v`, `name_taken` | A COMPLETE names a version twice, or an object already has its name. |
+| `damaged_part n:v` | A COMPLETE that's otherwise good names a version whose file is missing or isn't of its stored size, and this is the first such. Announce and send that part again. |
 | `already_stored n:v`, `wrong_size announced=…`, `taken_over n:v` | A SEND isn't needed, doesn't match its announcement, or was followed by another of the same version. |
 | `login_first`, `bad_token`, `bad_request` | The line isn't acceptable. The connection is then closed. |
 | `forbidden` | A project sent a manager's request, or a manager sent a project's. The connection is then closed. |
 | `busy`, `server_full`, `failed` | The server is overloaded, is out of disk or memory, or couldn't save. The connection is then closed. |
 
 After `failed` or no reply, a request may or may not have taken effect. ANNOUNCE, SEND and COMPLETE are safe to repeat.
+
+COMPLETE looks for each named version's file, and logs the project and the file if it gives `damaged_part`. It reads none of their bytes, so only a download finds bytes that have changed. Repeating a completion that succeeded looks at no file.
 
 A download, whole or of a range, is known to be good only if it reaches its promised size, so discard one that ends short, or [resume it](#resuming-a-download) with care. The server checks each part against its SHA-256 hash as it sends from it. If the object is deleted meanwhile, or a file is damaged or can't be read, it resets the connection before that size, and logs the project, the reason and any file that's to blame.
 

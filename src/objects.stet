@@ -41,13 +41,28 @@ pub fn State.complete(edit self, project: ProjectId, id: UploadId, chosen: [Part
   claim if (old self).is_consistent() { @is_consistent() }
   claim if succeeds and (old self).is_consistent() { @differs_only_for(project, old self) }
 
+  size = @check_completion(project, id, chosen)
   upload = @own_upload(project, id)
-  size = @check_chosen(id, chosen)
-  if @objects.find(it => it.name, (project, upload.name)) is not none { fail Refusal.name_taken }
-
   @remove_unchosen(id, chosen)
   @uploads.remove(id)
   @objects.insert(id, Object { project, name: upload.name, size, parts: copy chosen })
+  size
+}
+
+// Fails as `complete` would, or else returns the size that the object would have.
+pub fn State.check_completion(
+  self,
+  project: ProjectId,
+  id: UploadId,
+  chosen: [PartVersion],
+) -> Int {
+  claim succeeds == @can_complete(project, id, chosen)
+  claim if succeeds { result == @total_size(id, chosen) }
+  claim if not @has_open(project, id) { fails :no_upload }
+
+  upload = @own_upload(project, id)
+  size = @check_chosen(id, chosen)
+  if @objects.find(it => it.name, (project, upload.name)) is not none { fail Refusal.name_taken }
   size
 }
 

@@ -41,6 +41,11 @@ pub fn PartFiles.write<E>(self, id: FileId, fill: fn(io.File) fails E) {
   io.sync_parent(path)
 }
 
+// Returns whether the file is there, at its stored size. It fails if it can't tell.
+pub fn PartFiles.is_in_place(self, file: StoredFile) -> Bool {
+  io.stat(@path(file.id)) is some(found) and found.kind is :file and found.size == file.size
+}
+
 // The file is open only during the call, so a slow reader can't keep a deleted one on the disk.
 pub fn PartFiles.read(self, id: FileId, at: Int, size: Int) -> List<u8> {
   claim if succeeds {

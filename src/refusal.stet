@@ -16,6 +16,7 @@ pub type Refusal =
   | missing_part(PartVersion)
   | replaced_part(named: PartVersion, later: PartVersion)
   | repeated_part(PartVersion)
+  | damaged_part(PartVersion)
   | already_stored(PartVersion)
   | wrong_size(announced: ByteCount)
   | taken_over(PartVersion)
@@ -40,6 +41,7 @@ pub Refusal is Shown {
       :missing_part(named) => "missing_part {named}"
       :replaced_part(named, later) => "replaced_part {named} by {later}"
       :repeated_part(named) => "repeated_part {named}"
+      :damaged_part(named) => "damaged_part {named}"
       :already_stored(named) => "already_stored {named}"
       :wrong_size(announced) => "wrong_size announced={announced}"
       :taken_over(named) => "taken_over {named}"

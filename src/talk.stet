@@ -7,6 +7,7 @@ import server/auth_throttle
 import server/config
 import server/listener { Connection }
 import ./bodies
+import ./completions
 import ./limits { Limits }
 import ./managing
 import ./names { Caller, Name, ProjectId }
@@ -124,8 +125,10 @@ fn respond_to_project(
       wait_for_memory(edit connection, requests.answer_size(database.state(), project, query))
       requests.answer(database.state(), project, query)
     }
-    :command(command) =>
+    :command(command) => {
+      if command is :complete(id, chosen) { completions.check_files(files, project, id, chosen) }
       state.change_for(project, (draft, tx, own) => requests.run(edit draft, edit tx, own, command))
+    }
     :send(send) => return bodies.receive_part(edit connection, files, project, send)
     :get(name, range) => return bodies.send_object(edit connection, files, project, name, range)
   }

@@ -6,6 +6,7 @@ import hashlib
 import json
 import os
 import resource
+import shutil
 import socket
 import subprocess
 import time
@@ -16,7 +17,13 @@ MIB = 1 << 20
 PORT = int(os.environ["PORT"])
 LIMITS = {"departments": {"lab": {"limit": 600 * MIB, "projects": {"a": 512 * MIB, "b": 512 * MIB}}}}
 TOKENS = {project: os.urandom(16).hex() for project in ["lab/a", "lab/b"]}
-ALL_TOKENS = {**TOKENS, "lab": os.urandom(16).hex()}  # with the manager's
+FILLERS = [f"lab/filler{index}" for index in range(20)]  # the projects that fill memory
+ALL_TOKENS = {**TOKENS, **{caller: os.urandom(16).hex() for caller in ["lab", *FILLERS]}}
+
+
+def ample_limits(projects):
+    numbers = {project.split("/")[1]: 1 << 40 for project in projects}
+    return {"departments": {"lab": {"limit": 1 << 40, "projects": numbers}}}
 
 
 def expect(actual, expected):
@@ -56,6 +63,9 @@ class Client:
     def lines(self, request):
         return [self.read_line() for _ in range(int(self.ok(request)))]
 
+    def charges(self):
+        return self.lines("USAGE")[0].split(" ", 3)[3]
+
     def put(self, upload, number, chunks):
         size = sum(map(len, chunks))
         named = self.ok(f"ANNOUNCE {upload} {number} {size}")
@@ -81,7 +91,8 @@ def running_server(max_files=None, memory=256 * MIB, data="data", limits=LIMITS,
     with open("limits.json", "w") as file:
         json.dump({**limits, "policy": policy}, file)
 
-    tokens = ",".join(f"{caller}:{token}" for caller, token in ALL_TOKENS.items())
+    listed = ["lab"] + [f"lab/{name}" for name in limits["departments"]["lab"]["projects"]]
+    tokens = ",".join(f"{name}:{token}" for name, token in ALL_TOKENS.items() if name in listed)
     server = subprocess.Popen(
         [os.environ["PROGRAM"], "--listen", f"127.0.0.1:{PORT}", "--limits", "limits.json"],
         env={**os.environ, "TOKENS": tokens, "DATA": data, "STET_MEMORY": str(memory)},
@@ -100,6 +111,37 @@ def running_server(max_files=None, memory=256 * MIB, data="data", limits=LIMITS,
 def in_parallel(count, work):
     with ThreadPoolExecutor(count) as pool:
         return list(pool.map(work, range(count)))
+
+
+def upload_the_most_parts(project, name, contents=lambda number: b"x"):
+    """Returns the upload's id, and the words that name its parts."""
+
+    def send_share(share):
+        sender = Client(project)
+        numbers = range(share * 100 + 1, share * 100 + 101)
+        return [sender.put(upload, number, [contents(number)]) for number in numbers]
+
+    upload = Client(project).ok(f"OPEN {name}")
+    return upload, " ".join(sum(in_parallel(100, send_share), []))
+
+
+def fill_memory():
+    def fill(index):
+        client = Client(FILLERS[index % len(FILLERS)])
+        while (reply := client.ask(f"OPEN {'n' * 1024}")).startswith("OK"):
+            pass
+        return reply
+
+    expect(set(in_parallel(3 * len(FILLERS), fill)), {"ERR server_full"})
+
+
+def begin_with_memory_mostly_full():
+    """Starts the data afresh. There's room to store some more, and it's then quick to fill."""
+    if not os.path.exists("filled"):
+        with running_server(limits=ample_limits(FILLERS), memory=216 * MIB, data="filled"):
+            fill_memory()
+    shutil.rmtree("data", ignore_errors=True)
+    shutil.copytree("filled", "data")
 
 
 def expect_files(count):

@@ -2,17 +2,9 @@
 """Checks what one project can still do while another takes all the memory that it can."""
 import time
 
-from harness import MIB, TOKENS, Client, expect, in_parallel, run_checks, running_server
-
-
-def upload_the_most_parts(project, name):
-    def send_share(share):
-        sender = Client(project)
-        numbers = range(share * 100 + 1, share * 100 + 101)
-        return [sender.put(upload, number, [bytes(100)]) for number in numbers]
-
-    upload = Client(project).ok(f"OPEN {name}")
-    return upload, " ".join(sum(in_parallel(100, send_share), []))
+from harness import (
+    MIB, TOKENS, Client, expect, in_parallel, run_checks, running_server, upload_the_most_parts,
+)
 
 
 def announce_the_most_parts(project):
@@ -42,7 +34,7 @@ def large_replies_that_one_project_does_not_read():
         # Each project has an object and an open upload with the most parts.
         uploads = {}
         for project in TOKENS:
-            upload, chosen = upload_the_most_parts(project, "large")
+            upload, chosen = upload_the_most_parts(project, "large", lambda _: bytes(100))
             Client(project).ok(f"COMPLETE {upload} {chosen}")
             uploads[project] = announce_the_most_parts(project)
         fill_both_listings()

@@ -1,0 +1,32 @@
+#!/usr/bin/env -S python3 -B
+"""Frees space on the built server, while other projects keep its memory full."""
+from harness import (
+    FILLERS, TOKENS, Client, ample_limits, begin_with_memory_mostly_full, expect, expect_no_files,
+    fill_memory, in_parallel, run_checks, running_server,
+)
+
+LIMITS = ample_limits([*TOKENS, *FILLERS])
+
+
+def small_deletes_that_come_together():
+    def store_share(share):
+        client = Client()
+        for name in names[share::100]:
+            upload = client.ok(f"OPEN {name}")
+            client.ok(f"COMPLETE {upload} {client.put(upload, 1, [b'x'])}")
+
+    def delete_share(share):
+        return [Client().ask(f"DELETE {name}") for name in names[share::100]]
+
+    names = [f"small{index}" for index in range(1000)]
+    begin_with_memory_mostly_full()
+    with running_server(limits=LIMITS):
+        in_parallel(100, store_share)
+        fill_memory()
+        expect(set(sum(in_parallel(100, delete_share), [])), {"OK"})
+        expect(Client().lines("LIST"), [])
+        expect(Client().charges(), "stored=0 reserved=0")
+        expect_no_files()
+
+
+run_checks(small_deletes_that_come_together)

@@ -2,9 +2,11 @@
 import sim
 import tasks
 import server/scenarios {
-  checkpoint, main_host, remove_file, send_sigterm, start, stored_rows, wait, write_file,
+  checkpoint, remove_file, send_sigterm, start, stored_rows, wait, write_file,
 }
-import ./scenes { ask, charges, file_of, limits_of_d, log_in, open, put, send, with_server }
+import ./scenes {
+  ask, charges, file_of, limits_of_d, log_in, open, part_files, put, send, with_server,
+}
 
 with scenarios
 
@@ -51,10 +53,6 @@ test "a completion is refused for the first damaged part, after any other refusa
 }
 
 type Fate = kept | altered | removed | shortened | lengthened | made_a_folder
-
-fn part_files() -> Set<Text> {
-  main_host().edit_disk(disk => Set.of(disk.files.keys().filter(path => path.contains("parts/"))))
-}
 
 // Stores a part, and then does this to its file. Returns whether that's still there, at its size.
 fn put_with_fate(id: Str, number: Int, size: Int, fate: Fate) -> Bool {

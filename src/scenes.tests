@@ -130,3 +130,8 @@ pub fn file_of(contents: Str) -> Text {
     disk.files.keys().filter(path => path.contains("parts/") and disk.files[path] == contents)[0]
   })
 }
+
+// Returns the paths of all the parts' files.
+pub fn part_files() -> Set<Text> {
+  main_host().edit_disk(disk => Set.of(disk.files.keys().filter(path => path.contains("parts/"))))
+}

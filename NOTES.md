@@ -42,7 +42,7 @@
 - A new policy removes nothing that's over its counts, and its time to expiry applies from each upload's next renewal.
 - An upload's id sorts after those of the project's other open uploads, and says nothing of other projects' requests.
 - A reservation holds quota and not disk, so the operator has to keep the departments' limits within the disk's size.
-- Freed space can be reserved again at once. Its files are removed moments later. While 32 or more batches of a project's files are waiting for that, its SENDs wait too, and get `busy` after a minute.
+- Freed space can be reserved again at once. Its files are removed moments later. While 32 or more batches of a project's files are waiting for that, its SENDs wait too, and get `busy` after a minute. Batches beyond a project's first 100 stop counting if they're still stuck once those have gone. Freeing never waits for files to be removed.
 - While memory is short, a long listing waits for some, and gets `busy` after 30 seconds. A caller that then stops reading one is cut off within seconds.
 - A connection that's silent for 60 seconds is closed, and a shutdown gives transfers under 10 seconds to finish.
 - A connection counts for its project or manager until the server sees it end. That can take a minute if the caller vanishes without closing it, or hangs up on a waiting SEND after sending all of its bytes or 64 KiB of them. If it hangs up on a range, it can take as long as reading the part that's being checked.

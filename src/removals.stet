@@ -4,6 +4,9 @@ part of state
 const files_per_job = 100
 const max_waiting_jobs = 32  // for each project, before its new files have to wait
 
+// While memory is short, the queue fails a change that adds a job for an owner who has this many.
+const jobs_per_owner = 100
+
 data Removal { files: List<Text> }
 
 Removal is Json { is_saved = true }
@@ -27,10 +30,19 @@ fn queue_removals(before: State, after: State, edit tx: Tx) {
   })
 
   for project, files in unused {
+    var lane = 0
     for batch in files.chunks(files_per_job) {
-      Removals {}.add(edit tx, "{project}", Removal { files: copy batch })
+      while Removals {}.count_for(tx, lane_owner(project, lane)) >= jobs_per_owner { lane += 1 }
+      Removals {}.add(edit tx, lane_owner(project, lane), Removal { files: copy batch })
     }
   }
+}
+
+// Freeing mustn't be refused, so a project's jobs overflow into further lanes, each with an owner
+// of its own. Owners take turns, so a lane empties no later than those before it, unless it's
+// stuck.
+fn lane_owner(project: ProjectId, lane: Int) -> Text {
+  if lane == 0 { "{project}" } else { "{project} {lane}" }
 }
 
 pub data RemovalsBehind {}
@@ -38,7 +50,15 @@ pub data RemovalsBehind {}
 // Freed space can be reserved again at once. So a project mustn't make new files while many of its
 // old ones are still there, or it could fill the disk.
 pub fn check_removals(tx: Tx, project: ProjectId) {
-  if Removals {}.count_for(tx, "{project}") >= max_waiting_jobs { fail RemovalsBehind {} }
+  var waiting = 0, lane = 0
+  while waiting < max_waiting_jobs {
+    count = Removals {}.count_for(tx, lane_owner(project, lane))
+    if count == 0 { return }
+    waiting += count
+    lane += 1
+  }
+
+  fail RemovalsBehind {}
 }
 
 // Works through the queue until the server stops.

@@ -18,6 +18,7 @@
 12. A project's limit changes only by its manager's accepted SETLIMITS, or by a successful start whose file changes that project's entry.
 13. Ranges that follow one another and cover an object add up to its whole download, with no byte missed or repeated.
 14. A new completion is confirmed only if each named version's file was there at its stored size, and a sound version is never called damaged.
+15. Full memory never keeps me from freeing space, and never delays an expiry, given the least memory that README.md asks for.
 
 ## Other rules
 - Projects' limits may add up to more than their department's. Both limits are enforced.
@@ -38,7 +39,7 @@
 - A part may be empty. A completion names at least one, and their numbers may be in any order and have gaps.
 - Sizes and limits go up to 2^60 bytes.
 - An upload's time to expiry starts again at each accepted ANNOUNCE or SEND, and each tenth of that time while bytes are arriving. It keeps running while the server is down.
-- Uploads whose time has run out are discarded before the limits are compared, even in a start that's then refused. A refused start changes nothing else, so their files stay until the server next runs. One that can't be discarded, as on a full disk, is logged and still counts.
+- Uploads whose time has run out are discarded before the limits are compared, even in a start that's then refused. A refused start changes nothing else, so their files stay until the server next runs. One that can't be discarded, as on a full disk, is logged and still counts. A running server tries it again every 10 seconds.
 - A new policy removes nothing that's over its counts, and its time to expiry applies from each upload's next renewal.
 - An upload's id sorts after those of the project's other open uploads, and says nothing of other projects' requests.
 - A reservation holds quota and not disk, so the operator has to keep the departments' limits within the disk's size.

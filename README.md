@@ -111,6 +111,8 @@ The server uses the machine's memory, or as many bytes as `STET_MEMORY` says. Pr
 
 Add those up for all of the projects, with the last row for each manager too, and add a third more. That's 360 MB for each project under the default policy. The rows were measured at their largest, when each part is an object of its own and each name has 1,024 bytes. With names of 32 bytes, an upload took 0.8 KB and such an object 0.5 KB.
 
+Give it at least 256 MiB. DROP, ABORT, CANCEL, DELETE and expiry then work while memory is full, at every size, so that's how to get some back.
+
 ### If the disk fills
 SETLIMITS and requests that add data get `server_full`. DROP, ABORT, CANCEL, DELETE and expiry still work, by using the store's reserve of about 1.3 MB. Each is one change, which has to fit in what's left of that. Deleting an object of 10,000 parts fits, and so does freeing an upload of 12,000 versions. The largest upload, of 20,000 versions, can't be aborted or cancelled, and doesn't expire on a completely full disk. DROP its versions one at a time, until ABORT works.
 

@@ -8,8 +8,10 @@ import system
 import tasks
 import server/config
 import server/listener
+import server/mailbox
 import server/rules
 import server/saved_state
+import ./freeing { Orders }
 import ./limits { Limits }
 import ./names { Caller, UploadId }
 import ./part_files { PartFiles }
@@ -105,7 +107,11 @@ fn serve(address: net.Address, tokens: config.Tokens, space_limits: Limits, file
     connection => talk.handle_connection(edit connection, tokens, space_limits, files),
     talk.send_goodbye,
     background: () => {
-      _ = tasks.all(state.expire_uploads, () => state.remove_unused_files(files))
+      _ = tasks.all(
+        () => freeing.serve(space_limits),
+        state.expire_uploads,
+        () => state.remove_unused_files(files),
+      )
     },
   )
   if not has_listened { tasks.quit(1) }
@@ -123,10 +129,10 @@ fn main() {
   data: Path = settings.path("DATA") else "data"
   with saved_state.Store = database.open_in(data) {
     database.upkeep().run(() => {
-      state.discard_expired_uploads()
+      _ = state.discard_expired_uploads()
       check_owners(database.state(), space_limits)
       check_limits(database.state(), space_limits)
-      with Places = Occupancy(space_limits.policy.max_connections) {
+      with Places = Occupancy(space_limits.policy.max_connections), Orders = mailbox.new() {
         serve(options.listen, tokens, space_limits, PartFiles.open(data))
       }
     })

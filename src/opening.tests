@@ -1,6 +1,6 @@
 // Opening, aborting and expiring uploads, over the wire.
-import server/scenarios { kill, move_clock, start, wait }
-import ./scenes { ask, log_in, open, put, with_server }
+import server/scenarios { checkpoint, kill, move_clock, set_disk_fault, start, wait }
+import ./scenes { ask, charges, limits_of_d, log_in, open, put, with_server }
 
 with scenarios
 
@@ -55,6 +55,41 @@ test "an abandoned upload expires" {
     wait(2m)
     log_in("c")
     expect ask("c", "UPLOADS") == "OK 0"
+  })
+}
+
+test "an upload that's renewed or completed as its time runs out is kept" {
+  with_server(limits: limits_of_d(`"expire_after_seconds": 5`), () => {
+    log_in("a", "d/a")
+    id = open("a")
+    named = put("a", id, 1, "abc")
+    (request, kept) = each(
+      ("ANNOUNCE {id} 2 1", "stored=3 reserved=1"),
+      ("COMPLETE {id} {named}", "stored=3 reserved=0"),
+    )
+
+    // The request is still being saved when the upload's time runs out.
+    wait(4500ms)
+    set_disk_fault(:slow(1s))
+    expect ask("a", request).starts_with("OK")
+    set_disk_fault(:ok)
+    wait(2s)
+    expect charges("a") == kept
+  })
+}
+
+test "an upload that couldn't be discarded is tried again, and isn't logged at every turn" {
+  with_server(limits: limits_of_d(`"expire_after_seconds": 5`), () => {
+    log_in("a", "d/a")
+    expect ask("a", "ANNOUNCE {open("a")} 1 80") == "OK 1:1"
+    since = checkpoint()
+    set_disk_fault(:full)
+    wait(24s)
+    expect 1 <= since.log_lines().count(line => line.contains("couldn't be discarded")) <= 3
+
+    set_disk_fault(:ok)
+    wait(11s)
+    expect charges("a") == "stored=0 reserved=0"
   })
 }
 

@@ -8,6 +8,7 @@ import server/config
 import server/listener { Connection }
 import ./bodies
 import ./completions
+import ./freeing
 import ./limits { Limits }
 import ./managing
 import ./names { Caller, Name, ProjectId }
@@ -44,6 +45,14 @@ pub fn handle_connection(
   // Or else it's as the manager that it logged in as.
   claim before state.change_for_manager(own, _) { read_login returned some(:manager(own)) }
   claim before managing.answer(_, _, own, _) { read_login returned some(:manager(own)) }
+
+  // The same goes for the changes that it hands over.
+  claim before freeing.ask(order) {
+    match order {
+      :project(project, _) => read_login returned some(:project(project))
+      :manager(own, _) => read_login returned some(:manager(own))
+    }
+  }
 
   // No request is carried out unless the connection was given one of its caller's places.
   claim before respond_to_project(_, _, project, _) {
@@ -125,9 +134,11 @@ fn respond_to_project(
       wait_for_memory(edit connection, requests.answer_size(database.state(), project, query))
       requests.answer(database.state(), project, query)
     }
+    :command(command) if command is :open(_) | :announce(_, _, _) =>
+      state.change_for(project, (draft, tx, own) => requests.run(edit draft, edit tx, own, command))
     :command(command) => {
       if command is :complete(id, chosen) { completions.check_files(files, project, id, chosen) }
-      state.change_for(project, (draft, tx, own) => requests.run(edit draft, edit tx, own, command))
+      freeing.ask(:project(project, command))
     }
     :send(send) => return bodies.receive_part(edit connection, files, project, send)
     :get(name, range) => return bodies.send_object(edit connection, files, project, name, range)
@@ -157,6 +168,7 @@ fn respond_to_manager(
       )
       managing.answer(database.state(), listed, department, query)
     }
+    :command(command) if command is :cancel(_, _) => freeing.ask(:manager(department, command))
     :command(command) => state.change_for_manager(
       department,
       (draft, tx, own) => managing.run(edit draft, edit tx, listed, own, command),

@@ -39,12 +39,16 @@ class Client:
         connection.settimeout(60)
         connection.connect(("127.0.0.1", PORT))
         self.stream = connection.makefile("rwb")
+        self.connection = connection
         connection.close()  # once the stream is closed too
         self.ok(f"LOGIN {ALL_TOKENS[caller]}")
 
     def write(self, data):
         self.stream.write(data)
         self.stream.flush()
+
+    def stop_sending(self):
+        self.connection.shutdown(socket.SHUT_WR)
 
     def read_line(self):
         return self.stream.readline().decode().rstrip("\n")

@@ -2,8 +2,11 @@
 """Hangs up on downloads from the built server, while it's checking a large part."""
 import os
 import time
+from contextlib import suppress
 
-from harness import MIB, TOKENS, Client, ample_limits, expect, run_checks, running_server
+from harness import (
+    MIB, TOKENS, Client, ample_limits, expect, in_parallel, run_checks, running_server,
+)
 
 LIMITS = ample_limits(TOKENS)
 BLOCK = os.urandom(MIB)
@@ -35,11 +38,13 @@ def expect_no_reading(server):
     assert bytes_read() - before < MIB, "the server is still reading"
 
 
-def abandoned_ranges_give_their_places_back():
+def storing_the_objects():
     with running_server(limits=LIMITS):
-        store("one", [[BLOCK] * 2048])
+        store("one", [[BLOCK] * 2048, [b"tail"]])
         store("small", [[b"hello "], [b"world"]])
 
+
+def abandoned_ranges_give_their_places_back():
     with running_server(limits=LIMITS) as server:
         staying, *leaving = [Client() for _ in range(128)]
         for client in leaving:
@@ -58,4 +63,36 @@ def abandoned_ranges_give_their_places_back():
         expect(clients[0].stream.read(), b"OK 3\nwor")
 
 
-run_checks(abandoned_ranges_give_their_places_back)
+def just_the_silent_downloads_of_callers_who_have_left_are_stopped():
+    def expect_reset(index):
+        (wanted, further), client = cases[index], clients[index]
+        began = time.monotonic()
+        client.write(f"GET one {wanted}\n{further}".encode())
+        client.stop_sending()
+        with suppress(ConnectionResetError):
+            client.stream.read()
+            raise AssertionError(f"GET one {wanted} wasn't reset")
+        assert 5 <= time.monotonic() - began < 15, f"GET one {wanted} wasn't reset on time"
+
+    # The silence comes after the wanted bytes, before them, both, or before another part's.
+    ranges = ["0 1", f"0 {MIB}", f"{2048 * MIB - 1} 1", f"{1024 * MIB} 9", f"{2048 * MIB - 1}"]
+    cases = [(wanted, "USAGE\n" * count) for wanted in ranges for count in [0, 1, 5000]] * 2
+    with running_server(limits=LIMITS) as server:
+        # One of these is as long in silence but stays, and the other has left but is slow to read.
+        staying, slow = Client(), Client(is_slow=True)
+        staying.write(b"GET one 1 2\nGET small\n")
+        slow.write(f"GET one 0 {8 * MIB}\n".encode())
+        slow.stop_sending()
+
+        clients = [Client() for _ in cases]
+        in_parallel(len(cases), expect_reset)
+        expect(staying.stream.read(24), b"OK 2\n" + BLOCK[1:3] + b"OK 11\nhello world")
+        expect_no_reading(server)
+        expect((slow.read_line(), slow.stream.read(7 * MIB)), (f"OK {8 * MIB}", BLOCK * 7))
+
+
+run_checks(
+    storing_the_objects,
+    abandoned_ranges_give_their_places_back,
+    just_the_silent_downloads_of_callers_who_have_left_are_stopped,
+)

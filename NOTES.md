@@ -46,7 +46,7 @@
 - Freed space can be reserved again at once. Its files are removed moments later. While 32 or more batches of a project's files are waiting for that, its SENDs wait too, and get `busy` after a minute. Batches beyond a project's first 100 stop counting if they're still stuck once those have gone. Freeing never waits for files to be removed.
 - While memory is short, a long listing waits for some, and gets `busy` after 30 seconds. A caller that then stops reading one is cut off within seconds.
 - A connection that's silent for 60 seconds is closed, and a shutdown gives transfers under 10 seconds to finish.
-- A connection counts for its project or manager until the server sees it end. That can take a minute if the caller vanishes without closing it, or hangs up on a waiting SEND after sending all of its bytes or 64 KiB of them. If it hangs up on a range, it can take as long as reading the part that's being checked.
+- A connection counts for its project or manager until the server sees it end. That can take a minute if the caller vanishes without closing it, or hangs up on a waiting SEND after sending all of its bytes or 64 KiB of them. If it hangs up on a range, it takes until that has had nothing to send for five seconds, or with over 64 KiB of further requests unread, up to as long as reading the part. That isn't logged.
 - A range is checked by reading the whole of each part that it takes a byte from, and no other part. So damage anywhere in those parts cuts it short, and damage elsewhere doesn't.
 - Only COMPLETE and a download look for damage, so the server starts with files missing, and PARTS still calls such a version `stored`. A COMPLETE that can't look at a file, as on a failing disk, gets `failed`.
 - A damaged object stays listed and charged, can be deleted, and downloads again once its file is put right.

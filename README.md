@@ -57,6 +57,8 @@ cat greeting.txt              # hello world
 
 A range reads the whole of each part that it takes a byte from, to check its hash, and no other part. So it takes as long as reading those parts does, and may be silent meanwhile. If you'll want small ranges of an object, upload it in small parts. With parts of 16 MiB, the last mebibyte of 2 GiB took 0.02 s, and all of it 4 s.
 
+Once a download has had nothing to send for five seconds, and its caller has hung up, the server stops reading for it, resets the connection and gives its place back. **Closing only the sending side counts as hanging up here,** so keep it open until a range of a large part has arrived. If the caller has sent over 64 KiB of further requests, its hang-up may be stuck behind them, and then isn't noticed until the part has been read.
+
 ### Managing a department
 A manager can see where its department's space is, free what's abandoned, and divide it anew, all while the server runs. Here a job reserves most of its project's space and dies, and the manager gives that space to climate:
 

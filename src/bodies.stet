@@ -248,7 +248,7 @@ fn send_file(edit connection: Connection, files: PartFiles, file: StoredFile, wa
 
   if wanted.is_empty() { return }
 
-  var hash = Sha256(), held_back = List<u8>()
+  var hash = Sha256(), held_back = List<u8>(), next_check: MonotonicTime? = none
   for done in 0..file.size.ceil_div(chunk_size) {
     invariant PartFiles.read.calls.size == done
     invariant bytes_read().size == min(done * chunk_size, file.size)
@@ -272,8 +272,10 @@ fn send_file(edit connection: Connection, files: PartFiles, file: StoredFile, wa
     share = wanted.in_piece(at, chunk.size)
     if share.is_empty() {
       connection.flush()  // Earlier replies mustn't wait while a large file is checked.
+      check_receiver(connection, edit next_check)
     } else if at + share.to < wanted.to {
       connection.send(chunk[share.from..share.to])
+      next_check = none
     } else {
       held_back = copy chunk[share.from..share.to]
     }
@@ -286,6 +288,24 @@ fn send_file(edit connection: Connection, files: PartFiles, file: StoredFile, wa
   proof if file.size < 1 << 60 { hash.digest_matches_spec(bytes_read()) }
   if hash.digest() != file.sha256 { fail files.damage(file.id) }
   connection.send(held_back)
+}
+
+// Call this while a download has nothing to send. After five seconds of that, it fails if the
+// caller has hung up, which otherwise only the next write would show.
+fn check_receiver(connection: Connection, edit next_check: MonotonicTime?) {
+  due = next_check else {
+    next_check = Clock.monotonic() + 5s
+    return
+  }
+
+  if Clock.monotonic() < due { return }
+
+  // Connection.wait_for wouldn't do, since it reports a close only once, and a SEND may have asked.
+  if tasks.limit_waits(1ms, () => Net.wait_for_close(connection.socket)) is :closed {
+    fail listener.EndReason.aborted
+  }
+
+  next_check = Clock.monotonic() + 200ms
 }
 
 spec fn bytes_read() -> [u8] { PartFiles.read.calls.flat_map(call => call.result else []) }

@@ -1,7 +1,7 @@
 # Notes
 
 ## Open questions
-- Should a download that breaks off be safe to resume even after a damaged file was put right? A part's bytes are sent as they're read, and only the last of them wait for its hash. So a broken download can end with wrong bytes. Resuming it is cut short while the file is damaged, but succeeds once it's mended, and the caller then keeps those bytes. Preventing that means reading each part twice, which would slow every GET, so for now README.md warns of it.
+None.
 
 ## Rules that must always hold
 1. No project or department ever exceeds its limit, even when parts race each other or a change of limits.
@@ -48,5 +48,6 @@
 - A connection that's silent for 60 seconds is closed, and a shutdown gives transfers under 10 seconds to finish.
 - A connection counts for its project or manager until the server sees it end. That can take a minute if the caller vanishes without closing it, or hangs up on a waiting SEND after sending all of its bytes or 64 KiB of them. If it hangs up on a range, it takes until that has had nothing to send for five seconds, or with over 64 KiB of further requests unread, up to as long as reading the part. That isn't logged.
 - A range is checked by reading the whole of each part that it takes a byte from, and no other part. So damage anywhere in those parts cuts it short, and damage elsewhere doesn't.
+- A download that's resumed after a damaged file was put right, or after its name was reused, may keep wrong bytes, as README.md warns.
 - Only COMPLETE and a download look for damage, so the server starts with files missing, and PARTS still calls such a version `stored`. A COMPLETE that can't look at a file, as on a failing disk, gets `failed`.
 - A damaged object stays listed and charged, can be deleted, and downloads again once its file is put right.

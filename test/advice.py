@@ -1,0 +1,61 @@
+#!/usr/bin/env -S python3 -B
+"""Gives the built server just the memory that README.md advises, and uses every connection."""
+import os
+import re
+import time
+from pathlib import Path
+
+from harness import (
+    TOKENS, Client, ample_limits, expect, in_parallel, run_checks, running_server,
+    upload_the_most_parts,
+)
+
+README = (Path(__file__).parent.parent / "README.md").read_text()
+PARTS = [os.urandom(256 << 10 if index < 40 else 1) for index in range(10_000)]
+RANGES = b"GET m 0 60000\nGET m 0 131072\n"
+
+
+def advised_server(projects, **policy):
+    rows = re.findall(r"^\| `(max_\w+)` \| (\d+) ([KM])B \|", README, re.MULTILINE)
+    each = {count: int(size) * {"K": 10**3, "M": 10**6}[unit] for count, size, unit in rows}
+    total = len(projects) * sum(policy[count] * each[count] for count in policy)
+    return running_server(memory=total * 4 // 3, limits=ample_limits(projects), **policy)
+
+
+def expect_ranges(client, copies):
+    for size in [60_000, 131_072] * copies:
+        expect(client.read_line(), f"OK {size}")
+        expect(client.stream.read(size), PARTS[0][:size])
+
+
+def every_login_of_a_small_policy():
+    with advised_server(["lab/a"], max_open_uploads=100, max_parts=1000, max_connections=128):
+        clients = [Client() for _ in range(128)]
+        try:
+            clients.append(Client())
+        except AssertionError as refusal:
+            assert "ERR too_many_connections limit=128" in str(refusal), refusal
+        expect(len(clients), 128)
+
+
+def storing_the_objects():
+    with running_server(limits=ample_limits(TOKENS)):
+        for project in TOKENS:
+            upload, chosen = upload_the_most_parts(project, "m", lambda number: PARTS[number - 1])
+            Client(project).ok(f"COMPLETE {upload} {chosen}")
+
+
+def ranges_that_wait_to_be_read_on_every_connection():
+    with advised_server(TOKENS, max_open_uploads=10, max_parts=10_000, max_connections=110):
+        clients = [Client(project) for project in TOKENS for _ in range(110)]
+        for client in clients:
+            client.write(RANGES * 40)
+        time.sleep(8)
+        in_parallel(len(clients), lambda index: expect_ranges(clients[index], 40))
+
+
+run_checks(
+    every_login_of_a_small_policy,
+    storing_the_objects,
+    ranges_that_wait_to_be_read_on_every_connection,
+)

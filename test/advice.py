@@ -15,10 +15,11 @@ PARTS = [os.urandom(256 << 10 if index < 40 else 1) for index in range(10_000)]
 RANGES = b"GET m 0 60000\nGET m 0 131072\n"
 
 
-def advised_server(projects, **policy):
+def advised_server(projects, managers=0, **policy):
     rows = re.findall(r"^\| `(max_\w+)` \| (\d+) ([KM])B \|", README, re.MULTILINE)
     each = {count: int(size) * {"K": 10**3, "M": 10**6}[unit] for count, size, unit in rows}
     total = len(projects) * sum(policy[count] * each[count] for count in policy)
+    total += managers * policy["max_connections"] * each["max_connections"]
     return running_server(memory=total * 4 // 3, limits=ample_limits(projects), **policy)
 
 
@@ -54,8 +55,38 @@ def ranges_that_wait_to_be_read_on_every_connection():
         in_parallel(len(clients), lambda index: expect_ranges(clients[index], 40))
 
 
+def the_largest_requests_on_every_connection():
+    def open_share(share):
+        client = Client(list(TOKENS)[share % 2])
+        for _ in range(100):
+            client.ok(f"OPEN {'n' * 1024}")
+
+    with running_server(limits=ample_limits(TOKENS)):
+        in_parallel(20, open_share)
+
+    # The connections that aren't downloading go first, and hold as much as each kind of request can.
+    policy = {"max_open_uploads": 1000, "max_parts": 10_000, "max_connections": 200}
+    unfinished_line = b"x" * 319_000
+    for holders, request in [(100, b"UPLOADS\n"), (190, b"UPLOADS\n"), (100, unfinished_line)]:
+        with advised_server(TOKENS, managers=1, **policy):
+            holding = [Client(project, is_slow=True) for project in TOKENS for _ in range(holders)]
+            for client in holding:
+                client.write(request)
+            managers = [Client("lab", is_slow=True) for _ in range(200)]
+            for index, client in enumerate(managers):
+                client.write(b"HELD a\n" if index % 2 else unfinished_line)
+            time.sleep(1)
+
+            readers = [Client(name, is_slow=True) for name in TOKENS for _ in range(200 - holders)]
+            for client in readers:
+                client.write(RANGES * 2)
+            time.sleep(1)
+            in_parallel(len(readers), lambda index: expect_ranges(readers[index], 2))
+
+
 run_checks(
     every_login_of_a_small_policy,
     storing_the_objects,
     ranges_that_wait_to_be_read_on_every_connection,
+    the_largest_requests_on_every_connection,
 )

@@ -19,6 +19,7 @@ None.
 13. Ranges that follow one another and cover an object add up to its whole download, with no byte missed or repeated.
 14. A new completion is confirmed only if each named version's file was there at its stored size, and a sound version is never called damaged.
 15. Full memory never keeps me from freeing space, and never delays an expiry, given the least memory that README.md asks for.
+16. With the memory that README.md advises, no login within the policy and no sound download fails for lack of memory.
 
 ## Other rules
 - Projects' limits may add up to more than their department's. Both limits are enforced.

@@ -98,7 +98,7 @@ The server exits with code 2 if a project or a department uses more than the lim
 ### Choosing `max_connections`
 It's how many logged-in connections each project or manager may have at once, and is at least 1. Make it as many as a project needs for its parallel parts, but keep `(projects + managers) × max_connections` well below what the whole server can hold, or some of them together can still make the others get `busy`.
 
-The server holds a little under half as many connections as its limit on open files (`ulimit -n`), or one for each 768 KiB of its memory if that's fewer. So 1,024 files give 448 connections, which suits three projects or managers at the default.
+The server holds a little under half as many connections as its limit on open files (`ulimit -n`). So 1,024 files give 448 connections, which suits three projects or managers at the default. Each connection needs memory too, and what the next section advises is enough for all that the policy allows.
 
 Connections that haven't logged in aren't counted against any project, but they do take the server's, so leave room for them.
 
@@ -109,11 +109,13 @@ The server uses the machine's memory, or as many bytes as `STET_MEMORY` says. Pr
 |-|-|-|
 | `max_open_uploads` | 2 KB | 20 MB |
 | `max_parts` | 2 KB | 200 MB |
-| `max_connections` | 400 KB | 50 MB |
+| `max_connections` | 2 MB | 256 MB |
 
-Add those up for all of the projects, with the last row for each manager too, and add a third more. That's 360 MB for each project under the default policy. The rows were measured at their largest, when each part is an object of its own and each name has 1,024 bytes. With names of 32 bytes, an upload took 0.8 KB and such an object 0.5 KB.
+Add those up for all of the projects, with the last row for each manager too. Add a third more, and then add 256 MiB for the server itself. Under the default policy, that's 635 MB for each project and 342 MB for each manager, on top of the 256 MiB. With that much, no login within the policy and no sound download fails for lack of memory.
 
-Give it at least 256 MiB. DROP, ABORT, CANCEL, DELETE and expiry then work while memory is full, at every size, so that's how to get some back.
+The rows allow for the worst case, in which each part is an object of its own, each name has 1,024 bytes, and each connection leaves the longest listing unread. With names of 32 bytes, an upload took 0.8 KB and such an object 0.5 KB. A range that's waiting to be read took 0.6 MB.
+
+With less than that, logins may get `busy`, since the server lets in at most one connection for each 768 KiB, and downloads may be reset. **Never give it less than 256 MiB.** With that much, DROP, ABORT, CANCEL, DELETE and expiry work while memory is full, at every size, so that's how to get some back.
 
 ### If the disk fills
 SETLIMITS and requests that add data get `server_full`. DROP, ABORT, CANCEL, DELETE and expiry still work, by using the store's reserve of about 1.3 MB. Each is one change, which has to fit in what's left of that. Deleting an object of 10,000 parts fits, and so does freeing an upload of 12,000 versions. The largest upload, of 20,000 versions, can't be aborted or cancelled, and doesn't expire on a completely full disk. DROP its versions one at a time, until ABORT works.

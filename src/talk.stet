@@ -24,7 +24,7 @@ const max_line_size = 32 * names.max_part_number  // enough for a COMPLETE that 
 
 pub const options: listener.Options = listener.Options {
   shutdown_timeout: 10s,
-  memory_per_connection: 3 * bodies.chunk_size,
+  memory_per_connection: 3 * bodies.chunk_size,  // This is typical. README.md gives the most.
 }
 
 pub fn handle_connection(

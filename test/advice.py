@@ -6,7 +6,7 @@ import time
 from pathlib import Path
 
 from harness import (
-    TOKENS, Client, ample_limits, expect, in_parallel, run_checks, running_server,
+    MIB, TOKENS, Client, ample_limits, expect, in_parallel, run_checks, running_server,
     upload_the_most_parts,
 )
 
@@ -20,7 +20,8 @@ def advised_server(projects, managers=0, **policy):
     each = {count: int(size) * {"K": 10**3, "M": 10**6}[unit] for count, size, unit in rows}
     total = len(projects) * sum(policy[count] * each[count] for count in policy)
     total += managers * policy["max_connections"] * each["max_connections"]
-    return running_server(memory=total * 4 // 3, limits=ample_limits(projects), **policy)
+    own = int(re.search(r"add (\d+) MiB for the server itself", README)[1]) * MIB
+    return running_server(memory=total * 4 // 3 + own, limits=ample_limits(projects), **policy)
 
 
 def expect_ranges(client, copies):
@@ -64,7 +65,7 @@ def the_largest_requests_on_every_connection():
     with running_server(limits=ample_limits(TOKENS)):
         in_parallel(20, open_share)
 
-    # The connections that aren't downloading go first, and hold as much as each kind of request can.
+    # The connections that aren't downloading go first, and hold as much as they can.
     policy = {"max_open_uploads": 1000, "max_parts": 10_000, "max_connections": 200}
     unfinished_line = b"x" * 319_000
     for holders, request in [(100, b"UPLOADS\n"), (190, b"UPLOADS\n"), (100, unfinished_line)]:

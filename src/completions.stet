@@ -10,9 +10,29 @@ import ./state { database }
 // Fails if the records refuse this completion, or if it's a new one and a file is missing or isn't
 // of its stored size.
 pub fn check_files(files: PartFiles, project: ProjectId, id: UploadId, chosen: [PartVersion]) {
+  // It looks for the file of each named version once, in order.
+  claim before PartFiles.is_in_place(_, file) {
+    last state.State.stored_file(_, owner, upload, named) returned found
+      and owner == project
+      and upload == id
+      and chosen.get(PartFiles.is_in_place.calls.size) == some(named)
+      and found == some(file)
+  }
+
+  // It finds them all, unless the completion is a repeat or has lost a version from the records.
+  claim if succeeds {
+    (PartFiles.is_in_place.calls.size == chosen.size and PartFiles.is_in_place never returned false)
+      or is_new returned false
+      or state.State.stored_file returned none
+  }
+
+  claim if succeeds { PartFiles.is_in_place never failed }
+
   if not is_new(project, id, chosen) { return }
 
-  for named in chosen {
+  for done, named in chosen {
+    invariant PartFiles.is_in_place.calls.size == done
+
     // A version that has been freed never comes back, so the completion will be refused for it.
     file = database.state().stored_file(project, id, named) else return
     if not files.is_in_place(file) {

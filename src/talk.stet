@@ -129,6 +129,14 @@ fn respond_to_project(
   project: ProjectId,
   request: Request,
 ) {
+  // No completion is made until its files have been looked for.
+  claim before state.change_for(_, _) { request is not :command(:complete(_, _)) }
+  claim before freeing.ask(order) {
+    if order is :project(owner, :complete(id, chosen)) {
+      completions.check_files(_, owner, id, chosen) returned _
+    }
+  }
+
   reply = match request {
     :query(query) => {
       wait_for_memory(edit connection, requests.answer_size(database.state(), project, query))

@@ -15,11 +15,14 @@ PARTS = [os.urandom(256 << 10 if index < 40 else 1) for index in range(10_000)]
 RANGES = b"GET m 0 60000\nGET m 0 131072\n"
 
 
+def allowance(count):
+    size, unit = re.search(rf"^\| `{count}` \| (\d+) ([KM])B \|", README, re.MULTILINE).groups()
+    return int(size) * {"K": 10**3, "M": 10**6}[unit]
+
+
 def advised_server(projects, managers=0, **policy):
-    rows = re.findall(r"^\| `(max_\w+)` \| (\d+) ([KM])B \|", README, re.MULTILINE)
-    each = {count: int(size) * {"K": 10**3, "M": 10**6}[unit] for count, size, unit in rows}
-    total = len(projects) * sum(policy[count] * each[count] for count in policy)
-    total += managers * policy["max_connections"] * each["max_connections"]
+    total = len(projects) * sum(policy[count] * allowance(count) for count in policy)
+    total += managers * policy["max_connections"] * allowance("max_connections")
     own = int(re.search(r"add (\d+) MiB for the server itself", README)[1]) * MIB
     return running_server(memory=total * 4 // 3 + own, limits=ample_limits(projects), **policy)
 
@@ -38,6 +41,26 @@ def every_login_of_a_small_policy():
         except AssertionError as refusal:
             assert "ERR too_many_connections limit=128" in str(refusal), refusal
         expect(len(clients), 128)
+
+
+def rows_whose_longest_names_have_nothing_in_common():
+    def memory_at_start():
+        with running_server(data="rows") as server, open(f"/proc/{server.pid}/statm") as pages:
+            return int(pages.read().split()[1]) * os.sysconf("SC_PAGE_SIZE")
+
+    def add_share(count):
+        client = Client()
+        for _ in range(200):
+            upload = client.ok(f"OPEN {os.urandom(512).hex()}")
+            if count == "max_parts":
+                client.ok(f"COMPLETE {upload} {client.put(upload, 1, [])}")
+
+    for count in ["max_parts", "max_open_uploads"]:
+        before = memory_at_start()
+        with running_server(data="rows"):
+            in_parallel(50, lambda _: add_share(count))
+        each = (memory_at_start() - before) // 10_000
+        assert each <= allowance(count), f"each of {count} took {each} bytes"
 
 
 def storing_the_objects():
@@ -87,6 +110,7 @@ def the_largest_requests_on_every_connection():
 
 run_checks(
     every_login_of_a_small_policy,
+    rows_whose_longest_names_have_nothing_in_common,
     storing_the_objects,
     ranges_that_wait_to_be_read_on_every_connection,
     the_largest_requests_on_every_connection,

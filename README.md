@@ -108,10 +108,10 @@ The server uses the machine's memory, or as many bytes as `STET_MEMORY` says. Pr
 | For each of a project's | Allow | At the default |
 |-|-|-|
 | `max_open_uploads` | 2 KB | 20 MB |
-| `max_parts` | 2 KB | 200 MB |
+| `max_parts` | 4 KB | 400 MB |
 | `max_connections` | 2 MB | 256 MB |
 
-Add those up for all of the projects, with the last row for each manager too. Add a third more, and then add 256 MiB for the server itself. Under the default policy, that's 635 MB for each project and 342 MB for each manager, on top of the 256 MiB. With that much, no login within the policy and no sound download fails for lack of memory.
+Add those up for all of the projects, with the last row for each manager too. Add a third more, and then add 256 MiB for the server itself. Under the default policy, that's 902 MB for each project and 342 MB for each manager, on top of the 256 MiB. With that much, no login within the policy and no sound download fails for lack of memory.
 
 The rows allow for the worst case, in which each part is an object of its own, each name has 1,024 bytes, and each connection leaves the longest listing unread. With names of 32 bytes, an upload took 0.8 KB and such an object 0.5 KB. A range that's waiting to be read took 0.6 MB.
 

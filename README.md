@@ -178,7 +178,7 @@ A download, whole or of a range, is known to be good only if it reaches its prom
 These limits apply to every rule below:
 - Space, ownership and what's stored are proved of the server's records, and not of the disk. That a part's file holds the bytes that were sent, and stays on the disk until that part is freed, is only tested.
 - "Accepted" and "refused" are about a well-formed request that the server manages to carry out. It can still get `busy`, `server_full` or `failed`. Parsing a request and wording its reply are only tested.
-- The proofs trust the store library to keep its tables and to make one change at a time. They cover requests that don't panic, on data that began empty and was saved by code that keeps these rules. Nothing checks older data when it's loaded.
+- The proofs trust the store library to keep its tables and to make one change at a time, and the mailbox library to pass on a request and its reply unchanged. They cover requests that don't panic, on data that began empty and was saved by code that keeps these rules. Nothing checks older data when it's loaded.
 
 **Space**
 - Each project and department is charged exactly the sizes of its stored parts plus its open reservations, after every change. Those never add up to more than its saved limit, in whatever order the changes come.
@@ -189,11 +189,12 @@ These limits apply to every rule below:
 - An accepted announcement fitted both limits and holds the size that was asked for. It never removes a stored version.
 
 **Completing and freeing**
-- COMPLETE is accepted when the upload is the project's and open, each version is stored and named once, and the project has no object of that name. Repeating the completion that made one of the project's objects is accepted too. Any other is refused, and a refusal or a repeat changes nothing.
+- The records accept a COMPLETE when the upload is the project's and open, each version is stored and named once, and the project has no object of that name. Repeating the completion that made one of the project's objects is accepted too. Any other is refused, and a refusal or a repeat changes nothing.
+- Before a COMPLETE is passed to the records, each named version's file has been looked for and found, unless it was seen to be a repeat or to name a version that's gone. It's only tested that those two can't then make a new object, that looking compares the file's size, and that `damaged_part` is given only for a bad file and after any other refusal.
 - The new object is just the named versions, untouched and in order, and the reply is the sum of their sizes. All of the upload's other versions are freed.
 - Storing a version leaves it as its part's only stored one, so a replaced one can't be named. It touches no other part.
-- DROP, ABORT and DELETE free no stored version beyond what they name, and OPEN frees none. Of these and COMPLETE, only DELETE removes an object, and only the one that it names. That expiry takes only uploads whose time has run out is only tested.
-- DROP, ABORT, CANCEL, DELETE and expiry each ask the store to save them even on a full disk. That it then does is only tested, for small uploads.
+- DROP, ABORT and DELETE free no stored version beyond what they name, and OPEN frees none. Of these and COMPLETE, only DELETE removes an object, and only the one that it names. Expiry takes only an upload whose time has run out, and its parts. That it comes on time is only tested.
+- DROP, ABORT, CANCEL, DELETE and expiry each ask the store to save them even on a full disk. That it then does is only tested, for small uploads. So is that they work while memory is full, for the largest.
 
 **Downloading**
 - An object's record and its parts don't change until it's deleted, and a stored version doesn't change until it's freed.
@@ -229,9 +230,9 @@ A change that breaks one of these isn't saved.
 - The charges match the parts, and objects and stored versions don't change. These are proved too.
 
 ## What's only tested
-Everything else, including that freed files are removed, that other valid requests are accepted and none panics, expiry, what's logged, and that confirmed writes survive crashes and power failures.
+Everything else, including that freed files are removed, that other valid requests are accepted and none panics, when uploads expire, how much memory is enough, when a hang-up is noticed, what's logged, and that confirmed writes survive crashes and power failures.
 
-src/whole_server.tests compares every reply of the real server with a plain model, in which a project knows only its own data and its department's totals. Three projects and their two managers send requests about their own and each other's uploads and limits, mixed with unfinished SENDs, expiry, and restarts with other limits and policies. src/ranges.tests cuts drawn objects into ranges, src/damage.tests damages their files, src/connecting.tests ends connections in each way, src/restarting.tests starts on drawn data with tight limits or with projects left out, and src/overruling.tests follows a manager's limits through crashes and failed starts.
+src/whole_server.tests compares every reply of the real server with a plain model, in which a project knows only its own data and its department's totals. Three projects and their two managers send requests about their own and each other's uploads and limits, mixed with unfinished SENDs, damaged files, expiry, and restarts with other limits and policies. src/ranges.tests cuts drawn objects into ranges, src/damage.tests damages their files, src/lost_files.tests damages an upload's before it's completed, src/full_memory.tests frees parts whose files can't be removed, src/connecting.tests ends connections in each way, src/restarting.tests starts on drawn data with tight limits or with projects left out, and src/overruling.tests follows a manager's limits through crashes and failed starts.
 
 The scripts in test/ need Python 3, and run the built server:
 - load.py sends a part twice the size of its memory, and 10,000 parts over 100 connections, and has one project try to take every connection.
@@ -239,3 +240,7 @@ The scripts in test/ need Python 3, and run the built server:
 - disk.py frees files as fast as it can, and finishes parts together at the limit of connections.
 - managers.py lists and sets over 1,000 projects, lists and cancels uploads with 100,000 parts, and races parts against changes of limits.
 - memory.py has one project leave large replies unread, or fill memory with rows, while another works.
+- freeing.py frees 10,000 parts in each way, and 1,000 small objects together, while memory is full.
+- crowding.py frees the largest uploads all at once, while rows and unread replies fill memory.
+- hangups.py abandons ranges of a part of 2 GiB, beside callers who stay.
+- advice.py reads this page's advice on memory, measures the rows against it, and uses every connection within it.

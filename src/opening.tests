@@ -1,5 +1,7 @@
 // Opening, aborting and expiring uploads, over the wire.
-import server/scenarios { checkpoint, kill, move_clock, set_disk_fault, start, wait }
+import server/scenarios {
+  checkpoint, close, kill, move_clock, send_sigterm, set_disk_fault, start, wait,
+}
 import ./scenes { ask, charges, limits_of_d, log_in, open, put, with_server }
 
 with scenarios
@@ -90,6 +92,26 @@ test "an upload that couldn't be discarded is tried again, and isn't logged at e
     set_disk_fault(:ok)
     wait(11s)
     expect charges("a") == "stored=0 reserved=0"
+  })
+}
+
+test "a shutdown leaves the uploads that are waiting to be discarded for the next start" {
+  with_server(limits: limits_of_d(), () => {
+    log_in("a", "d/a")
+    for _ in 0..400 { _ = open("a") }
+    close("a")
+    since = checkpoint()
+    set_disk_fault(:slow(1s))
+    move_clock(24h)
+    wait(500ms)
+    send_sigterm()
+
+    // Only those that it had begun on, 64 at a time, can have failed.
+    expect since.log_lines().count(line => line.contains("couldn't be discarded")) <= 64
+    set_disk_fault(:ok)
+    start([])
+    log_in("b", "d/a")
+    expect ask("b", "UPLOADS") == "OK 0"
   })
 }
 

@@ -118,6 +118,7 @@ pub fn discard_expired_uploads(skipped: Set<UploadId> = Set()) -> List<UploadId>
 
   // Changes that are made together share a sync.
   failures: List<UploadId?> = tasks.map(expired, max_tasks: 64, id => {
+    if tasks.is_canceled() { return some(id) }  // The server is stopping.
     database.change(rules.no_caller(), (draft, tx) => draft.expire(edit tx, id)) catch e {
       Log.line("upload {id} has expired, but couldn't be discarded: {e.detail()}")
       return some(id)

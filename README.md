@@ -240,7 +240,7 @@ The scripts in test/ need Python 3, and run the built server:
 - disk.py frees files as fast as it can, and finishes parts together at the limit of connections.
 - managers.py lists and sets over 1,000 projects, lists and cancels uploads with 100,000 parts, and races parts against changes of limits.
 - memory.py has one project leave large replies unread, or fill memory with rows, while another works.
-- freeing.py frees 10,000 parts in each way, and 1,000 small objects together, while memory is full.
+- freeing.py frees 10,000 parts by each request, and 1,000 small objects together, while memory is full. expiry.py lets 10,000 parts expire.
 - crowding.py frees the largest uploads all at once, while rows and unread replies fill memory.
 - hangups.py abandons ranges of a part of 2 GiB, beside callers who stay.
 - advice.py reads this page's advice on memory, measures the rows against it, and uses every connection within it.

@@ -42,6 +42,17 @@ test "DROP, ABORT, DELETE, CANCEL and expiry each free space on a full disk" {
   })
 }
 
+test "on a full disk a small COMPLETE passes for a removal, and a large one is refused" {
+  (count, reply) = each((2, "OK 0"), (300, "ERR server_full"))
+  with_server(limits: limits_of_d(), () => {
+    log_in("a", "d/a")
+    id = open("a")
+    chosen = List.filled_by(count, i => put("a", id, i + 1, ""))
+    fill_disk()
+    expect ask("a", "COMPLETE {id} {chosen.join(" ")}") == reply
+  })
+}
+
 test "on a full disk SETLIMITS is refused, but a start keeps or overrules a manager's limits" {
   with_server(limits: limits_of_d(), () => {
     for name in ["first", "second"] { log_in(name, "d") }

@@ -11,9 +11,9 @@ import server/listener
 import server/mailbox
 import server/rules
 import server/saved_state
-import ./freeing { Orders }
 import ./limits { Limits }
 import ./names { Caller, UploadId }
+import ./orders { Orders }
 import ./part_files { PartFiles }
 import ./places { Occupancy, Places }
 import ./privacy
@@ -108,7 +108,7 @@ fn serve(address: net.Address, tokens: config.Tokens, space_limits: Limits, file
     talk.send_goodbye,
     background: () => {
       _ = tasks.all(
-        () => freeing.serve(space_limits),
+        () => orders.serve(space_limits),
         state.expire_uploads,
         () => state.remove_unused_files(files),
       )

@@ -1,8 +1,9 @@
 // Carries out a manager's requests, and words their replies. Nothing here waits.
 import server/saved_state { Tx }
+import ./commands { ManagerCommand }
 import ./limits { Limits }
 import ./names { Name, ProjectId }
-import ./protocol { ManagerCommand, ManagerQuery }
+import ./protocol { ManagerQuery }
 import ./requests
 import ./state { State }
 
@@ -62,10 +63,11 @@ pub fn run(
       and (if succeeds { draft.has_overridden(department, wanted, old draft) })
   }
 
+  if command.kind().is_allowed_when_full { tx.allow_when_full() }
+
   match command {
     :cancel(name, id) => {
       project = state.own_project(listed, department, name)
-      tx.allow_when_full()
       draft.abort(project, id)
       tx.log_after_commit("upload {id} in {project} was cancelled by its manager")
     }

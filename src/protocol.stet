@@ -1,14 +1,12 @@
 // Parses a line into a request. README.md lists the commands.
-import ./names { Caller, Name, ObjectName, PartNumber, PartVersion, ProjectId, UploadId }
+import ./commands { Command, ManagerCommand }
+import ./names { Name, ObjectName, PartNumber, PartVersion, UploadId }
 import ./quota { ByteCount }
 import ./ranges { Range }
 
 const max_limits_set = 1000  // by one SETLIMITS
 
-// A request, with a caller who may send it.
-pub type Call = project(ProjectId, Request) | manager(department: Name, request: ManagerRequest)
-
-// Why a line isn't a Call. Its name is what follows ERR in the reply.
+// Why a line isn't a request that its caller may send. Its name is what follows ERR in the reply.
 pub type Rejection = bad_request | forbidden
 
 // What a project may send.
@@ -20,30 +18,15 @@ pub data Send { upload: UploadId, named: PartVersion, size: ByteCount }
 // A query only reads.
 pub type Query = usage | uploads(after: UploadId?) | parts(UploadId) | objects(after: ObjectName?)
 
-// A command is one change to the saved state.
-pub type Command =
-  | open(ObjectName)
-  | announce(id: UploadId, number: PartNumber, size: ByteCount)
-  | drop(UploadId, PartVersion)
-  | complete(id: UploadId, chosen: List<PartVersion>)
-  | abort(UploadId)
-  | delete(ObjectName)
-
 // What a department's manager may send. It can't name another department, since it names none.
 pub type ManagerRequest = query(ManagerQuery) | command(ManagerCommand)
 
 pub type ManagerQuery = usage | projects(after: Name?) | held(project: Name, after: UploadId?)
 
-pub type ManagerCommand =
-  | cancel(project: Name, id: UploadId)
-  | set_limits(Map<Name, ByteCount>)  // in the order that they were named
+pub fn project_request(line: [u8]) -> Request { parse(line) else fail explain_rejection(line) }
 
-pub fn parse_call(caller: Caller, line: [u8]) -> Call {
-  match caller {
-    :project(project) => :project(project, parse(line) else fail explain_rejection(line))
-    :manager(department) =>
-      :manager(department, parse_for_manager(line) else fail explain_rejection(line))
-  }
+pub fn manager_request(line: [u8]) -> ManagerRequest {
+  parse_for_manager(line) else fail explain_rejection(line)
 }
 
 fn explain_rejection(line: [u8]) -> Rejection {

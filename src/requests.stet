@@ -1,8 +1,9 @@
 // Carries out queries and commands, and words their replies. Nothing here waits.
 import codec
 import server/saved_state { Tx }
+import ./commands { Command }
 import ./names { Name, PartVersion, ProjectId, UploadId }
-import ./protocol { Command, Query }
+import ./protocol { Query }
 import ./state { Part, State }
 
 pub fn answer(saved: State, project: ProjectId, query: Query) -> Text {
@@ -112,12 +113,12 @@ pub fn run(edit draft: State, edit tx: Tx, project: ProjectId, command: Command)
     }
   }
 
-  // These free space, so they have to work when the disk is full.
+  // These only free space, so they have to work when the disk is full.
   claim if succeeds and command is :drop(_, _) | :abort(_) | :delete(_) {
     Tx.allow_when_full called
   }
 
-  if command is :drop(_, _) | :abort(_) | :delete(_) { tx.allow_when_full() }
+  if command.kind().is_allowed_when_full { tx.allow_when_full() }
 
   match command {
     :open(name) => {

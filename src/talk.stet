@@ -8,13 +8,13 @@ import server/config
 import server/listener { Connection }
 import ./bodies
 import ./completions
-import ./freeing
 import ./limits { Limits }
 import ./managing
 import ./names { Caller, Name, ProjectId }
+import ./orders
 import ./part_files { PartFiles }
 import ./places { Places }
-import ./protocol { Call, ManagerRequest, Request }
+import ./protocol { ManagerRequest, Request }
 import ./refusal { Refusal }
 import ./requests
 import ./state { database }
@@ -47,7 +47,7 @@ pub fn handle_connection(
   claim before managing.answer(_, _, own, _) { read_login returned some(:manager(own)) }
 
   // The same goes for the changes that it hands over.
-  claim before freeing.ask(order) {
+  claim before orders.hand_over(order) {
     match order {
       :project(project, _) => read_login returned some(:project(project))
       :manager(own, _) => read_login returned some(:manager(own))
@@ -72,17 +72,10 @@ pub fn handle_connection(
   connection.send("OK {caller}\n")
   loop {
     connection.mark_idle()
-
-    // What follows a bad line may be a file's contents, which mustn't be run as commands.
-    call = protocol.parse_call(
-      caller,
-      connection.read_line(max_line_size),
-    ) catch protocol.Rejection(reason) {
-      return connection.send("ERR {reason.name}\n")
-    }
-
-    respond(edit connection, listed, files, call) catch e {
+    respond(edit connection, listed, files, caller) catch e {
       match e {
+        // What follows a bad line may be a file's contents, which mustn't be run as commands.
+        protocol.Rejection(reason) => return connection.send("ERR {reason.name}\n")
         Refusal(reason) => connection.send("ERR {reason}\n")
         error.Error(failure) => return report_failure(edit connection, failure)
         io.Error(failure) => return report_failure(edit connection, failure.error())
@@ -115,11 +108,17 @@ fn read_login(edit connection: Connection, tokens: config.Tokens) -> Caller? {
   none
 }
 
-fn respond(edit connection: Connection, listed: Limits, files: PartFiles, call: Call) {
-  match call {
-    :project(project, request) => respond_to_project(edit connection, files, project, request)
-    :manager(department, request) =>
+// Reads one request, and replies to it. Its line isn't kept, since that may be long.
+fn respond(edit connection: Connection, listed: Limits, files: PartFiles, caller: Caller) {
+  match caller {
+    :project(project) => {
+      request = protocol.project_request(connection.read_line(max_line_size))
+      respond_to_project(edit connection, files, project, request)
+    }
+    :manager(department) => {
+      request = protocol.manager_request(connection.read_line(max_line_size))
       respond_to_manager(edit connection, listed, department, request)
+    }
   }
 }
 
@@ -131,7 +130,7 @@ fn respond_to_project(
 ) {
   // No completion is made until its files have been looked for.
   claim before state.change_for(_, _) { request is not :command(:complete(_, _)) }
-  claim before freeing.ask(order) {
+  claim before orders.hand_over(order) {
     if order is :project(owner, :complete(id, chosen)) {
       completions.check_files(_, owner, id, chosen) returned _
     }
@@ -142,11 +141,9 @@ fn respond_to_project(
       wait_for_memory(edit connection, requests.answer_size(database.state(), project, query))
       requests.answer(database.state(), project, query)
     }
-    :command(command) if command is :open(_) | :announce(_, _, _) =>
-      state.change_for(project, (draft, tx, own) => requests.run(edit draft, edit tx, own, command))
     :command(command) => {
       if command is :complete(id, chosen) { completions.check_files(files, project, id, chosen) }
-      freeing.ask(:project(project, command))
+      orders.submit(project, command)
     }
     :send(send) => return bodies.receive_part(edit connection, files, project, send)
     :get(name, range) => return bodies.send_object(edit connection, files, project, name, range)
@@ -176,11 +173,7 @@ fn respond_to_manager(
       )
       managing.answer(database.state(), listed, department, query)
     }
-    :command(command) if command is :cancel(_, _) => freeing.ask(:manager(department, command))
-    :command(command) => state.change_for_manager(
-      department,
-      (draft, tx, own) => managing.run(edit draft, edit tx, listed, own, command),
-    )
+    :command(command) => orders.submit_for_manager(listed, department, command)
   }
 
   connection.send("{reply}\n")

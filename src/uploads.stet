@@ -97,7 +97,7 @@ pub fn State.measure_uploads(self, project: ProjectId, after: UploadId?) -> List
 }
 
 // Discards each upload as its time runs out, until the server stops. It has to run in one of main's
-// own tasks, for the reason that freeing.stet gives, so it can't be left to `jobs.when_due`.
+// own tasks, for the reason that orders.stet gives, so it can't be left to `jobs.when_due`.
 pub fn expire_uploads() {
   var stuck = Set<UploadId>(), retried = Clock.monotonic()
   while tasks.sleep(200ms) is :woke {

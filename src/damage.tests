@@ -1,7 +1,7 @@
 // Downloading objects whose files have been damaged.
 import random
 import server/scenarios { checkpoint, close, write_bytes, write_bytes_until, write_file }
-import ./bodies { chunk_size }
+import ./part_files { chunk_size }
 import ./scenes { ask, charges, file_of, limits_of_d, log_in, send, store_object, with_server }
 
 with scenarios

@@ -4,6 +4,9 @@
 import io
 import ./quota { ByteCount }
 
+// Bytes are moved this many at a time, so the memory that it takes doesn't depend on a part's size.
+pub const chunk_size = 128 << 10
+
 pub type FileId = distinct Text
 
 // A file, and what it held when it was stored.

@@ -1,7 +1,7 @@
 // Downloading part of an object.
 import random
 import server/scenarios { close, send_sigterm, start, write_bytes, write_bytes_until }
-import ./bodies { chunk_size }
+import ./part_files { chunk_size }
 import ./plain_project
 import ./scenes {
   ask, charges, expect_rejected, log_in, open, put, store_object, with_managers, with_server,

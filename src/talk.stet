@@ -6,8 +6,8 @@ import net
 import server/auth_throttle
 import server/config
 import server/listener { Connection }
-import ./bodies
 import ./completions
+import ./downloads
 import ./limits { Limits }
 import ./managing
 import ./names { Caller, Name, ProjectId }
@@ -15,6 +15,7 @@ import ./orders
 import ./part_files { PartFiles }
 import ./places { Places }
 import ./protocol { ManagerRequest, Request }
+import ./receiving
 import ./refusal { Refusal }
 import ./requests
 import ./state { database }
@@ -24,7 +25,7 @@ const max_line_size = 32 * names.max_part_number  // enough for a COMPLETE that 
 
 pub const options: listener.Options = listener.Options {
   shutdown_timeout: 10s,
-  memory_per_connection: 3 * bodies.chunk_size,  // This is typical. README.md gives the most.
+  memory_per_connection: 3 * part_files.chunk_size,  // This is typical. README.md gives the most.
 }
 
 pub fn handle_connection(
@@ -145,8 +146,8 @@ fn respond_to_project(
       if command is :complete(id, chosen) { completions.check_files(files, project, id, chosen) }
       orders.submit(project, command)
     }
-    :send(send) => return bodies.receive_part(edit connection, files, project, send)
-    :get(name, range) => return bodies.send_object(edit connection, files, project, name, range)
+    :send(send) => return receiving.receive_part(edit connection, files, project, send)
+    :get(name, range) => return downloads.send_object(edit connection, files, project, name, range)
   }
 
   connection.send("{reply}\n")

@@ -1,11 +1,13 @@
 // Answers a GET from the files of its object's parts.
 import io
-import sha256 { Sha256 }
+import sha256
 import tasks
 import server/listener { Connection }
+import ./checksum { Checksum }
 import ./names { ObjectName, ProjectId, UploadId }
 import ./part_files { Damaged, PartFiles, StoredFile, chunk_size }
 import ./ranges { Range, Span }
+import ./silence { Silence }
 import ./state { database }
 
 pub fn send_object(
@@ -115,64 +117,52 @@ fn send_file(edit connection: Connection, files: PartFiles, file: StoredFile, wa
 
   if wanted.is_empty() { return }
 
-  var hash = Sha256(), held_back = List<u8>(), next_check: MonotonicTime? = none
+  var checksum = Checksum(), outlet = Outlet { wanted }
   for done in 0..file.size.ceil_div(chunk_size) {
     invariant PartFiles.read.calls.size == done
     invariant bytes_read().size == min(done * chunk_size, file.size)
-    invariant if file.size < 1 << 60 { hash.has_input(bytes_read()) }
+    invariant checksum.input == bytes_read()
+    invariant outlet.wanted == wanted
     invariant Connection.send.calls.size
       == max(min(done, (wanted.to - 1) / chunk_size) - wanted.from / chunk_size, 0)
     invariant if bytes_read().size >= wanted.to {
-      held_back == bytes_read()[reached(wanted, Connection.send.calls.size)..wanted.to]
+      outlet.held_back == bytes_read()[reached(wanted, Connection.send.calls.size)..wanted.to]
     }
 
     at = done * chunk_size
     prove at < file.size
-    spec (earlier, earlier_bytes) = (hash, bytes_read())
+    spec earlier = bytes_read()
     chunk = files.read(file.id, at, min(file.size - at, chunk_size))
-    hash.add(chunk)
     prove chunk.size == min(file.size - at, chunk_size)
-    prove bytes_read() == earlier_bytes + chunk  // This saves a long search.
+    prove bytes_read() == earlier + chunk  // This saves a long search.
     prove bytes_read().size == at + chunk.size
-    proof if file.size < 1 << 60 { hash.add_appends_input(earlier, earlier_bytes, chunk) }
 
-    share = wanted.in_piece(at, chunk.size)
-    if share.is_empty() {
-      connection.flush()  // Earlier replies mustn't wait while a large file is checked.
-      check_receiver(connection, edit next_check)
-    } else if at + share.to < wanted.to {
-      connection.send(chunk[share.from..share.to])
-      next_check = none
-    } else {
-      held_back = copy chunk[share.from..share.to]
-    }
+    checksum.add(chunk)
+    outlet.pass_on(edit connection, at, chunk)
 
     // A send to a fast reader never waits, and other callers need their turn.
     if not tasks.yield_now() { fail listener.EndReason.aborted }
   }
 
   // The check comes before the last bytes are sent, since they may end the download.
-  proof if file.size < 1 << 60 { hash.digest_matches_spec(bytes_read()) }
-  if hash.digest() != file.sha256 { fail files.damage(file.id) }
-  connection.send(held_back)
+  if not checksum.matches(file.sha256) { fail files.damage(file.id) }
+  connection.send(outlet.held_back)
 }
 
-// Call this while a download has nothing to send. After five seconds of that, it fails if the
-// caller has hung up, which otherwise only the next write would show.
-fn check_receiver(connection: Connection, edit next_check: MonotonicTime?) {
-  due = next_check else {
-    next_check = Clock.monotonic() + 5s
-    return
+// Sends the wanted bytes of a file as it's read, apart from the last of them, which it holds back.
+type Outlet { wanted: Span, held_back: List<u8> = [], silence: Silence = :broken }
+
+fn Outlet.pass_on(edit self, edit connection: Connection, at: Int, chunk: [u8]) {
+  share = @wanted.in_piece(at, chunk.size)
+  if share.is_empty() {
+    connection.flush()  // Earlier replies mustn't wait while a large file is checked.
+    @silence.prolong(connection)
+  } else if at + share.to < @wanted.to {
+    connection.send(chunk[share.from..share.to])
+    @silence = :broken
+  } else {
+    @held_back = copy chunk[share.from..share.to]
   }
-
-  if Clock.monotonic() < due { return }
-
-  // Connection.wait_for wouldn't do, since it reports a close only once, and a SEND may have asked.
-  if tasks.limit_waits(1ms, () => Net.wait_for_close(connection.socket)) is :closed {
-    fail listener.EndReason.aborted
-  }
-
-  next_check = Clock.monotonic() + 200ms
 }
 
 spec fn bytes_read() -> [u8] { PartFiles.read.calls.flat_map(call => call.result else []) }

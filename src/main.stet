@@ -78,17 +78,19 @@ fn check_limits(saved: State, space_limits: Limits) {
   var trial = copy saved
 
   // allow(lost-edit): this is a dry run
-  trial.set_limits(space_limits) catch LimitTooLow(e) { fail settings.invalid("--limits", "{e}") }
+  trial.apply_limits_file(space_limits) catch LimitTooLow(e) {
+    fail settings.invalid("--limits", "{e}")
+  }
 }
 
 // This waits until the server has its port, since a start that fails mustn't overrule a manager.
 fn apply_limits(space_limits: Limits) {
   // An ordinary restart makes no change, so it works on a disk that's full.
-  if database.state().has_limits(space_limits) { return }
+  if database.state().matches_limits_file(space_limits) { return }
 
   database.change(rules.no_caller(), (draft, tx) => {
     tx.allow_when_full()
-    draft.set_limits(space_limits)
+    draft.apply_limits_file(space_limits)
   }) catch e {
     Log.line("the limits couldn't be saved: {e}")
     tasks.quit(1)

@@ -168,7 +168,7 @@ fn recent(edit rng: random.Rng, size: Int) -> Int { size - 1 - rng.below(min(siz
 
 test "refusals, objects and charges agree with the model" (seed: u64) {
   var saved = State.new(), uploads = List<ModelUpload>(), rng = random.new(seed)
-  saved.set_limits(json.decode<Limits>(limits_file))
+  saved.apply_limits_file(json.decode<Limits>(limits_file))
   for step in 0..300 {
     if step % 30 == 0 {
       opened = ModelUpload { id: step.zero_pad(32), project: projects[rng.below(3)] }

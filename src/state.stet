@@ -1,6 +1,7 @@
 // What the server saves, and the rules that every change has to follow. A change edits a draft,
 // which is discarded if it fails.
-part space
+part startup
+part charges
 part uploads
 part parts
 part transfers

@@ -10,7 +10,9 @@ const named = PartVersion { number: 1, version: 1 }
 fn with_an_object() -> State {
   var saved = State.new()
   now = Moment.epoch()
-  saved.set_limits(json.decode<Limits>(`{"departments":{"lab":{"limit":9,"projects":{"a":9}}}}`))
+  saved.apply_limits_file(
+    json.decode<Limits>(`{"departments":{"lab":{"limit":9,"projects":{"a":9}}}}`)
+  )
   saved.open(project, id, "report", now)
   _ = saved.announce(project, id, 1, 5, now)
 
@@ -72,18 +74,18 @@ test "a transfer can't be given a file that another version has" {
 
 test "a department that uses space can't be left out of the limits" {
   var saved = with_an_object()
-  expect saved.set_limits(Limits { departments: Map() }) fails LimitTooLow {
+  expect saved.apply_limits_file(Limits { departments: Map() }) fails LimitTooLow {
     owner: "lab",
     charged: 5,
   }
 }
 
-test "has_limits notices a department that's added or left out" {
+test "matches_limits_file notices a department that's added or left out" {
   lab = json.decode<Limits>(`{"departments":{"lab":{"limit":9,"projects":{}}}}`)
   var saved = State.new()
   for wanted in [lab, Limits { departments: Map() }] {
-    expect not saved.has_limits(wanted)
-    saved.set_limits(wanted)
-    expect saved.has_limits(wanted)
+    expect not saved.matches_limits_file(wanted)
+    saved.apply_limits_file(wanted)
+    expect saved.matches_limits_file(wanted)
   }
 }

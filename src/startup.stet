@@ -1,4 +1,4 @@
-// The quotas of projects and their departments.
+// What a start does with the operator's limits file. A manager's SETLIMITS is in oversight.stet.
 part of state
 
 // New limits would leave a project or a department with less space than it's using.
@@ -49,7 +49,7 @@ fn State.file_limit(self, project: ProjectId) -> ByteCount? {
 
 // Makes the saved quotas match the limits file, except that a project keeps its manager's limit
 // until its number in the file changes. What the file no longer lists gets a limit of 0.
-pub fn State.set_limits(edit self, wanted: Limits) {
+pub fn State.apply_limits_file(edit self, wanted: Limits) {
   claim if succeeds { @follows(wanted, old self) }
   claim if (old self).is_balanced() { @is_balanced() }
 
@@ -73,7 +73,7 @@ pub fn State.set_limits(edit self, wanted: Limits) {
     }
 
     @set_department_limit(department, entry.limit)
-    @set_project_limits(department, entry.projects)
+    @apply_project_numbers(department, entry.projects)
   }
 }
 
@@ -101,7 +101,7 @@ fn State.clear_unlisted_projects(edit self, wanted: Limits) {
   }
 }
 
-fn State.set_project_limits(edit self, department: Name, wanted: Map<Name, ByteCount>) {
+fn State.apply_project_numbers(edit self, department: Name, wanted: Map<Name, ByteCount>) {
   claim if succeeds {
     every project: ProjectId {
       if project.department == department and wanted.has(project.name) {
@@ -128,8 +128,8 @@ fn State.set_project_limits(edit self, department: Name, wanted: Map<Name, ByteC
   }
 }
 
-// Returns whether set_limits would change nothing.
-pub fn State.has_limits(self, wanted: Limits) -> Bool {
+// Returns whether apply_limits_file would change nothing.
+pub fn State.matches_limits_file(self, wanted: Limits) -> Bool {
   claim if result { @follows(wanted, self) }
 
   for name, held in @departments.all().to_map() {
@@ -230,39 +230,4 @@ fn State.set_project_limit(edit self, project: ProjectId, limit: ByteCount) {
 fn with_limit(owner: Str, saved: Quota?, limit: ByteCount) -> Quota {
   current = saved else return Quota(limit)
   current.with_limit(limit) else fail LimitTooLow { owner, charged: current.charged() }
-}
-
-pub fn State.project_quota(self, project: ProjectId) -> Quota {
-  @projects.get(project) else panic("a token's project has a quota")
-}
-
-pub fn State.department_quota(self, department: Name) -> Quota {
-  @departments.get(department) else panic("a caller's department has a quota")
-}
-
-fn State.reserve(edit self, project: ProjectId, size: ByteCount) {
-  var own = @project_quota(project), department = @department_quota(project.department)
-  match quota.refusing_level(own, department, size) {
-    some(:project) => fail Refusal.over_project_limit(project, own, size)
-    some(:department) => fail Refusal.over_department_limit(project.department, department, size)
-    none => {}
-  }
-
-  own.reserve(size)
-  department.reserve(size)
-  @projects.put(project, own)
-  @departments.put(project.department, department)
-}
-
-fn State.release(edit self, part: Part) {
-  @edit_quotas(part.project, held => held.release(part.stored_bytes(), part.reserved_bytes()))
-}
-
-// Makes the same edit to a project's quota and to its department's.
-fn State.edit_quotas(edit self, project: ProjectId, make_edit: fn(edit Quota)) {
-  var own = @project_quota(project), department = @department_quota(project.department)
-  make_edit(edit own)
-  make_edit(edit department)
-  @projects.put(project, own)
-  @departments.put(project.department, department)
 }

@@ -14,8 +14,6 @@ import ./refusal { Refusal }
 import ./requests
 import ./state
 
-const orders_at_once = 64
-
 pub type HandedOver = Command where it.kind().is_handed_over
 pub type HandedOverByManager = ManagerCommand where it.kind().is_handed_over
 
@@ -58,9 +56,12 @@ fn hand_over(take order: Order) -> Text {
   }
 }
 
-// Carries out the orders until the server stops. Those that are made together share a sync.
+// Carries out the orders until the server stops.
 pub fn serve(listed: Limits) {
-  tasks.each_index(orders_at_once, _ => mailbox.serve(Orders, order => carry_out(listed, order)))
+  tasks.each_index(
+    state.changes_at_once,
+    _ => mailbox.serve(Orders, order => carry_out(listed, order)),
+  )
 }
 
 fn carry_out(listed: Limits, order: Order) -> Outcome {

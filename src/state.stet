@@ -3,6 +3,7 @@
 part startup
 part charges
 part uploads
+part expiry
 part parts
 part transfers
 part objects
@@ -27,6 +28,10 @@ import ./quota { ByteCount, Quota }
 import ./refusal { Refusal }
 
 pub const page_size = 1000
+
+// Each change waits for a sync, and those that are made together share one. So main's own tasks
+// make this many at a time, whether they're for orders or for expiry.
+pub const changes_at_once = 64
 
 pub type State {
   pub readonly policy: Policy = Policy {},

@@ -303,7 +303,7 @@ fn Run.take_step(edit self) {
     6 => _ = @ask_both(caller, "LIST {name}")
     7..=8 => {
       @pass_an_hour()
-      wait(3s)  // for the job that expires uploads to notice
+      wait(3s)  // for expiry's next sweep
     }
     9 => @restart()
     10..=13 if not @unfinished.is_empty() =>

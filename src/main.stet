@@ -16,7 +16,7 @@ import ./names { Caller, UploadId }
 import ./orders { Orders }
 import ./part_files { PartFiles }
 import ./places { Occupancy, Places }
-import ./privacy
+import ./read_isolation_proofs
 import ./state { LimitTooLow, State, database }
 import ./talk
 

@@ -1,4 +1,4 @@
-// Why a request was refused. A refused request changes nothing.
+// The reasons for refusing a request, and their wording. A refused request changes nothing.
 import ./names { Name, PartVersion, ProjectId }
 import ./quota { ByteCount, Quota }
 

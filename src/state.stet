@@ -1,18 +1,23 @@
 // What the server saves, and the rules that every change has to follow. A change edits a draft,
 // which is discarded if it fails.
-part startup
-part charges
-part uploads
-part expiry
-part parts
-part transfers
-part objects
-part removals
-part oversight
-part balance
-part ownership
-part isolation
-part refusing
+part state/startup
+part state/charges
+part state/uploads
+part state/expiry
+part state/parts
+part state/transfers
+part state/objects
+part state/removals
+part state/oversight
+part state/caller_changes
+
+// These define the terms that claims use, and none of them is built.
+part state/spec/applied_limits
+part state/spec/balanced_charges
+part state/spec/consistent_rows
+part state/spec/justified_refusals
+part state/spec/project_view
+part state/spec/write_isolation
 
 import codec
 import json { Json }

@@ -2,36 +2,35 @@
 import server/saved_state { Tx }
 import ./commands { ManagerCommand }
 import ./limits { Limits }
+import ./listings { department_line, line_size, project_line }
 import ./names { Name, ProjectId }
 import ./protocol { ManagerQuery }
-import ./requests
 import ./state { State }
 
 pub fn answer(saved: State, listed: Limits, department: Name, query: ManagerQuery) -> Text {
   // It looks only at its own department.
-  claim before requests.department_line(_, name) { name == department }
+  claim before department_line(_, name) { name == department }
   claim before State.list_projects(_, _, name, _) { name == department }
   claim before State.list_holdings(_, project, _) { project.department == department }
 
   lines: List<Text> = match query {
-    :usage => [requests.department_line(saved, department)]
-    :projects(after) => saved.list_projects(listed, department, after)
-      .map(project => requests.project_line(saved, project))
+    :usage => [department_line(saved, department)]
+    :projects(after) =>
+      saved.list_projects(listed, department, after).map(project => project_line(saved, project))
     :held(name, after) => saved.list_holdings(state.own_project(listed, department, name), after)
       .map(held => "{held.id} stored={held.stored} reserved={held.reserved} {held.expires}")
   }
 
-  requests.listing(lines)
+  listings.reply(lines)
 }
 
 // Returns about how long the answer to this query may be, without building it.
 pub fn answer_size(saved: State, listed: Limits, department: Name, query: ManagerQuery) -> Int {
-  line_size = 100  // apart from any name
   match query {
-    :usage => line_size
+    :usage => line_size()
     :projects(after) => saved.list_projects(listed, department, after)
-      .sum(project => line_size + department.size + project.name.size)
-    :held(_, _) => line_size * state.page_size
+      .sum(project => line_size(department.size + project.name.size))
+    :held(_, _) => line_size() * state.page_size
   }
 }
 

@@ -2,7 +2,8 @@
 import codec
 import server/saved_state { Tx }
 import ./commands { Command }
-import ./names { Name, PartVersion, ProjectId, UploadId }
+import ./listings { department_line, line_size, project_line }
+import ./names { PartVersion, ProjectId, UploadId }
 import ./protocol { Query }
 import ./state { Part, State }
 
@@ -21,31 +22,16 @@ pub fn answer(saved: State, project: ProjectId, query: Query) -> Text {
       saved.list_objects(project, after).map(object => "{object.name} {object.size}")
   }
 
-  listing(lines)
-}
-
-pub fn project_line(saved: State, project: ProjectId) -> Text {
-  "project {project} {saved.project_quota(project)}"
-}
-
-pub fn department_line(saved: State, department: Name) -> Text {
-  "department {department} {saved.department_quota(department)}"
-}
-
-pub fn listing(lines: [Text]) -> Text {
-  var reply = "OK {lines.size}"
-  for line in lines { reply.add("\n{line}") }
-  reply
+  listings.reply(lines)
 }
 
 // Returns about how long the answer to this query is, without building it.
 pub fn answer_size(saved: State, project: ProjectId, query: Query) -> Int {
-  line_size = 100  // apart from any name
   match query {
-    :usage => 2 * line_size
-    :uploads(after) => saved.measure_uploads(project, after).sum(size => line_size + size)
-    :parts(id) => line_size * saved.count_versions(project, id)
-    :objects(after) => saved.measure_objects(project, after).sum(size => line_size + size)
+    :usage => 2 * line_size()
+    :uploads(after) => saved.measure_uploads(project, after).sum(size => line_size(size))
+    :parts(id) => line_size() * saved.count_versions(project, id)
+    :objects(after) => saved.measure_objects(project, after).sum(size => line_size(size))
   }
 }
 

@@ -13,6 +13,9 @@ ObjectIndexes is store.Indexes<UploadId, Object> {
   }
 }
 
+type ObjectWalk =
+  store.Iter<UploadId, Object, store.InMemory, store.ByIndex<(ProjectId, ObjectName)>>
+
 // Makes an object of the chosen versions, in their order, and frees the upload's others. Returns
 // the object's size.
 pub fn State.complete(edit self, project: ProjectId, id: UploadId, chosen: [PartVersion]) -> Int {
@@ -196,18 +199,20 @@ pub fn State.delete(edit self, project: ProjectId, name: ObjectName) {
   @objects.remove(id)
 }
 
-// Returns a page of the project's objects, in the order of their names.
+// Walks through a page of the project's objects, in the order of their names.
+inline fn State.object_page(self, project: ProjectId, after: ObjectName?) -> ObjectWalk {
+  walk = @objects.all_by(it => it.name).under(project)
+  name = after else return walk.limit(page_size)
+  walk.after((project, name)).limit(page_size)
+}
+
 pub fn State.list_objects(self, project: ProjectId, after: ObjectName?) -> List<Object> {
   claim every listed in result { listed.project == project }
 
-  walk = @objects.all_by(it => it.name).under(project)
-  name = after else return walk.limit(page_size).values()
-  walk.after((project, name)).limit(page_size).values()
+  @object_page(project, after).values()
 }
 
 // Returns the size of each name in that page.
 pub fn State.measure_objects(self, project: ProjectId, after: ObjectName?) -> List<Int> {
-  walk = @objects.all_by(it => it.name).under(project)
-  name = after else return walk.limit(page_size).map(row => row.value().name.size)
-  walk.after((project, name)).limit(page_size).map(row => row.value().name.size)
+  @object_page(project, after).map(row => row.value().name.size)
 }

@@ -36,12 +36,11 @@ pub fn State.list_projects(
   page
 }
 
-// Returns what each upload in a page of list_uploads holds.
+// Returns what each upload in an upload_page holds.
 pub fn State.list_holdings(self, project: ProjectId, after: UploadId?) -> List<Holding> {
   claim every held in result { @has_open(project, held.id) }
 
-  ids = @uploads.all_with_key(it => it.project, project).after(after).limit(page_size).keys()
-  ids.map(id => @holding(id))
+  @upload_page(project, after).keys().map(id => @holding(id))
 }
 
 fn State.holding(self, id: UploadId) -> Holding {

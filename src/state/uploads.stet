@@ -19,6 +19,8 @@ UploadIndexes is store.Indexes<UploadId, Upload> {
   }
 }
 
+type UploadWalk = store.Iter<UploadId, Upload, store.InMemory, store.ByIndex<UploadId>>
+
 pub spec fn State.has_open(self, project: ProjectId, id: UploadId) -> Bool {
   @uploads.row(id) is some(upload) and upload.project == project
 }
@@ -72,7 +74,11 @@ fn State.discard_upload(edit self, id: UploadId) {
   @uploads.remove(id)
 }
 
-// Returns a page of the project's open uploads, oldest first.
+// Walks through a page of the project's open uploads, oldest first.
+inline fn State.upload_page(self, project: ProjectId, after: UploadId?) -> UploadWalk {
+  @uploads.all_with_key(it => it.project, project).after(after).limit(page_size)
+}
+
 pub fn State.list_uploads(self, project: ProjectId, after: UploadId?) -> List<(UploadId, Upload)> {
   // The page is settled by the project's own uploads: it has only those, and skips none.
   claim every i in 1..result.size { result[i - 1].0 < result[i].0 }
@@ -87,11 +93,10 @@ pub fn State.list_uploads(self, project: ProjectId, after: UploadId?) -> List<(U
     listed.1.project == project and @uploads.row(listed.0) == some(listed.1)
   }
 
-  @uploads.all_with_key(it => it.project, project).after(after).limit(page_size).to_list()
+  @upload_page(project, after).to_list()
 }
 
 // Returns the size of each name in that page.
 pub fn State.measure_uploads(self, project: ProjectId, after: UploadId?) -> List<Int> {
-  page = @uploads.all_with_key(it => it.project, project).after(after).limit(page_size)
-  page.map(row => row.value().name.size)
+  @upload_page(project, after).map(row => row.value().name.size)
 }

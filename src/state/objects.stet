@@ -201,9 +201,8 @@ pub fn State.delete(edit self, project: ProjectId, name: ObjectName) {
 
 // Walks through a page of the project's objects, in the order of their names.
 inline fn State.object_page(self, project: ProjectId, after: ObjectName?) -> ObjectWalk {
-  walk = @objects.all_by(it => it.name).under(project)
-  name = after else return walk.limit(page_size)
-  walk.after((project, name)).limit(page_size)
+  cursor = after.map(name => (project, name))
+  @objects.all_by(it => it.name).under(project).after(cursor).limit(page_size)
 }
 
 pub fn State.list_objects(self, project: ProjectId, after: ObjectName?) -> List<Object> {

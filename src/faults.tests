@@ -1,10 +1,12 @@
 // Crashes, power failures and bad disks. Each `simulate` runs with a fault at each step in turn.
 import tasks
 import server/scenarios {
-  checkpoint, close, count_files_containing, power_loss, remove_file, send_sigterm, set_disk_fault,
-  start, stored_rows, wait, write_bytes, write_file,
+  checkpoint, close, count_files_containing, power_loss, send_sigterm, set_disk_fault, start, wait,
+  write_bytes,
 }
-import ./scenes { ask, charges, log_in, open, put, receipt, send, token_for, with_server }
+import ./scenes {
+  ask, charges, file_of, jam, log_in, open, put, receipt, send, token_for, unjam, with_server,
+}
 
 with scenarios
 
@@ -129,20 +131,12 @@ test "a shutdown waits for a part that has nearly arrived" {
   })
 }
 
-// Puts a folder in place of the only part's file, so that it can't be removed. Returns its path.
-fn jam_file() -> Text {
-  rest = stored_rows("parts")[0].value.cut_text(`"stored":["`).1 else panic("the part is stored")
-  path = "data/parts/{rest.cut('"').0}"
-  remove_file(path)
-  write_file("{path}/jam", "")
-  path
-}
-
 // Leaves the project behind on removing files, so that its SENDs wait. Returns their paths.
 fn jam_removals(connection: Str, id: Str) -> List<Text> {
   List.filled_by(32, _ => {
     named = put(connection, id, 1, "x")
-    path = jam_file()
+    path = file_of("x")
+    jam(path)
     expect ask(connection, "DROP {id} {named}") == "OK"
     path
   })
@@ -162,7 +156,7 @@ test "a project's SENDs wait while its freed files can't be removed, and no othe
 
     log_in("c")
     expect send("c", "SEND {id} 1:33 4\nours") == ""
-    remove_file("{jammed[0]}/jam")
+    unjam(jammed[0])
     expect write_bytes("c", "", 15s).bytes() == "{receipt("ours")}\n"
   })
 }
@@ -188,7 +182,7 @@ test "whatever fails, no name, contents or token reaches the log" {
     log_in("a")
     id = open("a", "secret-name")
     named = put("a", id, 1, "secret-contents")
-    if each(false, true) { _ = jam_file() }
+    if each(false, true) { jam(file_of("secret-contents")) }
 
     simulate(() => {
       for request in [

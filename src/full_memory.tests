@@ -1,8 +1,10 @@
 // Freeing space while the store takes its memory to be full. No task is stopped for memory in a
 // scene, so the scripts in test/ cover that.
 import runtime
-import server/scenarios { main_host, move_clock, remove_file, wait, write_file }
-import ./scenes { ask, charges, file_of, limits_of_d, log_in, open, part_files, put, with_server }
+import server/scenarios { move_clock, wait }
+import ./scenes {
+  ask, charges, file_of, jam, limits_of_d, log_in, open, part_files, put, unjam, with_server,
+}
 
 with scenarios
 
@@ -37,12 +39,8 @@ test "each way of freeing works with memory full, however many files are waiting
     names = List.filled_by(210, i => "<{i.to_radix(36, 2)}>")
     ids = names.map(name => store_for(way, name))
 
-    // A file can't be removed while there's a folder in its place.
     files = names.map(name => file_of(name))
-    for file in files {
-      remove_file(file)
-      write_file("{file}/jam", "")
-    }
+    for file in files { jam(file) }
 
     runtime.simulate_memory_shortage(true)
     log_in("b", "d/a")
@@ -54,14 +52,7 @@ test "each way of freeing works with memory full, however many files are waiting
     wait(5s)
     expect charges("a") == "stored=0 reserved=0"
 
-    main_host().edit_disk(disk => {
-      for file in files {
-        _ = disk.files.swap_remove("{file}/jam")
-        _ = disk.folders.swap_remove(file)
-        disk.files[file] = []
-      }
-    })
-
+    for file in files { unjam(file) }
     wait(15s)
     expect part_files().is_empty()
   })

@@ -4,9 +4,7 @@ import tasks
 import server/scenarios {
   checkpoint, remove_file, send_sigterm, start, stored_rows, wait, write_file,
 }
-import ./scenes {
-  ask, charges, file_of, limits_of_d, log_in, open, part_files, put, send, with_server,
-}
+import ./scenes { ask, charges, file_of, jam, limits_of_d, log_in, open, put, send, with_server }
 
 with scenarios
 
@@ -56,19 +54,16 @@ type Fate = kept | altered | removed | shortened | lengthened | made_a_folder
 
 // Stores a part, and then does this to its file. Returns whether that's still there, at its size.
 fn put_with_fate(id: Str, number: Int, size: Int, fate: Fate) -> Bool {
-  earlier = part_files()
-  _ = put("a", id, number, "x".repeat(size))
-  file = part_files().difference(earlier).keys()[0]
+  contents = "x".repeat(size)
+  _ = put("a", id, number, contents)
+  file = file_of(contents)
   match fate {
     :kept => {}
     :altered => write_file(file, "y".repeat(size))
     :removed => remove_file(file)
     :shortened => write_file(file, "x".repeat(size / 2))
     :lengthened => write_file(file, "x".repeat(size + 1))
-    :made_a_folder => {
-      remove_file(file)
-      write_file("{file}/inside", "")
-    }
+    :made_a_folder => jam(file)
   }
 
   fate is :kept | :altered or (fate is :shortened and size == 0)

@@ -2,7 +2,9 @@
 import codec
 import json
 import sha256
-import server/scenarios { checkpoint, close, main_host, start, write_bytes, write_file }
+import server/scenarios {
+  checkpoint, close, main_host, remove_file, start, write_bytes, write_file,
+}
 import ./limits { Limits }
 import ./main
 
@@ -128,6 +130,21 @@ pub fn store_object(connection: Str, name: Str, parts: [Text]) {
 pub fn file_of(contents: Str) -> Text {
   main_host().edit_disk(disk => {
     disk.files.keys().filter(path => path.contains("parts/") and disk.files[path] == contents)[0]
+  })
+}
+
+// Puts a folder in a file's place, so that it can't be read or removed.
+pub fn jam(file: Str) {
+  remove_file(file)
+  write_file("{file}/jam", "")
+}
+
+// Puts an empty file in that folder's place.
+pub fn unjam(file: Str) {
+  main_host().edit_disk(disk => {
+    _ = disk.files.swap_remove("{file}/jam")
+    _ = disk.folders.swap_remove(file)
+    disk.files[file] = []
   })
 }
 

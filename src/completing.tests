@@ -2,12 +2,14 @@
 import sim
 import tasks
 import server/scenarios { count_files_containing, stored_rows, wait }
-import ./scenes { ask, charges, log_in, open, put, receipt, send, with_server }
+import ./scenes {
+  ask, charges, expiring_after, limits_with, log_in, open, put, receipt, send, with_server,
+}
 
 with scenarios
 
 test "a completion keeps the versions that it names, and frees the rest" {
-  with_server(() => {
+  with_server(limits: limits_with(policy: expiring_after(1h)), () => {
     log_in("a")
     id = open("a")
     for i, contents in ["one", "unwanted", "three"] { _ = put("a", id, i + 1, contents) }

@@ -1,14 +1,17 @@
 // The limit on each project's and each manager's logged-in connections.
 import tasks
 import server/scenarios {
-  checkpoint, close, send_sigterm, set_disk_fault, start, wait, write_bytes, write_bytes_until,
-  write_file,
+  checkpoint, close, send_sigterm, set_disk_fault, wait, write_bytes, write_bytes_until,
 }
+import ./limits { Limits, Policy }
 import ./scenes {
-  ask, charges, limits_of_d, log_in, open, send, store_object, token_for, with_server,
+  ask, charges, limits_with, log_in, open, send, start_with_file, store_object, token_for,
+  with_server,
 }
 
 with scenarios
+
+fn allowing(max_connections: Int) -> Limits { limits_with(policy: Policy { max_connections }) }
 
 fn expect_refused_login(project: Str, limit: Int) {
   reply = write_bytes("refused", "LOGIN {token_for(project)}\nUSAGE\n", 1s)
@@ -17,7 +20,7 @@ fn expect_refused_login(project: Str, limit: Int) {
 }
 
 test "a project has 128 connections unless the policy says otherwise" {
-  with_server(limits: limits_of_d(), () => {
+  with_server(() => {
     for i in 0..128 { log_in("{i}", "d/a") }
     expect_refused_login("d/a", 128)
     log_in("other", "d/b")
@@ -25,7 +28,7 @@ test "a project has 128 connections unless the policy says otherwise" {
 }
 
 test "a project at its limit is refused until one of its connections ends, and no other is" {
-  with_server(limits: limits_of_d(`"max_connections": 2`), () => {
+  with_server(limits: allowing(2), () => {
     for name in ["a1", "a2"] { log_in(name, "d/a") }
     expect_refused_login("d/a", 2)
     for name in ["a1", "a2"] { expect charges(name) == "stored=0 reserved=0" }
@@ -41,8 +44,7 @@ test "a project at its limit is refused until one of its connections ends, and n
 }
 
 test "a manager has connections of its own, apart from its projects'" {
-  limits = scenes.two_departments().replace(`"policy": {}`, `"policy": {"max_connections": 1}`)
-  with_server(limits: limits, () => {
+  with_server(limits: allowing(1), () => {
     for caller in ["d/a", "d/b", "d", "e"] { log_in(caller, caller) }
     expect_refused_login("d", 1)
     close("d")
@@ -52,18 +54,17 @@ test "a manager has connections of its own, apart from its projects'" {
 }
 
 test "the server doesn't start with a policy that allows no connections" {
-  with_server(limits: limits_of_d(`"max_connections": 1`), () => {
+  with_server(() => {
     send_sigterm()
     since = checkpoint()
-    write_file("limits.json", limits_of_d(`"max_connections": 0`))
-    start([])
-    expect since.exit_codes() == [2] and since.was_logged("max_connections")
+    expect start_with_file(`{"departments": {}, "policy": {"max_connections": 0}}`, []) == 2
+    expect since.was_logged("max_connections")
   })
 }
 
 test "when LOGINs race, each project gets just as many as the policy allows" {
   limit = each(1, 3)
-  with_server(limits: limits_of_d("\"max_connections\": {limit}"), () => {
+  with_server(limits: allowing(limit), () => {
     // Neither of these has logged in, so they take no place.
     expect send("unfinished", "LOGIN {token_for("d/a")}") == ""
     expect ask("stranger", "LOGIN guess") == "ERR bad_token"
@@ -142,16 +143,15 @@ fn outlast_timeouts() {
 }
 
 test "however a connection ends, it gives back its own place and no other" {
-  limits = scenes.limits_file.replace(`"max_parts": 8`, `"max_connections": 2`)
-  with_server(limits: limits, () => {
-    for name in ["staying", "leaving"] { log_in(name, "arts/film") }
+  with_server(limits: allowing(2), () => {
+    for name in ["staying", "leaving"] { log_in(name, "e/a") }
     store_object("staying", "large", ["x".repeat(600_000)])
     id = open("staying")
     expect ask("staying", "ANNOUNCE {id} 1 3") == "OK 1:1"
-    expect_refused_login("arts/film", 2)
+    expect_refused_login("e/a", 2)
 
     end_connection(each(Ending.all), id)
-    log_in("new", "arts/film")
-    expect_refused_login("arts/film", 2)
+    log_in("new", "e/a")
+    expect_refused_login("e/a", 2)
   })
 }

@@ -1,13 +1,14 @@
 // Whole conversations, with every byte of their replies.
 import server/scenarios { checkpoint, run_command, send_sigterm, start, write_bytes }
 import ./scenes {
-  ask, limits_of_d, log_in, open, receipt, send, store_object, token_for, with_server,
+  ask, limits_with, log_in, open, receipt, send, store_object, token_for, with_server,
 }
 
 with scenarios
 
 fn with_department(scene: fn()) {
-  with_server(limits: limits_of_d(projects: `"a": 600, "b": 600`), scene)
+  limits = limits_with([("d", 1000), ("d/a", 600), ("d/b", 600)])
+  with_server(limits: limits, scene)
 }
 
 test "requests that come in one write are answered in order, whichever way each one goes" {

@@ -2,7 +2,7 @@
 import random
 import server/scenarios { checkpoint, close, write_bytes, write_bytes_until, write_file }
 import ./part_files { chunk_size }
-import ./scenes { ask, charges, file_of, limits_of_d, log_in, send, store_object, with_server }
+import ./scenes { ask, charges, file_of, log_in, send, store_object, with_server }
 
 with scenarios
 
@@ -16,7 +16,7 @@ fn expect_damage(wanted: Str, size: Int, file: Str, project: Str = "d/a") {
 }
 
 test "a damaged object can't be downloaded, but is listed and charged until it's deleted" {
-  with_server(limits: limits_of_d(), () => {
+  with_server(() => {
     log_in("a", "d/a")
     store_object("a", "g", ["hello ", "world"])
     store_object("a", "h", ["fine"])
@@ -34,7 +34,7 @@ test "a damaged object can't be downloaded, but is listed and charged until it's
 }
 
 test "damage is caught when only an empty part follows it, and a mended file downloads again" {
-  with_server(limits: limits_of_d(), () => {
+  with_server(() => {
     log_in("a", "d/a")
     store_object("a", "g", ["hello ", "world", ""])
     file = file_of("world")
@@ -47,7 +47,7 @@ test "damage is caught when only an empty part follows it, and a mended file dow
 }
 
 test "a range is cut short just if it takes a byte from a damaged part" {
-  with_server(limits: limits_of_d(), () => {
+  with_server(() => {
     log_in("a", "d/a")
     store_object("a", "g", ["ab", "cde", "", "fg"])
     file = file_of("cde")
@@ -68,7 +68,7 @@ test "a range is cut short just if it takes a byte from a damaged part" {
 
 test "a download that damage cut short can't be finished by resuming it" {
   with_server(() => {
-    log_in("a", "arts/film")
+    log_in("a", "e/a")
     contents = "x".repeat(2 * chunk_size + 1)
     store_object("a", "g", [contents, "end"])
     file = file_of(contents)
@@ -77,7 +77,7 @@ test "a download that damage cut short can't be finished by resuming it" {
     size = contents.size + 3
     received = write_bytes("a", "GET g\n", 1s).bytes().size - "OK {size}\n".size
     expect 0 < received < size
-    expect_damage("g {received}", size - received, file, "arts/film")
+    expect_damage("g {received}", size - received, file, "e/a")
   })
 }
 
@@ -99,19 +99,19 @@ test "no damage to any part of any object lets its download finish" (seed: u64, 
   }
 
   with_server(() => {
-    log_in("a", "arts/film")
+    log_in("a", "e/a")
     store_object("a", "g", parts)
     file = file_of(original)
     write_file(file, damaged)
     whole = parts.join("")
-    expect_damage("g", whole.size, file, "arts/film")
+    expect_damage("g", whole.size, file, "e/a")
 
     // Nor can any range that takes a byte from that part, wherever in it the damage is.
     inside = (whole.find('x') else panic("the part isn't empty")) + rng.below(original.size)
     from = inside - rng.below(inside + 1) * rng.below(2)
     to = inside + 1 + rng.below(whole.size - inside) * rng.below(2)
     close("reader")
-    expect_damage("g {from} {to - from}", to - from, file, "arts/film")
+    expect_damage("g {from} {to - from}", to - from, file, "e/a")
 
     write_file(file, original)
     expect ask("a", "GET g") == "OK {whole.size}\n{whole}"
@@ -120,7 +120,7 @@ test "no damage to any part of any object lets its download finish" (seed: u64, 
 
 test "damage that comes after a download has begun is caught too" {
   with_server(() => {
-    log_in("a", "arts/film")
+    log_in("a", "e/a")
     contents = "x".repeat(600_000)
     store_object("a", "g", [contents])
 

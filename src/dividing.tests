@@ -20,7 +20,7 @@ test "new limits apply at once, and disturb no transfer" {
       == "ERR over_limit department d limit=100 stored=60 reserved=0 requested=41"
     expect ask("d/a", "ANNOUNCE {id} 2 40") == "OK 2:2"
     expect project_limits("d") == "d/a limit=500, d/b limit=10"
-    expect project_limits("e") == "e/a limit=50, e/c limit=50"
+    expect project_limits("e") == "e/a limit=5000000, e/c limit=50"
   })
 }
 

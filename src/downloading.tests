@@ -21,7 +21,7 @@ test "an object is the named versions, in the order that they were named" {
 
 test "parts of several chunks can arrive together on several connections" {
   with_server(() => {
-    for i in 0..3 { log_in("{i}", "arts/film") }
+    for i in 0..3 { log_in("{i}", "e/a") }
     id = open("0")
     parts = List.filled_by(3, i => "part {i}.".repeat(20_000 + i))
     chosen = tasks.map_index(3, i => put("{i}", id, i + 1, parts[i]))
@@ -34,7 +34,7 @@ test "parts of several chunks can arrive together on several connections" {
 
 test "a download is cut short if its object is deleted, and has no wrong bytes" {
   with_server(() => {
-    for name in ["a", "reader"] { log_in(name, "arts/film") }
+    for name in ["a", "reader"] { log_in(name, "e/a") }
     id = open("a")
     contents = "frame ".repeat(100_000)
     expect ask("a", "COMPLETE {id} {put("a", id, 1, contents)}") == "OK 600000"
@@ -61,7 +61,7 @@ test "another project can neither see nor change an upload or an object" {
     expect put("a", id, 1, "x") == "1:1"
     expect ask("a", "ANNOUNCE {id} 2 1") == "OK 2:2"
 
-    log_in("b", each("science/climate", "arts/film"))
+    log_in("b", each("d/b", "e/a"))
     for request in [
       "PARTS {id}",
       "ANNOUNCE {id} 1 1",

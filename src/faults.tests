@@ -4,8 +4,10 @@ import server/scenarios {
   checkpoint, close, count_files_containing, power_loss, send_sigterm, set_disk_fault, start, wait,
   write_bytes,
 }
+import ./limits { Policy }
 import ./scenes {
-  ask, charges, file_of, jam, log_in, open, put, receipt, send, token_for, unjam, with_server,
+  ask, charges, file_of, jam, limits_with, log_in, open, put, receipt, send, token_for, unjam,
+  with_server,
 }
 
 with scenarios
@@ -148,7 +150,7 @@ test "a project's SENDs wait while its freed files can't be removed, and no othe
     id = open("a")
     jammed = jam_removals("a", id)
 
-    log_in("b", "science/climate")
+    log_in("b", "d/b")
     _ = put("b", open("b"), 1, "theirs")
     expect ask("a", "ANNOUNCE {id} 1 4") == "OK 1:33"
     expect send("a", "SEND {id} 1:33 3\nabc") == "ERR wrong_size announced=4"
@@ -162,8 +164,7 @@ test "a project's SENDs wait while its freed files can't be removed, and no othe
 }
 
 test "a connection that hangs up while its SEND is waiting gives its place back" {
-  limits = scenes.limits_file.replace(`"max_parts": 8`, `"max_connections": 1`)
-  with_server(limits: limits, () => {
+  with_server(limits: limits_with(policy: Policy { max_connections: 1 }), () => {
     log_in("a")
     id = open("a")
     _ = jam_removals("a", id)
@@ -198,6 +199,6 @@ test "whatever fails, no name, contents or token reaches the log" {
     log_in("b")
     _ = send("b", "DELETE secret-name\nsecret line\n")
     wait(5s)
-    for text in ["secret", token_for("science/genomes")] { expect since.places_reached(text) == [] }
+    for text in ["secret", token_for("d/a")] { expect since.places_reached(text) == [] }
   })
 }

@@ -3,8 +3,8 @@ import server/scenarios {
   checkpoint, count_files_containing, main_host, move_clock, send_sigterm, set_disk_fault, wait,
 }
 import ./scenes {
-  ask, charges, limits_of_d, log_in, open, project_limits, put, start_with, store_object,
-  with_server,
+  ask, charges, limits_with, log_in, open, project_limits, put, start_with, store_object,
+  usual_limits, with_server,
 }
 
 with scenarios
@@ -16,7 +16,7 @@ fn fill_disk() {
 }
 
 test "DROP, ABORT, DELETE, CANCEL and expiry each free space on a full disk" {
-  with_server(limits: limits_of_d(), () => {
+  with_server(() => {
     log_in("a", "d/a")
     store_object("a", "g", ["ten bytes."])
     ids = [open("a"), open("a"), open("a"), open("a")]
@@ -44,7 +44,7 @@ test "DROP, ABORT, DELETE, CANCEL and expiry each free space on a full disk" {
 
 test "on a full disk a small COMPLETE passes for a removal, and a large one is refused" {
   (count, reply) = each((2, "OK 0"), (300, "ERR server_full"))
-  with_server(limits: limits_of_d(), () => {
+  with_server(() => {
     log_in("a", "d/a")
     id = open("a")
     chosen = List.filled_by(count, i => put("a", id, i + 1, ""))
@@ -54,7 +54,7 @@ test "on a full disk a small COMPLETE passes for a removal, and a large one is r
 }
 
 test "on a full disk SETLIMITS is refused, but a start keeps or overrules a manager's limits" {
-  with_server(limits: limits_of_d(), () => {
+  with_server(() => {
     for name in ["first", "second"] { log_in(name, "d") }
     expect ask("first", "SETLIMITS a 90 b 10") == "OK"
     fill_disk()
@@ -62,37 +62,37 @@ test "on a full disk SETLIMITS is refused, but a start keeps or overrules a mana
     send_sigterm()
     fill_disk()
 
-    expect start_with(limits_of_d(projects: `"a": 100, "b": 30`)) is none
+    expect start_with(limits_with([("d/b", 30)])) is none
     log_in("third", "d")
     expect project_limits("third") == "d/a limit=90, d/b limit=30"
   })
 }
 
 test "a start on a full disk discards an expired upload, and takes up a lower limit" {
-  with_server(limits: limits_of_d(), () => {
+  with_server(() => {
     log_in("a", "d/a")
-    expect ask("a", "ANNOUNCE {open("a")} 1 80") == "OK 1:1"
+    expect ask("a", "ANNOUNCE {open("a")} 1 60") == "OK 1:1"
     send_sigterm()
     fill_disk()
     move_clock(24h)
 
-    expect start_with(limits_of_d(projects: `"a": 50, "b": 100`)) is none
+    expect start_with(limits_with([("d/a", 50)])) is none
     log_in("b", "d/a")
     expect ask("b", "USAGE").contains("project d/a limit=50 stored=0 reserved=0")
   })
 }
 
 test "an expired upload that can't be discarded doesn't keep the server from starting" {
-  with_server(limits: limits_of_d(), () => {
+  with_server(() => {
     log_in("a", "d/a")
-    expect ask("a", "ANNOUNCE {open("a")} 1 80") == "OK 1:1"
+    expect ask("a", "ANNOUNCE {open("a")} 1 60") == "OK 1:1"
     send_sigterm()
     set_disk_fault(:full)  // which fails even the writes to the reserve
     move_clock(25h)
 
     since = checkpoint()
-    expect start_with(limits_of_d()) is none and since.was_logged("couldn't be discarded")
+    expect start_with(usual_limits) is none and since.was_logged("couldn't be discarded")
     log_in("b", "d/a")
-    expect charges("b") == "stored=0 reserved=80"
+    expect charges("b") == "stored=0 reserved=60"
   })
 }

@@ -3,7 +3,7 @@
 import runtime
 import server/scenarios { move_clock, wait }
 import ./scenes {
-  ask, charges, file_of, jam, limits_of_d, log_in, open, part_files, put, unjam, with_server,
+  ask, charges, file_of, jam, limits_with, log_in, open, part_files, put, unjam, with_server,
 }
 
 with scenarios
@@ -34,7 +34,7 @@ fn free(way: Way, id: Str, name: Str) {
 test "each way of freeing works with memory full, however many files are waiting to be removed" {
   set_time_limit(120s)
   way = each(Way.all)
-  with_server(limits: limits_of_d(projects: `"a": 1000`), () => {
+  with_server(limits: limits_with([("d", 1000), ("d/a", 1000)]), () => {
     log_in("a", "d/a")
     names = List.filled_by(210, i => "<{i.to_radix(36, 2)}>")
     ids = names.map(name => store_for(way, name))

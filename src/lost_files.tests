@@ -4,12 +4,12 @@ import tasks
 import server/scenarios {
   checkpoint, remove_file, send_sigterm, start, stored_rows, wait, write_file,
 }
-import ./scenes { ask, charges, file_of, jam, limits_of_d, log_in, open, put, send, with_server }
+import ./scenes { ask, charges, file_of, jam, log_in, open, put, send, with_server }
 
 with scenarios
 
 test "a completion that names a lost part changes nothing, and the part can be sent again" {
-  with_server(limits: limits_of_d(), () => {
+  with_server(() => {
     log_in("before", "d/a")
     id = open("before", "x")
     for i, contents in ["hello ", "world"] { _ = put("before", id, i + 1, contents) }
@@ -34,7 +34,7 @@ test "a completion that names a lost part changes nothing, and the part can be s
 }
 
 test "a completion is refused for the first damaged part, after any other refusal or a repeat" {
-  with_server(limits: limits_of_d(), () => {
+  with_server(() => {
     log_in("a", "d/a")
     id = open("a", "y")
     for i, contents in ["aa", "bb", "cc"] { _ = put("a", id, i + 1, contents) }
@@ -72,7 +72,7 @@ fn put_with_fate(id: Str, number: Int, size: Int, fate: Fate) -> Bool {
 test "a completion is confirmed just if each file that it names is there, at its size" {
   size = each(0, 4096)  // A folder may have either size.
   with_server(() => {
-    log_in("a", "arts/film")
+    log_in("a", "e/a")
     id = open("a")
     _ = put_with_fate(id, 1, 5, :removed)  // which isn't named
     _ = put_with_fate(id, 2, 5, :kept)

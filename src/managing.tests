@@ -1,5 +1,7 @@
 // What a manager may send, and what it sees.
-import server/scenarios { checkpoint, close, send_sigterm, start, write_bytes }
+import json
+import server/scenarios { checkpoint, send_sigterm, start }
+import ./limits { Limits }
 import ./scenes {
   ask, expect_rejected, log_in, open, put, store_object, token_for, with_managers, with_server,
 }
@@ -15,7 +17,7 @@ test "a manager sees where its department's space is" {
     expect ask("e/a", "ANNOUNCE {open("e/a")} 1 7") == "OK 1:1"
 
     expect ask("d", "USAGE") == "OK 1\ndepartment d limit=100 stored=30 reserved=40"
-    expect ask("e", "USAGE") == "OK 1\ndepartment e limit=100 stored=0 reserved=7"
+    expect ask("e", "USAGE") == "OK 1\ndepartment e limit=5000000 stored=0 reserved=7"
 
     a = "project d/a limit=60 stored=10 reserved=40"
     b = "project d/b limit=60 stored=20 reserved=0"
@@ -30,7 +32,7 @@ test "a manager sees where its department's space is" {
 }
 
 test "PROJECTS is in byte order, and keeps apart departments whose names begin alike" {
-  limits = `
+  file = `
     {"departments": {
       "d-": {"limit": 1, "projects": {"b": 1, "_": 1, "aa": 1, "-": 1, "9": 1, "a": 1, "10": 1}},
       "d": {"limit": 1, "projects": {"-z": 1}},
@@ -38,7 +40,7 @@ test "PROJECTS is in byte order, and keeps apart departments whose names begin a
       "d-a": {"limit": 1, "projects": {"a": 1}}
     }}
     `
-  with_server(limits: limits, () => {
+  with_server(limits: json.decode<Limits>(file), () => {
     for (manager, expected) in [("d-", "- 10 9 _ a aa b"), ("d", "-z"), ("d--", ""), ("d-a", "a")] {
       log_in(manager, manager)
       listed = ask(manager, "PROJECTS").lines()[1..].map(line => Text(line.words().list()[1]))

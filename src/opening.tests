@@ -2,12 +2,13 @@
 import server/scenarios {
   checkpoint, close, kill, move_clock, send_sigterm, set_disk_fault, start, wait,
 }
-import ./scenes { ask, charges, limits_of_d, log_in, open, put, with_server }
+import ./limits { Policy }
+import ./scenes { ask, charges, expiring_after, limits_with, log_in, open, put, with_server }
 
 with scenarios
 
 test "an upload is listed until it's aborted" {
-  with_server(() => {
+  with_server(limits: limits_with(policy: expiring_after(1h)), () => {
     log_in("a")
     first = open("a", "runs/1.dat")
     second = open("a", "runs/2.dat")
@@ -21,12 +22,12 @@ test "an upload is listed until it's aborted" {
 }
 
 test "a project's open uploads are limited, and don't count against another project" {
-  with_server(() => {
+  with_server(limits: limits_with(policy: Policy { max_open_uploads: 3 }), () => {
     log_in("a")
     for _ in 0..3 { _ = open("a") }
     expect ask("a", "OPEN more") == "ERR too_many_uploads limit=3"
 
-    log_in("b", "science/climate")
+    log_in("b", "d/b")
     _ = open("b")
   })
 }
@@ -35,7 +36,7 @@ test "a project's open uploads are limited, and don't count against another proj
 test "an upload's id doesn't count what other projects have done, and ids keep their order" {
   with_server(() => {
     log_in("a")
-    log_in("b", "arts/film")
+    log_in("b", "e/a")
     first = open("a")
     move_clock(-10m)
     for _ in 0..each(0, 3) { _ = put("b", open("b"), 1, "secret") }
@@ -47,7 +48,7 @@ test "an upload's id doesn't count what other projects have done, and ids keep t
 }
 
 test "an abandoned upload expires" {
-  with_server(() => {
+  with_server(limits: limits_with(policy: expiring_after(1h)), () => {
     log_in("a")
     _ = open("a")
     wait(59m, jumps: 5)
@@ -61,7 +62,7 @@ test "an abandoned upload expires" {
 }
 
 test "an upload that's renewed or completed as its time runs out is kept" {
-  with_server(limits: limits_of_d(`"expire_after_seconds": 5`), () => {
+  with_server(limits: limits_with(policy: expiring_after(5s)), () => {
     log_in("a", "d/a")
     id = open("a")
     named = put("a", id, 1, "abc")
@@ -81,9 +82,9 @@ test "an upload that's renewed or completed as its time runs out is kept" {
 }
 
 test "an upload that couldn't be discarded is tried again, and isn't logged at every turn" {
-  with_server(limits: limits_of_d(`"expire_after_seconds": 5`), () => {
+  with_server(limits: limits_with(policy: expiring_after(5s)), () => {
     log_in("a", "d/a")
-    expect ask("a", "ANNOUNCE {open("a")} 1 80") == "OK 1:1"
+    expect ask("a", "ANNOUNCE {open("a")} 1 60") == "OK 1:1"
     since = checkpoint()
     set_disk_fault(:full)
     wait(24s)
@@ -96,7 +97,7 @@ test "an upload that couldn't be discarded is tried again, and isn't logged at e
 }
 
 test "a shutdown leaves the uploads that are waiting to be discarded for the next start" {
-  with_server(limits: limits_of_d(), () => {
+  with_server(() => {
     log_in("a", "d/a")
     for _ in 0..400 { _ = open("a") }
     close("a")
@@ -116,7 +117,7 @@ test "a shutdown leaves the uploads that are waiting to be discarded for the nex
 }
 
 test "an upload whose time ran out while the server was down expires when it starts" {
-  with_server(() => {
+  with_server(limits: limits_with(policy: expiring_after(1h)), () => {
     log_in("a")
     _ = open("a")
     kill()

@@ -76,7 +76,7 @@ test "a range has to be well formed, and only the object's project may have one"
 
 test "a download that broke off can be resumed after a restart" {
   with_server(() => {
-    log_in("a", "arts/film")
+    log_in("a", "e/a")
     whole = List.filled_by(900_000, i => u8(i % 251))
     id = open("a", "big")
     for i in 1..=3 {
@@ -94,7 +94,7 @@ test "a download that broke off can be resumed after a restart" {
     send_sigterm()
     start([])
 
-    log_in("a", "arts/film")
+    log_in("a", "e/a")
     rest = write_bytes("a", "GET big 450000\n", 5s).bytes()
     expect rest == concat(["OK 450000\n", whole[450_000..]])
     expect write_bytes("a", "GET big 299999 2\n", 5s).bytes() == concat(["OK 2\n", [54, 55]])
@@ -130,7 +130,7 @@ test "ranges that follow one another add up to the whole download" (seed: u64) {
   cuts = [0] + drawn.filter(cut => 0 <= cut <= whole.size).sorted()
 
   with_server(() => {
-    log_in("a", "arts/film")
+    log_in("a", "e/a")
     store_object("a", "g", parts)
 
     // The requests are all sent at once, so a byte too many or too few would shift the next reply.

@@ -1,7 +1,8 @@
 // Announcing parts, and the limits that can refuse one.
 import tasks
-import server/scenarios { checkpoint, send_sigterm, start, wait, write_file }
-import ./scenes { ask, charges, limits_file, log_in, open, with_server }
+import server/scenarios { checkpoint, send_sigterm, wait }
+import ./limits { Policy }
+import ./scenes { ask, charges, expiring_after, limits_with, log_in, open, start_with, with_server }
 
 with scenarios
 
@@ -11,17 +12,17 @@ test "space is reserved up to the limit exactly, and a refusal names the limit" 
     id = open("a")
     expect ask("a", "ANNOUNCE {id} 1 50") == "OK 1:1"
     expect ask("a", "ANNOUNCE {id} 2 11")
-      == "ERR over_limit project science/genomes limit=60 stored=0 reserved=50 requested=11"
+      == "ERR over_limit project d/a limit=60 stored=0 reserved=50 requested=11"
     expect ask("a", "ANNOUNCE {id} 2 10") == "OK 2:2"
     expect ask("a", "PARTS {id}") == "OK 2\n1:1 50 reserved\n2:2 10 reserved"
 
-    log_in("b", "science/climate")
+    log_in("b", "d/b")
     other = open("b")
 
     // 61 is over both limits, and the department's has less room.
     for size in [41, 61] {
       expect ask("b", "ANNOUNCE {other} 1 {size}")
-        == "ERR over_limit department science limit=100 stored=0 reserved=60 requested={size}"
+        == "ERR over_limit department d limit=100 stored=0 reserved=60 requested={size}"
     }
 
     expect ask("b", "ANNOUNCE {other} 1 40") == "OK 1:1"
@@ -42,7 +43,7 @@ test "announcing a part again replaces its reservation, unless it's refused" {
 }
 
 test "a drop, an abort and an expiry each give the space back" {
-  with_server(() => {
+  with_server(limits: limits_with(policy: expiring_after(1h)), () => {
     log_in("a")
     ids = [open("a"), open("a"), open("a")]
     for id in ids { expect ask("a", "ANNOUNCE {id} 1 20") == "OK 1:1" }
@@ -60,7 +61,7 @@ test "a drop, an abort and an expiry each give the space back" {
 }
 
 test "even empty parts are limited in number" {
-  with_server(() => {
+  with_server(limits: limits_with(policy: Policy { max_parts: 8 }), () => {
     log_in("a")
     id = open("a")
     for n in 1..=8 { expect ask("a", "ANNOUNCE {id} {n} 0") == "OK {n}:{n}" }
@@ -71,7 +72,7 @@ test "even empty parts are limited in number" {
 test "when two projects' parts race, just as many are accepted as fit" {
   with_server(() => {
     for i in 0..6 {
-      log_in("{i}", if i < 3 { "science/genomes" } else { "science/climate" })
+      log_in("{i}", if i < 3 { "d/a" } else { "d/b" })
     }
 
     ids = [open("0"), open("3")]
@@ -82,7 +83,7 @@ test "when two projects' parts race, just as many are accepted as fit" {
     accepted = replies.chunks(3).map(three => three.count(reply => reply.starts_with("OK")))
     expect accepted.sorted() == [1, 2]
     expect replies.count(reply => reply.starts_with("ERR over_limit")) == 3
-    expect ask("0", "USAGE").ends_with("science limit=100 stored=0 reserved=90")
+    expect ask("0", "USAGE").ends_with("d limit=100 stored=0 reserved=90")
   })
 }
 
@@ -93,10 +94,8 @@ test "the server doesn't start with a limit that's below what's in use" {
     send_sigterm()
 
     since = checkpoint()
-    (was, now) = each((`"genomes": 60`, `"genomes": 49`), (`"limit": 100`, `"limit": 49`))
-    write_file("limits.json", limits_file.replace(was, now))
-    start([])
-    expect since.exit_codes() == [2] and since.was_logged("at least the 50 bytes")
+    expect start_with(limits_with([(each("d/a", "d"), 49)])) == 2
+    expect since.was_logged("at least the 50 bytes")
   })
 }
 
@@ -107,9 +106,6 @@ test "a project with an open upload can't be removed, whether or not it uses spa
     expect ask("a", "ANNOUNCE {open("a")} 1 {size}") == "OK 1:1"
     send_sigterm()
 
-    since = checkpoint()
-    write_file("limits.json", limits_file.replace(`"genomes": 60,`, ""))
-    start(["TOKENS=arts/film:{scenes.token_for("arts/film")}"])
-    expect since.exit_codes() == [2]
+    expect start_with(limits_with(without: ["d/a"])) == 2
   })
 }

@@ -1,25 +1,24 @@
 // Starting with other limits than the data was saved under.
-import json
 import random
 import server/scenarios { checkpoint, kill, move_clock, send_sigterm, wait }
 import ./limits { Limits }
 import ./names { ProjectId }
 import ./scenes {
-  ask, charges, limits_file, limits_of_d, log_in, open, start_with, store_object, with_server,
+  ask, charges, expiring_after, limits_with, log_in, open, start_with, store_object, with_server,
 }
 
 with scenarios
 
-const short_lived = `"expire_after_seconds": 2`
+const short_lived = expiring_after(2s)
 
 test "an upload that ran out of time while the server was down doesn't count against new limits" {
-  with_server(limits: limits_of_d(short_lived), () => {
+  with_server(limits: limits_with(policy: short_lived), () => {
     log_in("a", "d/a")
-    expect ask("a", "ANNOUNCE {open("a")} 1 80") == "OK 1:1"
+    expect ask("a", "ANNOUNCE {open("a")} 1 60") == "OK 1:1"
     send_sigterm()
     wait(3s)
 
-    expect start_with(limits_of_d(short_lived, `"a": 50, "b": 100`)) is none
+    expect start_with(limits_with([("d/a", 50)], policy: short_lived)) is none
     log_in("b", "d/a")
     expect ask("b", "UPLOADS") == "OK 0"
     expect ask("b", "USAGE").contains("project d/a limit=50 stored=0 reserved=0")
@@ -27,33 +26,32 @@ test "an upload that ran out of time while the server was down doesn't count aga
 }
 
 test "a start that's refused leaves expired uploads out of what it says is needed" {
-  with_server(limits: limits_of_d(short_lived), () => {
+  with_server(limits: limits_with(policy: short_lived), () => {
     log_in("a", "d/a")
-    contents = "x".repeat(60)
+    contents = "x".repeat(40)
     store_object("a", "g", [contents])
-    expect ask("a", "ANNOUNCE {open("a")} 1 30") == "OK 1:1"
+    expect ask("a", "ANNOUNCE {open("a")} 1 20") == "OK 1:1"
     send_sigterm()
     wait(3s)
 
     since = checkpoint()
-    expect start_with(limits_of_d(short_lived, `"a": 50, "b": 100`)) == 2
-    expect since.was_logged("d/a") and since.was_logged("needs a limit of at least the 60 bytes")
+    expect start_with(limits_with([("d/a", 30)], policy: short_lived)) == 2
+    expect since.was_logged("d/a") and since.was_logged("needs a limit of at least the 40 bytes")
 
-    expect start_with(limits_of_d(short_lived, `"a": 60, "b": 100`)) is none
+    expect start_with(limits_with([("d/a", 40)], policy: short_lived)) is none
     log_in("b", "d/a")
-    expect ask("b", "GET g") == "OK 60\n{contents}"
+    expect ask("b", "GET g") == "OK 40\n{contents}"
   })
 }
 
-fn expect_refused_start(limits: Str, project: Str) {
+fn expect_refused_start(limits: Limits, project: Str) {
   since = checkpoint()
   expect start_with(limits) == 2 and since.was_logged(project)
 }
 
 // A project that an earlier build let the operator leave out has a saved limit of 0, like this one.
 test "a project can't be left out while it has an object, even an empty one under a limit of 0" {
-  (with_b, without_b) =
-    (limits_of_d(projects: `"a": 100, "b": 0`), limits_of_d(projects: `"a": 100`))
+  (with_b, without_b) = (limits_with([("d/b", 0)]), limits_with(without: ["d/b"]))
   with_server(limits: with_b, () => {
     log_in("a", "d/b")
     store_object("a", "e", [""])
@@ -70,8 +68,8 @@ test "a project can't be left out while it has an object, even an empty one unde
 }
 
 test "a project can't be left out until its upload has expired" {
-  policy = `"expire_after_seconds": 5`
-  (with_b, without_b) = (limits_of_d(policy), limits_of_d(policy, `"a": 100`))
+  policy = expiring_after(5s)
+  (with_b, without_b) = (limits_with(policy: policy), limits_with(without: ["d/b"], policy: policy))
   with_server(limits: with_b, () => {
     log_in("a", "d/b")
     _ = open("a")
@@ -87,7 +85,8 @@ test "a project can't be left out until its upload has expired" {
   })
 }
 
-const projects = ["science/genomes", "science/climate", "arts/film"]
+const projects = ["d/a", "d/b", "e/a"]
+const first_limits = limits_with(without: ["e/c"], policy: expiring_after(1h))
 
 // The sizes of a project's object and of its two uploads, each of which it may lack.
 data Held { project: ProjectId, object: Int?, expired: Int?, live: Int? }
@@ -104,7 +103,7 @@ fn Held.draw(name: Str, edit rng: random.Rng) -> Held {
 
 fn Held.needs(self) -> Int { (@object else 0) + (@live else 0) }
 
-// Leaves the server stopped, with this data. An upload lasts for an hour.
+// Leaves the server stopped, with this data.
 fn save_and_stop(all: [Held]) {
   for held in all {
     log_in("{held.project}", "{held.project}")
@@ -126,7 +125,7 @@ fn reserve(connection: Str, name: Str, wanted: Int?) {
 // The clock is set back, so only an earlier start can have discarded what had expired.
 fn expect_only_expired_were_lost(all: [Held]) {
   move_clock(-40m)
-  expect start_with(limits_file) is none
+  expect start_with(first_limits) is none
   for held in all { held.expect_all_but_expired() }
 }
 
@@ -141,7 +140,7 @@ fn Held.expect_all_but_expired(self) {
 
 // Returns limits that are just what's in use, or now and then a byte less, and whether they fit.
 fn draw_tight_limits(all: [Held], edit rng: random.Rng) -> (Limits, Bool) {
-  var drawn = json.decode<Limits>(limits_file), fits = true
+  var drawn = copy first_limits, fits = true
   for _, edit department in drawn.departments { department.limit = 0 }
   for held in all {
     edit department = drawn.departments[held.project.department]
@@ -160,9 +159,9 @@ test "a start is refused just if what's unexpired doesn't fit, and discards just
   var rng = random.new(seed)
   all = projects.map(name => Held.draw(name, edit rng))
   (wanted, fits) = draw_tight_limits(all, edit rng)
-  with_server(() => {
+  with_server(limits: first_limits, () => {
     save_and_stop(all)
-    expect start_with(json.encode(wanted)) == if fits { none } else { some(2) }
+    expect start_with(wanted) == if fits { none } else { some(2) }
     if fits { kill() }
     expect_only_expired_were_lost(all)
   })
@@ -173,7 +172,7 @@ test "a start is refused just if it leaves out projects with data, and names eac
   all = projects.map(name => Held.draw(name, edit rng))
   left_out = all.filter(_ => rng.below(2) == 0)
 
-  var wanted = json.decode<Limits>(limits_file)
+  var wanted = copy first_limits
   for held in left_out {
     _ = wanted.departments[held.project.department].projects.swap_remove(held.project.name)
   }
@@ -183,10 +182,10 @@ test "a start is refused just if it leaves out projects with data, and names eac
   }
 
   owners = left_out.filter(held => held.object is not none or held.live is not none)
-  with_server(() => {
+  with_server(limits: first_limits, () => {
     save_and_stop(all)
     since = checkpoint()
-    expect start_with(json.encode(wanted)) == if owners.is_empty() { none } else { some(2) }
+    expect start_with(wanted) == if owners.is_empty() { none } else { some(2) }
     for held in all {
       expect since.was_logged("{held.project}") == owners.has(held)
     }

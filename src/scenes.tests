@@ -5,59 +5,77 @@ import sha256
 import server/scenarios {
   checkpoint, close, main_host, remove_file, start, write_bytes, write_file,
 }
-import ./limits { Limits }
+import ./limits { Limits, Policy }
 import ./main
+import ./names { ProjectId }
 
-// The limits of science's two projects add up to more than its own.
-pub const limits_file = `
+// The limits of d's projects add up to more than its own. Both departments have an a, and e's has
+// room for large parts.
+pub const usual_limits = json.decode<Limits>(`
   {"departments": {
-    "science": {"limit": 100, "projects": {"genomes": 60, "climate": 60}},
-    "arts": {"limit": 5000000, "projects": {"film": 5000000}}
-  }, "policy": {"expire_after_seconds": 3600, "max_open_uploads": 3, "max_parts": 8}}
-  `
+    "d": {"limit": 100, "projects": {"a": 60, "b": 60}},
+    "e": {"limit": 5000000, "projects": {"a": 5000000, "c": 50}}
+  }}
+  `)
 
-// A limits file with one department, d. Each argument is some fields of a JSON object.
-pub fn limits_of_d(policy: Str = "", projects: Str = `"a": 100, "b": 100`) -> Text {
-  `{"departments": {"d": {"limit": 1000, "projects": {PROJECTS}}}, "policy": {POLICY}}`
-    .replace("PROJECTS", projects)
-    .replace("POLICY", policy)
+// Returns the usual limits, with these differences. A number is for a department, or for a
+// department/project, which may be a new one.
+pub fn limits_with(
+  numbers: [(Str, Int)] = [],
+  without: [Str] = [],
+  policy: Policy = Policy {},
+) -> Limits {
+  var changed = Limits { ..usual_limits, policy }
+  for (owner, limit) in numbers {
+    (department, project) = owner.cut('/')
+    edit entry = changed.departments[department]
+    if project is some(name) { entry.projects[name] = limit } else { entry.limit = limit }
+  }
+
+  for project in without {
+    id = ProjectId.parse(project) else panic("a test leaves out only projects")
+    _ = changed.departments[id.department].projects.swap_remove(id.name)
+  }
+
+  changed
 }
 
-// A limits file in which both d and e have a project named a. The argument is d's projects.
-pub fn two_departments(projects: Str = `"a": 60, "b": 60`) -> Text {
-  `
-    {"departments": {
-      "d": {"limit": 100, "projects": {PROJECTS}},
-      "e": {"limit": 100, "projects": {"a": 50, "c": 50}}
-    }, "policy": {}}
-    `.replace("PROJECTS", projects)
-}
+pub fn expiring_after(time: Duration) -> Policy { Policy { expire_after_seconds: time.seconds() } }
 
-pub fn token_for(project: Str) -> Text { "the-test-token-of-{project.replace("/", "-")}" }
-
-// The setting that gives a token to each project and each manager in a limits file.
-fn tokens_setting(limits: Str) -> Text {
+// Returns each manager and each project.
+pub fn callers_in(limits: Limits) -> List<Text> {
   var callers = List<Text>()
-  for department, entry in json.decode<Limits>(limits).departments {
+  for department, entry in limits.departments {
     callers.push(department)
     for name, _ in entry.projects { callers.push("{department}/{name}") }
   }
 
+  callers
+}
+
+pub fn token_for(project: Str) -> Text { "the-test-token-of-{project.replace("/", "-")}" }
+
+fn tokens_setting(callers: [Text]) -> Text {
   if callers.is_empty() { return `TOKENS={}` }
   "TOKENS=" + callers.map(caller => "{caller}:{token_for(caller)}").join(",")
 }
 
-pub fn with_server(limits: Str = limits_file, scene: fn()) {
-  tokens = tokens_setting(limits)
+pub fn with_server(limits: Limits = usual_limits, scene: fn()) {
+  (tokens, file) = (tokens_setting(callers_in(limits)), json.encode(limits))
   settings: List<Str> = [tokens, "--listen", "127.0.0.1:8090", "--limits", "limits.json"]
-  scenarios.run(main.main, settings: settings, files: [("limits.json", limits)], scene)
+  scenarios.run(main.main, settings: settings, files: [("limits.json", file)], scene)
 }
 
 // Starts a server that's stopped, with these limits. Returns its exit code, unless it's running.
-pub fn start_with(limits: Str) -> Int? {
+pub fn start_with(limits: Limits) -> Int? {
+  start_with_file(json.encode(limits), callers_in(limits))
+}
+
+// Does the same with any text as its limits file, and a token for each of these callers.
+pub fn start_with_file(file: Str, callers: [Text]) -> Int? {
   since = checkpoint()
-  write_file("limits.json", limits)
-  start([tokens_setting(limits)])
+  write_file("limits.json", file)
+  start([tokens_setting(callers)])
   since.exit_codes().last()
 }
 
@@ -69,7 +87,7 @@ pub fn send(connection: Str, text: Str) -> Text {
 pub fn ask(connection: Str, request: Str) -> Text { send(connection, "{request}\n") }
 
 // Opens a new connection under this name.
-pub fn log_in(connection: Str, project: Str = "science/genomes") {
+pub fn log_in(connection: Str, project: Str = "d/a") {
   expect ask(connection, "LOGIN {token_for(project)}") == "OK {project}"
 }
 
@@ -80,9 +98,9 @@ pub fn expect_rejected(caller: Str, request: Str, reason: Str) {
   close("rejected")
 }
 
-// Runs a scene on two_departments, with a connection named after each caller.
+// Runs a scene with a connection named after each caller.
 pub fn with_managers(scene: fn()) {
-  with_server(limits: two_departments(), () => {
+  with_server(() => {
     for caller in ["d", "d/a", "d/b", "e", "e/a"] { log_in(caller, caller) }
     scene()
   })

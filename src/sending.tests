@@ -1,7 +1,9 @@
 // Sending the bytes of announced parts.
 import tasks
 import server/scenarios { close, count_files_containing, set_disk_fault, wait, write_bytes }
-import ./scenes { ask, charges, log_in, open, put, receipt, send, with_server }
+import ./scenes {
+  ask, charges, expiring_after, limits_with, log_in, open, put, receipt, send, with_server,
+}
 
 with scenarios
 
@@ -90,7 +92,7 @@ test "a part that loses its reservation on the way isn't stored" {
 }
 
 test "an upload doesn't expire while a slow part is arriving" {
-  with_server(limits: scenes.limits_file.replace("3600", "30"), () => {
+  with_server(limits: limits_with(policy: expiring_after(30s)), () => {
     log_in("a")
     id = open("a")
     expect ask("a", "ANNOUNCE {id} 1 5") == "OK 1:1"
@@ -107,7 +109,7 @@ test "an upload doesn't expire while a slow part is arriving" {
 }
 
 test "bytes that are no longer charged for leave the disk" {
-  with_server(() => {
+  with_server(limits: limits_with(policy: expiring_after(1h)), () => {
     log_in("a")
     id = open("a")
     _ = put("a", id, 1, "unwanted")

@@ -1,20 +1,22 @@
 // Compares the real main's every reply with plain_project.tests and plain_manager.tests. Three
 // projects and their two managers send any request about anyone's upload, while the clock moves,
 // files are damaged and the server restarts with other limits.
-import json
 import random
 import server/scenarios {
-  checkpoint, close, count_files_containing, kill, move_clock, power_loss, remove_file, start, wait,
-  write_bytes, write_file,
+  close, count_files_containing, kill, move_clock, power_loss, remove_file, wait, write_bytes,
+  write_file,
 }
 import ./limits { Limits, Policy }
 import ./plain_manager
 import ./plain_project { Project, Refused, Surroundings, Try, Usage }
-import ./scenes { ask, file_of, limits_file, log_in, token_for, with_server }
+import ./scenes { ask, file_of, limits_with, log_in, start_with, token_for, with_server }
 
 with scenarios
 
-const departments = ["science", "arts"]
+const departments = ["d", "e"]
+
+// No two have the same short name, since a SETLIMITS may name any two of them.
+const project_names = ["d/b", "d/a", "e/c"]
 
 // What a caller may refer to, even once it's gone. Each version comes with its size.
 data Opened { id: Text, owner: Int, versions: List<(Text, Int)> = [] }
@@ -34,7 +36,7 @@ data Run {
 }
 
 fn draw_limits(edit rng: random.Rng) -> Limits {
-  var drawn = json.decode<Limits>(limits_file)
+  var drawn = limits_with(without: ["e/a"])
   for _, edit department in drawn.departments {
     department.limit = 30 + 10 * rng.below(8)
     for _, edit limit in department.projects { limit = 30 + 10 * rng.below(8) }
@@ -187,14 +189,12 @@ fn Run.restart(edit self) {
       and members.all(project => charged(project) <= @limit_under(wanted, project))
   })
 
-  since = checkpoint()
-  start_with(wanted)
-  expect since.exit_codes() == if fits { List<Int>() } else { [2] }
+  expect start_with(wanted) == if fits { none } else { some(2) }
   if fits {
     for i in 0..@projects.size { @projects[i].limit = @limit_under(wanted, @projects[i]) }
     @limits = wanted
   } else {
-    start_with(@limits)
+    expect start_with(@limits) is none
   }
 
   @connect()
@@ -209,11 +209,6 @@ fn charged(project: Project) -> Int { project.usage().stored + project.usage().r
 
 fn limit_in(limits: Limits, project: Project) -> Int {
   limits.departments[project.department()].projects[project.short_name()]
-}
-
-fn start_with(limits: Limits) {
-  write_file("limits.json", json.encode(limits))
-  start([])
 }
 
 fn Run.connect(self) {
@@ -341,8 +336,8 @@ test "every reply agrees with a model that keeps each project and department apa
   set_time_limit(120s)
   var rng = random.new(seed)
   limits = draw_limits(edit rng)
-  with_server(limits: json.encode(limits), () => {
-    projects = ["science/genomes", "science/climate", "arts/film"].map(name => Project(name))
+  with_server(limits: limits, () => {
+    projects = project_names.map(name => Project(name))
     var run = Run { rng, limits, now: Clock.now(), projects }
     for edit project in run.projects { project.limit = limit_in(limits, project) }
     run.connect()

@@ -1,12 +1,9 @@
 // The limit on each project's and each manager's logged-in connections.
 import tasks
-import server/scenarios {
-  checkpoint, close, send_sigterm, set_disk_fault, wait, write_bytes, write_bytes_until,
-}
+import server/scenarios { close, set_disk_fault, wait, write_bytes, write_bytes_until }
 import ./limits { Limits, Policy }
 import ./scenes {
-  ask, charges, limits_with, log_in, open, send, start_with_file, store_object, token_for,
-  with_server,
+  ask, charges, limits_with, log_in, open, send, store_object, token_for, with_server,
 }
 
 with scenarios
@@ -50,15 +47,6 @@ test "a manager has connections of its own, apart from its projects'" {
     close("d")
     expect_refused_login("d/a", 1)
     log_in("again", "d")
-  })
-}
-
-test "the server doesn't start with a policy that allows no connections" {
-  with_server(() => {
-    send_sigterm()
-    since = checkpoint()
-    expect start_with_file(`{"departments": {}, "policy": {"max_connections": 0}}`, []) == 2
-    expect since.was_logged("max_connections")
   })
 }
 

@@ -1,9 +1,9 @@
 // What a manager may send, and what it sees.
 import json
-import server/scenarios { checkpoint, send_sigterm, start }
+import server/scenarios
 import ./limits { Limits }
 import ./scenes {
-  ask, expect_rejected, log_in, open, put, store_object, token_for, with_managers, with_server,
+  ask, expect_rejected, log_in, open, put, store_object, with_managers, with_server,
 }
 
 with scenarios
@@ -89,14 +89,5 @@ test "a manager's request that's malformed is a bad one, whoever sends it" {
     ] {
       expect_rejected(caller, request, "bad_request")
     }
-  })
-}
-
-test "the server doesn't start with a token for an unknown department" {
-  with_managers(() => {
-    send_sigterm()
-    since = checkpoint()
-    start(["TOKENS=d:{token_for("d")},{each("z", "a", "d/")}:{token_for("z")}"])
-    expect since.exit_codes() == [2]
   })
 }

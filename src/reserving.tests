@@ -1,8 +1,8 @@
 // Announcing parts, and the limits that can refuse one.
 import tasks
-import server/scenarios { checkpoint, send_sigterm, wait }
+import server/scenarios { wait }
 import ./limits { Policy }
-import ./scenes { ask, charges, expiring_after, limits_with, log_in, open, start_with, with_server }
+import ./scenes { ask, charges, expiring_after, limits_with, log_in, open, with_server }
 
 with scenarios
 
@@ -84,28 +84,5 @@ test "when two projects' parts race, just as many are accepted as fit" {
     expect accepted.sorted() == [1, 2]
     expect replies.count(reply => reply.starts_with("ERR over_limit")) == 3
     expect ask("0", "USAGE").ends_with("d limit=100 stored=0 reserved=90")
-  })
-}
-
-test "the server doesn't start with a limit that's below what's in use" {
-  with_server(() => {
-    log_in("a")
-    expect ask("a", "ANNOUNCE {open("a")} 1 50") == "OK 1:1"
-    send_sigterm()
-
-    since = checkpoint()
-    expect start_with(limits_with([(each("d/a", "d"), 49)])) == 2
-    expect since.was_logged("at least the 50 bytes")
-  })
-}
-
-test "a project with an open upload can't be removed, whether or not it uses space" {
-  with_server(() => {
-    log_in("a")
-    size = each(0, 1)
-    expect ask("a", "ANNOUNCE {open("a")} 1 {size}") == "OK 1:1"
-    send_sigterm()
-
-    expect start_with(limits_with(without: ["d/a"])) == 2
   })
 }

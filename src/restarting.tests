@@ -1,13 +1,88 @@
-// Starting with other limits than the data was saved under.
+// Starting with other limits than the data was saved under, and the starts that are refused. What a
+// start does to a manager's limits is in overruling.tests.
+import json
 import random
 import server/scenarios { checkpoint, kill, move_clock, send_sigterm, wait }
-import ./limits { Limits }
+import ./limits { Limits, Policy }
 import ./names { ProjectId }
 import ./scenes {
-  ask, charges, expiring_after, limits_with, log_in, open, start_with, store_object, with_server,
+  ask, charges, expiring_after, limits_with, log_in, open, start_with, start_with_file,
+  store_object, usual_limits, with_server,
 }
 
 with scenarios
+
+fn expect_refused_start(limits: Limits, logged: Str) {
+  since = checkpoint()
+  expect start_with(limits) == 2 and since.was_logged(logged)
+}
+
+test "a restart takes up new limits" {
+  with_server(() => {
+    (limits, request, expected) = each(
+      (limits_with([("d/a", 7)]), "USAGE", "project d/a limit=7 "),
+      (limits_with([("d", 7)]), "USAGE", "department d limit=7 "),
+      (
+        limits_with(policy: Policy { max_open_uploads: 0 }),
+        "OPEN a",
+        "ERR too_many_uploads limit=0",
+      ),
+    )
+    kill()
+    expect start_with(limits) is none
+    log_in("a")
+    expect ask("a", request).contains(expected)
+  })
+}
+
+test "the server doesn't start with bad limits, or with a token for an unknown project" {
+  with_server(() => {
+    send_sigterm()
+    (listed, exit_code) = each(
+      (`{"a": 60}`, none),
+      (`{"a": -1}`, some(2)),
+      (`{"other": 60}`, some(2)),
+      (`{"a": 60, "a b": 1}`, some(2)),
+    )
+    file = `{"departments": {"d": {"limit": 100, "projects": ` + listed + `}}}`
+    expect start_with_file(file, ["d/a"]) == exit_code
+  })
+}
+
+test "the server doesn't start with a token for an unknown department" {
+  with_server(() => {
+    send_sigterm()
+    expect start_with_file(json.encode(usual_limits), ["d", each("z", "a", "d/")]) == 2
+  })
+}
+
+test "the server doesn't start with a policy that allows no connections" {
+  with_server(() => {
+    send_sigterm()
+    since = checkpoint()
+    expect start_with_file(`{"departments": {}, "policy": {"max_connections": 0}}`, []) == 2
+    expect since.was_logged("max_connections")
+  })
+}
+
+test "the server doesn't start with a limit that's below what's in use" {
+  with_server(() => {
+    log_in("a")
+    expect ask("a", "ANNOUNCE {open("a")} 1 50") == "OK 1:1"
+    send_sigterm()
+    expect_refused_start(limits_with([(each("d/a", "d"), 49)]), "at least the 50 bytes")
+  })
+}
+
+test "a project with an open upload can't be removed, whether or not it uses space" {
+  with_server(() => {
+    log_in("a")
+    size = each(0, 1)
+    expect ask("a", "ANNOUNCE {open("a")} 1 {size}") == "OK 1:1"
+    send_sigterm()
+    expect_refused_start(limits_with(without: ["d/a"]), "d/a")
+  })
+}
 
 const short_lived = expiring_after(2s)
 
@@ -42,11 +117,6 @@ test "a start that's refused leaves expired uploads out of what it says is neede
     log_in("b", "d/a")
     expect ask("b", "GET g") == "OK 40\n{contents}"
   })
-}
-
-fn expect_refused_start(limits: Limits, project: Str) {
-  since = checkpoint()
-  expect start_with(limits) == 2 and since.was_logged(project)
 }
 
 // A project that an earlier build let the operator leave out has a saved limit of 0, like this one.

@@ -43,7 +43,7 @@ pub fn limits_with(
 pub fn expiring_after(time: Duration) -> Policy { Policy { expire_after_seconds: time.seconds() } }
 
 // Returns each manager and each project.
-pub fn callers_in(limits: Limits) -> List<Text> {
+fn callers_in(limits: Limits) -> List<Text> {
   var callers = List<Text>()
   for department, entry in limits.departments {
     callers.push(department)

@@ -6,8 +6,8 @@ import time
 from pathlib import Path
 
 from harness import (
-    MIB, TOKENS, Client, ample_limits, expect, in_parallel, run_checks, running_server,
-    upload_the_most_parts,
+    MIB, PROJECTS, Client, ample_limits, expect, in_parallel, run_checks, running_server,
+    try_to_log_in, upload_the_most_parts,
 )
 
 README = (Path(__file__).parent.parent / "README.md").read_text()
@@ -36,10 +36,7 @@ def expect_ranges(client, copies):
 def every_login_of_a_small_policy():
     with advised_server(["lab/a"], max_open_uploads=100, max_parts=1000, max_connections=128):
         clients = [Client() for _ in range(128)]
-        try:
-            clients.append(Client())
-        except AssertionError as refusal:
-            assert "ERR too_many_connections limit=128" in str(refusal), refusal
+        expect(try_to_log_in("ERR too_many_connections limit=128"), None)
         expect(len(clients), 128)
 
 
@@ -64,15 +61,15 @@ def rows_whose_longest_names_have_nothing_in_common():
 
 
 def storing_the_objects():
-    with running_server(limits=ample_limits(TOKENS)):
-        for project in TOKENS:
+    with running_server(limits=ample_limits(PROJECTS)):
+        for project in PROJECTS:
             upload, chosen = upload_the_most_parts(project, "m", lambda number: PARTS[number - 1])
             Client(project).ok(f"COMPLETE {upload} {chosen}")
 
 
 def ranges_that_wait_to_be_read_on_every_connection():
-    with advised_server(TOKENS, max_open_uploads=10, max_parts=10_000, max_connections=110):
-        clients = [Client(project) for project in TOKENS for _ in range(110)]
+    with advised_server(PROJECTS, max_open_uploads=10, max_parts=10_000, max_connections=110):
+        clients = [Client(project) for project in PROJECTS for _ in range(110)]
         for client in clients:
             client.write(RANGES * 40)
         time.sleep(8)
@@ -81,19 +78,19 @@ def ranges_that_wait_to_be_read_on_every_connection():
 
 def the_largest_requests_on_every_connection():
     def open_share(share):
-        client = Client(list(TOKENS)[share % 2])
+        client = Client(PROJECTS[share % 2])
         for _ in range(100):
             client.ok(f"OPEN {'n' * 1024}")
 
-    with running_server(limits=ample_limits(TOKENS)):
+    with running_server(limits=ample_limits(PROJECTS)):
         in_parallel(20, open_share)
 
     # The connections that aren't downloading go first, and hold as much as they can.
     policy = {"max_open_uploads": 1000, "max_parts": 10_000, "max_connections": 200}
     unfinished_line = b"x" * 319_000
     for holders, request in [(100, b"UPLOADS\n"), (190, b"UPLOADS\n"), (100, unfinished_line)]:
-        with advised_server(TOKENS, managers=1, **policy):
-            holding = [Client(project, is_slow=True) for project in TOKENS for _ in range(holders)]
+        with advised_server(PROJECTS, managers=1, **policy):
+            holding = [Client(project, is_slow=True) for project in PROJECTS for _ in range(holders)]
             for client in holding:
                 client.write(request)
             managers = [Client("lab", is_slow=True) for _ in range(200)]
@@ -101,7 +98,7 @@ def the_largest_requests_on_every_connection():
                 client.write(b"HELD a\n" if index % 2 else unfinished_line)
             time.sleep(1)
 
-            readers = [Client(name, is_slow=True) for name in TOKENS for _ in range(200 - holders)]
+            readers = [Client(name, is_slow=True) for name in PROJECTS for _ in range(200 - holders)]
             for client in readers:
                 client.write(RANGES * 2)
             time.sleep(1)

@@ -7,6 +7,7 @@ import signal
 
 from harness import (
     Client, expect, expect_files, expect_no_files, in_parallel, run_checks, running_server,
+    try_to_log_in,
 )
 
 
@@ -43,12 +44,8 @@ def files_that_are_freed_as_fast_as_possible():
 
 def all_the_clients_that_fit():
     clients = []
-    while len(clients) < 1000:
-        try:
-            clients.append(Client())
-        except AssertionError as refusal:
-            assert "ERR busy" in str(refusal), refusal
-            break
+    while len(clients) < 1000 and (client := try_to_log_in("ERR busy")):
+        clients.append(client)
     return clients
 
 

@@ -3,11 +3,11 @@
 import time
 
 from harness import (
-    FILLERS, TOKENS, Client, ample_limits, begin_with_memory_mostly_full, expect, expect_no_files,
+    FILLERS, PROJECTS, Client, ample_limits, begin_with_memory_mostly_full, expect, expect_no_files,
     fill_memory, run_checks, running_server, upload_the_most_parts,
 )
 
-LIMITS = ample_limits([*TOKENS, *FILLERS])
+LIMITS = ample_limits([*PROJECTS, *FILLERS])
 
 
 def expiry_of_the_most_parts():

@@ -1,11 +1,11 @@
 #!/usr/bin/env -S python3 -B
 """Frees space on the built server, while other projects keep its memory full."""
 from harness import (
-    FILLERS, TOKENS, Client, ample_limits, begin_with_memory_mostly_full, expect, expect_no_files,
+    FILLERS, PROJECTS, Client, ample_limits, begin_with_memory_mostly_full, expect, expect_no_files,
     fill_memory, in_parallel, run_checks, running_server, upload_the_most_parts,
 )
 
-LIMITS = ample_limits([*TOKENS, *FILLERS])
+LIMITS = ample_limits([*PROJECTS, *FILLERS])
 
 
 def small_deletes_that_come_together():

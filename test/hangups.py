@@ -5,10 +5,11 @@ import time
 from contextlib import suppress
 
 from harness import (
-    MIB, TOKENS, Client, ample_limits, expect, in_parallel, run_checks, running_server,
+    MIB, PROJECTS, Client, ample_limits, expect, in_parallel, run_checks, running_server,
+    try_to_log_in,
 )
 
-LIMITS = ample_limits(TOKENS)
+LIMITS = ample_limits(PROJECTS)
 BLOCK = os.urandom(MIB)
 
 
@@ -20,12 +21,10 @@ def store(name, parts):
 
 
 def log_in_by(deadline):
-    while True:
-        try:
-            return Client()
-        except AssertionError as refusal:
-            assert "too_many_connections" in str(refusal) and time.monotonic() < deadline, refusal
-            time.sleep(0.1)
+    while not (client := try_to_log_in("ERR too_many_connections limit=128")):
+        assert time.monotonic() < deadline, "no place was given back in time"
+        time.sleep(0.1)
+    return client
 
 
 def expect_no_reading(server):

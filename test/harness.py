@@ -16,9 +16,10 @@ from contextlib import contextmanager
 MIB = 1 << 20
 PORT = int(os.environ["PORT"])
 LIMITS = {"departments": {"lab": {"limit": 600 * MIB, "projects": {"a": 512 * MIB, "b": 512 * MIB}}}}
-TOKENS = {project: os.urandom(16).hex() for project in ["lab/a", "lab/b"]}
+PROJECTS = ["lab/a", "lab/b"]
 FILLERS = [f"lab/filler{index}" for index in range(20)]  # the projects that fill memory
-ALL_TOKENS = {**TOKENS, **{caller: os.urandom(16).hex() for caller in ["lab", *FILLERS]}}
+TOKENS = {caller: os.urandom(16).hex() for caller in ["lab", *PROJECTS, *FILLERS]}
+LEAST_MEMORY = 256 * MIB  # that README.md allows
 
 
 def ample_limits(projects):
@@ -28,6 +29,12 @@ def ample_limits(projects):
 
 def expect(actual, expected):
     assert actual == expected, f"got {actual!r:.200}, and not {expected!r:.200}"
+
+
+class LoginRefused(Exception):
+    def __init__(self, reply):
+        super().__init__(reply)
+        self.reply = reply
 
 
 class Client:
@@ -41,7 +48,9 @@ class Client:
         self.stream = connection.makefile("rwb")
         self.connection = connection
         connection.close()  # once the stream is closed too
-        self.ok(f"LOGIN {ALL_TOKENS[caller]}")
+        reply = self.ask(f"LOGIN {TOKENS[caller]}")
+        if reply != f"OK {caller}":
+            raise LoginRefused(reply)
 
     def write(self, data):
         self.stream.write(data)
@@ -85,8 +94,18 @@ class Client:
             expect(self.stream.read(len(chunk)), chunk)
 
 
+def try_to_log_in(refusal):
+    """Returns a Client, or None if its LOGIN gets just this reply."""
+    try:
+        return Client()
+    except LoginRefused as refused:
+        expect(refused.reply, refusal)
+        return None
+
+
 @contextmanager
-def running_server(max_files=None, memory=256 * MIB, data="data", limits=LIMITS, log=None, **policy):
+def running_server(max_files=None, memory=LEAST_MEMORY, data="data", limits=LIMITS, log=None,
+                   **policy):
     """Starts the server, and kills it afterward."""
 
     def limit_files():
@@ -96,7 +115,7 @@ def running_server(max_files=None, memory=256 * MIB, data="data", limits=LIMITS,
         json.dump({**limits, "policy": policy}, file)
 
     listed = ["lab"] + [f"lab/{name}" for name in limits["departments"]["lab"]["projects"]]
-    tokens = ",".join(f"{name}:{token}" for name, token in ALL_TOKENS.items() if name in listed)
+    tokens = ",".join(f"{name}:{token}" for name, token in TOKENS.items() if name in listed)
     server = subprocess.Popen(
         [os.environ["PROGRAM"], "--listen", f"127.0.0.1:{PORT}", "--limits", "limits.json"],
         env={**os.environ, "TOKENS": tokens, "DATA": data, "STET_MEMORY": str(memory)},
@@ -129,20 +148,26 @@ def upload_the_most_parts(project, name, contents=lambda number: b"x"):
     return upload, " ".join(sum(in_parallel(100, send_share), []))
 
 
-def fill_memory():
+def fill_memory(projects=FILLERS * 3):
+    """Opens uploads until memory is full, on one connection for each of these."""
+
     def fill(index):
-        client = Client(FILLERS[index % len(FILLERS)])
+        client = Client(projects[index])
         while (reply := client.ask(f"OPEN {'n' * 1024}")).startswith("OK"):
             pass
         return reply
 
-    expect(set(in_parallel(3 * len(FILLERS), fill)), {"ERR server_full"})
+    expect(set(in_parallel(len(projects), fill)), {"ERR server_full"})
 
 
 def begin_with_memory_mostly_full():
     """Starts the data afresh. There's room to store some more, and it's then quick to fill."""
+    # A server is full at three quarters of its memory. So what fills a smaller one leaves this much
+    # room under LEAST_MEMORY, which is enough for the 70,000 versions that crowding.py stores.
+    room = 30 * MIB
     if not os.path.exists("filled"):
-        with running_server(limits=ample_limits(FILLERS), memory=216 * MIB, data="filled"):
+        smaller = LEAST_MEMORY - room * 4 // 3
+        with running_server(limits=ample_limits(FILLERS), memory=smaller, data="filled"):
             fill_memory()
     shutil.rmtree("data", ignore_errors=True)
     shutil.copytree("filled", "data")

@@ -3,7 +3,8 @@
 import os
 
 from harness import (
-    MIB, TOKENS, Client, expect, expect_no_files, in_parallel, run_checks, running_server,
+    MIB, PROJECTS, Client, expect, expect_no_files, in_parallel, run_checks, running_server,
+    try_to_log_in,
 )
 
 
@@ -43,7 +44,7 @@ def a_race_for_the_departments_space():
         return clients[index].ask(f"ANNOUNCE {uploads[index]} 1 {10 * MIB}")
 
     with running_server():
-        clients = [Client(project) for project in TOKENS for _ in range(50)]
+        clients = [Client(project) for project in PROJECTS for _ in range(50)]
         uploads = [client.ok("OPEN race") for client in clients]
         replies = in_parallel(100, announce)
         expect(replies.count("OK 1:1"), 60)
@@ -54,10 +55,7 @@ def a_race_for_the_departments_space():
 
 def one_project_that_tries_to_take_every_connection():
     def log_in(_):
-        try:
-            return Client()
-        except AssertionError as refusal:
-            assert "ERR too_many_connections limit=128" in str(refusal), refusal
+        return try_to_log_in("ERR too_many_connections limit=128")
 
     with running_server(max_files=1024):
         clients = [client for _ in range(10) for client in in_parallel(60, log_in) if client]

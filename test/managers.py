@@ -1,7 +1,7 @@
 #!/usr/bin/env -S python3 -B
 """Runs a manager's requests on the built server, at their largest sizes."""
 from harness import (
-    LIMITS, MIB, TOKENS, Client, expect, expect_no_files, in_parallel, run_checks, running_server,
+    LIMITS, MIB, PROJECTS, Client, expect, expect_no_files, in_parallel, run_checks, running_server,
 )
 
 
@@ -72,7 +72,7 @@ def two_pages_of_uploads_with_the_most_parts_and_then_cancels():
 
 def parts_that_race_changes_of_limits():
     def take_turns(index):
-        client = Client("lab" if index < 4 else list(TOKENS)[index % 2])
+        client = Client("lab" if index < 4 else PROJECTS[index % 2])
         upload = None if index < 4 else client.ok("OPEN race")
         for turn in range(100):
             if upload:

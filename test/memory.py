@@ -3,7 +3,8 @@
 import time
 
 from harness import (
-    MIB, TOKENS, Client, expect, in_parallel, run_checks, running_server, upload_the_most_parts,
+    MIB, PROJECTS, Client, expect, fill_memory, in_parallel, run_checks, running_server,
+    upload_the_most_parts,
 )
 
 
@@ -33,7 +34,7 @@ def large_replies_that_one_project_does_not_read():
     with running_server():
         # Each project has an object and an open upload with the most parts.
         uploads = {}
-        for project in TOKENS:
+        for project in PROJECTS:
             upload, chosen = upload_the_most_parts(project, "large", lambda _: bytes(100))
             Client(project).ok(f"COMPLETE {upload} {chosen}")
             uploads[project] = announce_the_most_parts(project)
@@ -61,19 +62,13 @@ def large_replies_that_one_project_does_not_read():
 
 
 def short_listings_when_the_rows_fill_memory():
-    def fill(_):
-        client = Client()
-        while (reply := client.ask(f"OPEN {'n' * 1024}")).startswith("OK"):
-            pass
-        return reply
-
     with running_server(memory=64 * MIB, data="full", max_open_uploads=1_000_000):
         other = Client("lab/b")
         done, upload = other.ok("OPEN done"), other.ok("OPEN draft")
         other.ok(f"COMPLETE {done} {other.put(done, 1, [b'abc'])}")
         other.ok(f"ANNOUNCE {upload} 1 5")
 
-        expect(set(in_parallel(10, fill)), {"ERR server_full"})
+        fill_memory(["lab/a"] * 10)
         expect(other.lines("LIST"), ["done 3"])
         expect(len(other.lines("UPLOADS")), 1)
         expect(other.lines(f"PARTS {upload}"), ["1:1 5 reserved"])

@@ -7,7 +7,7 @@ from pathlib import Path
 
 from harness import (
     MIB, PROJECTS, Client, ample_limits, expect, in_parallel, run_checks, running_server,
-    try_to_log_in, upload_the_most_parts,
+    store_the_most_parts, try_to_log_in,
 )
 
 README = (Path(__file__).parent.parent / "README.md").read_text()
@@ -20,11 +20,18 @@ def allowance(count):
     return int(size) * {"K": 10**3, "M": 10**6}[unit]
 
 
-def advised_server(projects, managers=0, **policy):
+def advised_server(projects, managers=0, data="data", **policy):
     total = len(projects) * sum(policy[count] * allowance(count) for count in policy)
     total += managers * policy["max_connections"] * allowance("max_connections")
     own = int(re.search(r"add (\d+) MiB for the server itself", README)[1]) * MIB
-    return running_server(memory=total * 4 // 3 + own, limits=ample_limits(projects), **policy)
+    memory = total * 4 // 3 + own
+    return running_server(memory=memory, data=data, limits=ample_limits(projects), **policy)
+
+
+def store_the_objects():
+    with running_server(limits=ample_limits(PROJECTS)):
+        for project in PROJECTS:
+            store_the_most_parts(project, "m", lambda number: PARTS[number - 1])
 
 
 def expect_ranges(client, copies):
@@ -34,7 +41,8 @@ def expect_ranges(client, copies):
 
 
 def every_login_of_a_small_policy():
-    with advised_server(["lab/a"], max_open_uploads=100, max_parts=1000, max_connections=128):
+    policy = {"max_open_uploads": 100, "max_parts": 1000, "max_connections": 128}
+    with advised_server(["lab/a"], data="logins", **policy):
         clients = [Client() for _ in range(128)]
         expect(try_to_log_in("ERR too_many_connections limit=128"), None)
         expect(len(clients), 128)
@@ -48,9 +56,11 @@ def rows_whose_longest_names_have_nothing_in_common():
     def add_share(count):
         client = Client()
         for _ in range(200):
-            upload = client.ok(f"OPEN {os.urandom(512).hex()}")
+            name = os.urandom(512).hex()
             if count == "max_parts":
-                client.ok(f"COMPLETE {upload} {client.put(upload, 1, [])}")
+                client.store(name, [[]])
+            else:
+                client.ok(f"OPEN {name}")
 
     for count in ["max_parts", "max_open_uploads"]:
         before = memory_at_start()
@@ -58,13 +68,6 @@ def rows_whose_longest_names_have_nothing_in_common():
             in_parallel(50, lambda _: add_share(count))
         each = (memory_at_start() - before) // 10_000
         assert each <= allowance(count), f"each of {count} took {each} bytes"
-
-
-def storing_the_objects():
-    with running_server(limits=ample_limits(PROJECTS)):
-        for project in PROJECTS:
-            upload, chosen = upload_the_most_parts(project, "m", lambda number: PARTS[number - 1])
-            Client(project).ok(f"COMPLETE {upload} {chosen}")
 
 
 def ranges_that_wait_to_be_read_on_every_connection():
@@ -90,7 +93,7 @@ def the_largest_requests_on_every_connection():
     unfinished_line = b"x" * 319_000
     for holders, request in [(100, b"UPLOADS\n"), (190, b"UPLOADS\n"), (100, unfinished_line)]:
         with advised_server(PROJECTS, managers=1, **policy):
-            holding = [Client(project, is_slow=True) for project in PROJECTS for _ in range(holders)]
+            holding = [Client(name, is_slow=True) for name in PROJECTS * holders]
             for client in holding:
                 client.write(request)
             managers = [Client("lab", is_slow=True) for _ in range(200)]
@@ -98,17 +101,17 @@ def the_largest_requests_on_every_connection():
                 client.write(b"HELD a\n" if index % 2 else unfinished_line)
             time.sleep(1)
 
-            readers = [Client(name, is_slow=True) for name in PROJECTS for _ in range(200 - holders)]
+            readers = [Client(name, is_slow=True) for name in PROJECTS * (200 - holders)]
             for client in readers:
                 client.write(RANGES * 2)
             time.sleep(1)
             in_parallel(len(readers), lambda index: expect_ranges(readers[index], 2))
 
 
+store_the_objects()
 run_checks(
     every_login_of_a_small_policy,
     rows_whose_longest_names_have_nothing_in_common,
-    storing_the_objects,
     ranges_that_wait_to_be_read_on_every_connection,
     the_largest_requests_on_every_connection,
 )

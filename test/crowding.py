@@ -4,7 +4,8 @@ import time
 
 from harness import (
     FILLERS, PROJECTS, Client, ample_limits, begin_with_memory_mostly_full, expect, expect_files,
-    fill_memory, in_parallel, run_checks, running_server, upload_the_most_parts,
+    fill_memory, in_parallel, run_checks, running_server, store_the_most_parts,
+    upload_the_most_parts,
 )
 
 LIMITS = ample_limits([*PROJECTS, *FILLERS])
@@ -20,7 +21,7 @@ def upload_the_most_files(name):
 
     upload, chosen = upload_the_most_parts("lab/a", name)
     in_parallel(50, interrupt_share)
-    return upload, chosen.split()
+    return upload, chosen
 
 
 def leave_unread(project, request, count):
@@ -33,12 +34,8 @@ def leave_unread(project, request, count):
 def every_way_of_freeing_beside_unread_replies():
     begin_with_memory_mostly_full()
     with running_server(limits=LIMITS, max_connections=300):
-        other = Client("lab/b")
-        upload = other.ok("OPEN unread")
-        other.ok(f"COMPLETE {upload} {other.put(upload, 1, [bytes(4 << 20)])}")
-
-        upload, chosen = upload_the_most_parts("lab/a", "large")
-        Client().ok(f"COMPLETE {upload} {chosen}")
+        Client("lab/b").store("unread", [[bytes(4 << 20)]])
+        store_the_most_parts("lab/a", "large")
         aborted, cancelled = (upload_the_most_files(name)[0] for name in "uv")
         completed, chosen = upload_the_most_files("w")
         expect_files(70_001)

@@ -1,8 +1,9 @@
 #!/usr/bin/env -S python3 -B
 """Frees space on the built server, while other projects keep its memory full."""
 from harness import (
-    FILLERS, PROJECTS, Client, ample_limits, begin_with_memory_mostly_full, expect, expect_no_files,
-    fill_memory, in_parallel, run_checks, running_server, upload_the_most_parts,
+    FILLERS, PROJECTS, Client, ample_limits, announce_the_most_parts, begin_with_memory_mostly_full,
+    expect, expect_no_files, fill_memory, in_parallel, run_checks, running_server,
+    store_the_most_parts, upload_the_most_parts,
 )
 
 LIMITS = ample_limits([*PROJECTS, *FILLERS])
@@ -12,8 +13,7 @@ def small_deletes_that_come_together():
     def store_share(share):
         client = Client()
         for name in names[share::100]:
-            upload = client.ok(f"OPEN {name}")
-            client.ok(f"COMPLETE {upload} {client.put(upload, 1, [b'x'])}")
+            client.store(name, [[b"x"]])
 
     def delete_share(share):
         return [Client().ask(f"DELETE {name}") for name in names[share::100]]
@@ -29,22 +29,12 @@ def small_deletes_that_come_together():
         expect_no_files()
 
 
-def announce_replacements(upload):
-    def announce_share(share):
-        client = Client()
-        for number in range(share * 100 + 1, share * 100 + 101):
-            client.ok(f"ANNOUNCE {upload} {number} 1")
-
-    in_parallel(100, announce_share)
-
-
 def each_request_that_frees_the_most_parts():
     begin_with_memory_mostly_full()
     with running_server(limits=LIMITS):
-        upload, chosen = upload_the_most_parts("lab/a", "obj")
-        Client().ok(f"COMPLETE {upload} {chosen}")
+        store_the_most_parts("lab/a", "obj")
         aborted, cancelled, replaced = (upload_the_most_parts("lab/a", name)[0] for name in "uvw")
-        announce_replacements(replaced)
+        announce_the_most_parts("lab/a", [replaced], size=1)
 
         for caller, request in [
             ("lab/a", "DELETE obj"),

@@ -13,11 +13,10 @@ LIMITS = ample_limits(PROJECTS)
 BLOCK = os.urandom(MIB)
 
 
-def store(name, parts):
-    client = Client()
-    upload = client.ok(f"OPEN {name}")
-    chosen = [client.put(upload, index + 1, part) for index, part in enumerate(parts)]
-    client.ok(f"COMPLETE {upload} {' '.join(chosen)}")
+def store_the_objects():
+    with running_server(limits=LIMITS):
+        Client().store("one", [[BLOCK] * 2048, [b"tail"]])
+        Client().store("small", [[b"hello "], [b"world"]])
 
 
 def log_in_by(deadline):
@@ -35,12 +34,6 @@ def expect_no_reading(server):
     before = bytes_read()
     time.sleep(1)
     assert bytes_read() - before < MIB, "the server is still reading"
-
-
-def storing_the_objects():
-    with running_server(limits=LIMITS):
-        store("one", [[BLOCK] * 2048, [b"tail"]])
-        store("small", [[b"hello "], [b"world"]])
 
 
 def abandoned_ranges_give_their_places_back():
@@ -90,8 +83,8 @@ def just_the_silent_downloads_of_callers_who_have_left_are_stopped():
         expect((slow.read_line(), slow.stream.read(7 * MIB)), (f"OK {8 * MIB}", BLOCK * 7))
 
 
+store_the_objects()
 run_checks(
-    storing_the_objects,
     abandoned_ranges_give_their_places_back,
     just_the_silent_downloads_of_callers_who_have_left_are_stopped,
 )

@@ -88,6 +88,12 @@ class Client:
         expect(self.ok(f"SEND {upload} {named} {size}", chunks), digest.hexdigest())
         return named
 
+    def store(self, name, parts):
+        """Makes an object of these parts, each of which is a list of chunks."""
+        upload = self.ok(f"OPEN {name}")
+        chosen = [self.put(upload, number, chunks) for number, chunks in enumerate(parts, 1)]
+        self.ok(f"COMPLETE {upload} {' '.join(chosen)}")
+
     def expect_object(self, name, chunks):
         expect(int(self.ok(f"GET {name}")), sum(map(len, chunks)))
         for chunk in chunks:
@@ -136,16 +142,36 @@ def in_parallel(count, work):
         return list(pool.map(work, range(count)))
 
 
-def upload_the_most_parts(project, name, contents=lambda number: b"x"):
-    """Returns the upload's id, and the words that name its parts."""
+def share_the_most_parts(project, work):
+    """Has 100 connections each run `work` on 100 of an upload's part numbers."""
+    return in_parallel(100, lambda i: work(Client(project), range(i * 100 + 1, i * 100 + 101)))
 
-    def send_share(share):
-        sender = Client(project)
-        numbers = range(share * 100 + 1, share * 100 + 101)
-        return [sender.put(upload, number, [contents(number)]) for number in numbers]
+
+def announce_the_most_parts(project, uploads, size):
+    def announce_share(client, numbers):
+        for upload in uploads:
+            client.write("".join(f"ANNOUNCE {upload} {n} {size}\n" for n in numbers).encode())
+            expect({client.read_line()[:2] for _ in numbers}, {"OK"})
+
+    share_the_most_parts(project, announce_share)
+
+
+def upload_the_most_parts(project, name, contents=lambda number: b"x"):
+    """Returns the upload's id, and its versions in the order of their numbers."""
+
+    def send_share(client, numbers):
+        return [client.put(upload, number, [contents(number)]) for number in numbers]
 
     upload = Client(project).ok(f"OPEN {name}")
-    return upload, " ".join(sum(in_parallel(100, send_share), []))
+    return upload, sum(share_the_most_parts(project, send_share), [])
+
+
+def store_the_most_parts(project, name, contents=lambda number: b"x"):
+    """Makes an object of them, and returns the request that completed it."""
+    upload, chosen = upload_the_most_parts(project, name, contents)
+    completion = f"COMPLETE {upload} {' '.join(chosen)}"
+    Client(project).ok(completion)
+    return completion
 
 
 def fill_memory(projects=FILLERS * 3):

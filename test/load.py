@@ -4,7 +4,7 @@ import os
 
 from harness import (
     MIB, PROJECTS, Client, expect, expect_no_files, in_parallel, run_checks, running_server,
-    try_to_log_in,
+    try_to_log_in, upload_the_most_parts,
 )
 
 
@@ -12,22 +12,15 @@ def a_part_larger_than_memory():
     chunks = [os.urandom(MIB)] * 512
     with running_server():
         client = Client()
-        upload = client.ok("OPEN large")
-        client.ok(f"COMPLETE {upload} {client.put(upload, 1, chunks)}")
+        client.store("large", [chunks])
         client.expect_object("large", chunks)
         client.ok("DELETE large")
         expect_no_files()
 
 
 def the_most_parts_in_parallel_and_then_a_kill():
-    def send_share(share):
-        sender = Client()
-        numbers = range(share * 100 + 1, share * 100 + 101)
-        return [sender.put(upload, number, [b"<%d>" % number]) for number in numbers]
-
     with running_server():
-        upload = Client().ok("OPEN many")
-        chosen = sum(in_parallel(100, send_share), [])
+        upload, chosen = upload_the_most_parts("lab/a", "many", lambda number: b"<%d>" % number)
         client = Client()
         expect([line.split()[0] for line in client.lines(f"PARTS {upload}")], chosen)
         client.ok(f"COMPLETE {upload} {' '.join(reversed(chosen))}")
@@ -54,11 +47,10 @@ def a_race_for_the_departments_space():
 
 
 def one_project_that_tries_to_take_every_connection():
-    def log_in(_):
-        return try_to_log_in("ERR too_many_connections limit=128")
-
+    refusal = "ERR too_many_connections limit=128"
     with running_server(max_files=1024):
-        clients = [client for _ in range(10) for client in in_parallel(60, log_in) if client]
+        tries = [in_parallel(60, lambda _: try_to_log_in(refusal)) for _ in range(10)]
+        clients = [client for client in sum(tries, []) if client]
         expect(len(clients), 128)
         others = [Client("lab/b") for _ in range(128)]
         for client in clients + others:

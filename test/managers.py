@@ -1,7 +1,8 @@
 #!/usr/bin/env -S python3 -B
 """Runs a manager's requests on the built server, at their largest sizes."""
 from harness import (
-    LIMITS, MIB, PROJECTS, Client, expect, expect_no_files, in_parallel, run_checks, running_server,
+    LIMITS, MIB, PROJECTS, Client, announce_the_most_parts, expect, expect_no_files, in_parallel,
+    run_checks, running_server,
 )
 
 
@@ -35,13 +36,6 @@ def two_pages_of_projects_whose_limits_are_set_and_then_overruled():
 
 
 def two_pages_of_uploads_with_the_most_parts_and_then_cancels():
-    def announce_share(share):
-        client = Client()
-        for upload in uploads[:10]:
-            numbers = range(share * 100 + 1, share * 100 + 101)
-            client.write("".join(f"ANNOUNCE {upload} {number} 7\n" for number in numbers).encode())
-            assert all(client.read_line().startswith("OK") for _ in numbers)
-
     def cancel_share(share):
         manager = Client("lab")
         for upload in uploads[share::20]:
@@ -50,7 +44,7 @@ def two_pages_of_uploads_with_the_most_parts_and_then_cancels():
     with open("log", "w") as log, running_server(log=log):
         client = Client()
         uploads = [client.ok("OPEN secret") for _ in range(1005)]
-        in_parallel(100, announce_share)
+        announce_the_most_parts("lab/a", uploads[:10], size=7)
 
         client, manager = Client(), Client("lab")
         client.put(uploads[0], 1, [b"abc"])

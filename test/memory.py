@@ -3,28 +3,16 @@
 import time
 
 from harness import (
-    MIB, PROJECTS, Client, expect, fill_memory, in_parallel, run_checks, running_server,
-    upload_the_most_parts,
+    MIB, PROJECTS, Client, announce_the_most_parts, expect, fill_memory, in_parallel, run_checks,
+    running_server, store_the_most_parts,
 )
-
-
-def announce_the_most_parts(project):
-    def announce_share(share):
-        client = Client(project)
-        for number in range(share * 100 + 1, share * 100 + 101):
-            client.ok(f"ANNOUNCE {upload} {number} 10000")
-
-    upload = Client(project).ok("OPEN announced")
-    in_parallel(100, announce_share)
-    return upload
 
 
 def fill_both_listings():
     def add_share(share):
         client = Client()
         for index in range(share, 1000, 20):
-            upload = client.ok(f"OPEN {index:01024}")
-            client.ok(f"COMPLETE {upload} {client.put(upload, 1, [])}")
+            client.store(f"{index:01024}", [[]])
             client.ok(f"OPEN {index:01024}")
 
     in_parallel(20, add_share)
@@ -33,11 +21,11 @@ def fill_both_listings():
 def large_replies_that_one_project_does_not_read():
     with running_server():
         # Each project has an object and an open upload with the most parts.
-        uploads = {}
+        completions, uploads = {}, {}
         for project in PROJECTS:
-            upload, chosen = upload_the_most_parts(project, "large", lambda _: bytes(100))
-            Client(project).ok(f"COMPLETE {upload} {chosen}")
-            uploads[project] = announce_the_most_parts(project)
+            completions[project] = store_the_most_parts(project, "large", lambda _: bytes(100))
+            uploads[project] = Client(project).ok("OPEN announced")
+            announce_the_most_parts(project, [uploads[project]], size=10_000)
         fill_both_listings()
 
     # These are all of a project's requests whose replies can be large.
@@ -51,7 +39,7 @@ def large_replies_that_one_project_does_not_read():
 
             time.sleep(2)
             expect(len(other.lines(f"PARTS {uploads['lab/b']}")), 10_000)
-            expect(other.ask(f"COMPLETE {upload} {chosen}"), "OK 1000000")
+            expect(other.ask(completions["lab/b"]), "OK 1000000")
             other.expect_object("large", [bytes(100)] * 10_000)
 
             # Nor is any of the slow callers dropped without a word.
@@ -64,8 +52,8 @@ def large_replies_that_one_project_does_not_read():
 def short_listings_when_the_rows_fill_memory():
     with running_server(memory=64 * MIB, data="full", max_open_uploads=1_000_000):
         other = Client("lab/b")
-        done, upload = other.ok("OPEN done"), other.ok("OPEN draft")
-        other.ok(f"COMPLETE {done} {other.put(done, 1, [b'abc'])}")
+        other.store("done", [[b"abc"]])
+        upload = other.ok("OPEN draft")
         other.ok(f"ANNOUNCE {upload} 1 5")
 
         fill_memory(["lab/a"] * 10)

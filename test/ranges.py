@@ -3,7 +3,10 @@
 import os
 import time
 
-from harness import MIB, Client, expect, expect_no_files, in_parallel, run_checks, running_server
+from harness import (
+    MIB, Client, expect, expect_no_files, in_parallel, run_checks, running_server,
+    store_the_most_parts,
+)
 
 LIMITS = {"departments": {"lab": {"limit": 2048 * MIB, "projects": {"a": 2048 * MIB, "b": 0}}}}
 
@@ -19,9 +22,7 @@ def the_last_mebibyte_of_two_gibibytes():
     parts = [[block] * 15 + [os.urandom(MIB)] for _ in range(128)]
     with running_server(limits=LIMITS):
         client = Client()
-        upload = client.ok("OPEN large")
-        chosen = [client.put(upload, index + 1, part) for index, part in enumerate(parts)]
-        client.ok(f"COMPLETE {upload} {' '.join(chosen)}")
+        client.store("large", parts)
 
         chunks = sum(parts, [])
         whole = seconds_for(lambda: client.expect_object("large", chunks))
@@ -47,8 +48,7 @@ def one_byte_of_a_part_larger_than_memory():
     chunks = [os.urandom(MIB)] * 512
     with running_server():
         client, other = Client(), Client("lab/b")
-        upload = client.ok("OPEN large")
-        client.ok(f"COMPLETE {upload} {client.put(upload, 1, chunks)}")
+        client.store("large", [chunks])
         client.expect_object(f"large {512 * MIB - 1}", [chunks[-1][-1:]])
 
         # Neither earlier replies nor other callers wait while the part is checked.
@@ -58,19 +58,13 @@ def one_byte_of_a_part_larger_than_memory():
 
 
 def ranges_of_the_most_parts_in_parallel():
-    def send_share(share):
-        sender = Client()
-        numbers = range(share * 100 + 1, share * 100 + 101)
-        return [sender.put(upload, number, [b"<%05d>" % number]) for number in numbers]
-
     def fetch_share(share):
         offset = share * 701
         Client().expect_object(f"many {offset} 701", [whole[offset : offset + 701]])
 
     whole = b"".join(b"<%05d>" % number for number in range(1, 10_001))
     with running_server(max_connections=256):
-        upload = Client().ok("OPEN many")
-        Client().ok(f"COMPLETE {upload} {' '.join(sum(in_parallel(100, send_share), []))}")
+        store_the_most_parts("lab/a", "many", lambda number: b"<%05d>" % number)
         in_parallel(100, fetch_share)
 
 

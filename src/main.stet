@@ -119,8 +119,7 @@ fn serve(address: net.Address, tokens: config.Tokens, space_limits: Limits, file
   if not has_listened { tasks.quit(1) }
 }
 
-// The exit code is 2 for a bad setting, 3 if the data is in use, 4 if it's damaged, and 1 for any
-// other failure.
+// README.md lists the exit codes, most of which come from the failures that this passes up.
 fn main() {
   system.private_file_modes()  // so that this machine's other users can't read what it saves
   options = cli.read<Options>("uploads")

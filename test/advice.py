@@ -3,14 +3,12 @@
 import os
 import re
 import time
-from pathlib import Path
 
 from harness import (
-    MIB, PROJECTS, Client, ample_limits, expect, in_parallel, run_checks, running_server,
+    MIB, PROJECTS, README, Client, ample_limits, expect, in_parallel, run_checks, running_server,
     store_the_most_parts, try_to_log_in,
 )
 
-README = (Path(__file__).parent.parent / "README.md").read_text()
 PARTS = [os.urandom(256 << 10 if index < 40 else 1) for index in range(10_000)]
 RANGES = b"GET m 0 60000\nGET m 0 131072\n"
 

@@ -12,9 +12,11 @@ import subprocess
 import time
 from concurrent.futures import ThreadPoolExecutor
 from contextlib import contextmanager
+from pathlib import Path
 
 MIB = 1 << 20
 PORT = int(os.environ["PORT"])
+README = (Path(__file__).parent.parent / "README.md").read_text()
 LIMITS = {"departments": {"lab": {"limit": 600 * MIB, "projects": {"a": 512 * MIB, "b": 512 * MIB}}}}
 PROJECTS = ["lab/a", "lab/b"]
 FILLERS = [f"lab/filler{index}" for index in range(20)]  # the projects that fill memory

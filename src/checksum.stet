@@ -16,12 +16,10 @@ pub fn Checksum.add(edit self, chunk: [u8]) {
 
   @hash.add(chunk)
   @input = proof_only(@input + chunk)
-  proof if @input.size < 1 << 60 { @hash.add_appends_input(old @hash, old @input, chunk) }
 }
 
 pub fn Checksum.matches(self, expected: [u8; 32]) -> Bool {
   claim if @input.size < 1 << 60 { result == (sha256.sha256_of(@input) == expected) }
 
-  proof if @input.size < 1 << 60 { @hash.digest_matches_spec(@input) }
   @hash.digest() == expected
 }

@@ -119,10 +119,8 @@ fn send_file(edit connection: Connection, files: PartFiles, file: StoredFile, wa
 
   var checksum = Checksum(), outlet = Outlet { wanted }
   for done in 0..file.size.ceil_div(chunk_size) {
-    invariant PartFiles.read.calls.size == done
     invariant bytes_read().size == min(done * chunk_size, file.size)
     invariant checksum.input == bytes_read()
-    invariant outlet.wanted == wanted
     invariant Connection.send.calls.size
       == max(min(done, (wanted.to - 1) / chunk_size) - wanted.from / chunk_size, 0)
     invariant if bytes_read().size >= wanted.to {
@@ -130,12 +128,9 @@ fn send_file(edit connection: Connection, files: PartFiles, file: StoredFile, wa
     }
 
     at = done * chunk_size
-    prove at < file.size
     spec earlier = bytes_read()
     chunk = files.read(file.id, at, min(file.size - at, chunk_size))
-    prove chunk.size == min(file.size - at, chunk_size)
     prove bytes_read() == earlier + chunk  // This saves a long search.
-    prove bytes_read().size == at + chunk.size
 
     checksum.add(chunk)
     outlet.pass_on(edit connection, at, chunk)
